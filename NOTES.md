@@ -1,0 +1,15 @@
+# Notes
+
+## Open questions about the spec
+- **Which order?** The spec asks for "a stated order" and doesn't give one. README.md states ours. It never takes a license from someone who still needs it, and never looks ahead, so a shortage is what that order leaves. A planner who knew the future could sometimes do with fewer licenses.
+- **May one person hold two suites that overlap?** We allow it only while each covers a product in use that the other doesn't. Refusing would report a shortage beside an idle license that could have met it.
+- **May a resting license go back to the person who released it?** We say yes, since it then doesn't pass to someone else.
+- **Does a waiting period carry over into a renewal?** We say no. A renewal is a new contract with new licenses. To keep the same licenses, move the old contract's last day.
+
+## Rules that must always hold
+1. One license never covers two people on the same day.
+2. A released license doesn't pass to someone else during its waiting period.
+3. A person covered by a suite uses no separate license for its products.
+4. Assigned, resting and idle licenses add up to those owned, and a contract covers nobody outside its dates.
+5. Nobody is reported short while a license that they could have is available.
+6. Only buyers change contracts, and a manager's records are changed by no other manager.
