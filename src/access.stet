@@ -1,29 +1,78 @@
 // Who is calling, and which rows they may reach. A statement takes each table from one of these
 // functions, so a handler can't write to one without the caller that's allowed to.
 
+import error
+import json { Json }
 import keys
-import sql
+import sql { Row }
 import server/auth
-import server/http { SignedIn }
+import server/http { SignedIn, Staff }
 import server/row_ids
 import server/tables
+import server/verbs
 
 // ## Callers
 
-// The library knows a role by its position.
+// The library knows a role by its position, and its `Staff` is an admin. A buyer doesn't outrank a
+// manager, so each of those has a caller of its own below.
 pub type Role = manager | buyer | admin
+pub Role is Json
+pub Role is Row
 
-const admin_id: Str = "1"
+// A migration adds this account.
+const first_admin_id: Str = "1"
 
+data TokenOwner is Row { id: Int, role: Role }
+
+// The first admin's token is a setting. Every other is stored, as its hash.
 pub fn sign_in(request: http.SignInRequest, admin_token: keys.Key) -> auth.SignIn<Text> {
   proof = auth.verify_key("ADMIN_TOKEN", request.bearer(), admin_token) catch e {
     return auth.key_unavailable(e)
   }
 
-  auth.by_proof_lookup(proof, _ => :found(copy admin_id, Int(Role.admin)))
+  if proof is not none {
+    return auth.by_proof_lookup(proof, _ => :found(copy first_admin_id, Int(Role.admin)))
+  }
+
+  auth.by_hash(request.bearer(), hash => {
+    owner = Accounts.whole().find_by_token<TokenOwner>("token_hash", hash) else return :unknown
+    :found("{owner.id}", Int(owner.role))
+  })
+}
+
+// An admin may do the work of any role.
+fn refuse_unless(caller: SignedIn<Text>, role: Role) {
+  if caller.role != Int(role) and caller.role != Int(Role.admin) {
+    fail error.forbidden("this is for a {role} or an admin")
+  }
+}
+
+pub check Buyer {}
+
+pub Buyer is verbs.Caller<Text> {
+  checks = ["buyer"]
+  fn admit(take by: SignedIn<Text>, _given: (), edit _tx: verbs.NoDatabase) -> Buyer {
+    refuse_unless(by, :buyer)
+    Buyer {}
+  }
 }
 
 // ## Tables
+// They belong to one company, so whoever is signed in may read any but the accounts.
+
+pub type Accounts {}
+
+Accounts is tables.Shared {
+  name = "account"
+  fixed = ["role"]
+}
+
+pub Accounts is row_ids.Table {
+  Key = Int
+  fn column() -> row_ids.Column { Accounts.whole().ids_in("id") }
+}
+
+pub fn accounts(_: Staff<Text>) -> sql.Writable<Accounts, sql.Everyone> { Accounts.rows() }
 
 pub type Products {}
 Products is tables.Shared { name = "product" }
@@ -33,6 +82,5 @@ pub Products is row_ids.Table {
   fn column() -> row_ids.Column { Products.whole().ids_in("id") }
 }
 
-pub fn editable_products(_: SignedIn<Text>) -> sql.Writable<Products, sql.Everyone> {
-  Products.rows()
-}
+pub fn products() -> sql.Rows<Products> { Products.rows().read_only() }
+pub fn editable_products(_: Buyer) -> sql.Writable<Products, sql.Everyone> { Products.rows() }
