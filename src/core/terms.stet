@@ -8,4 +8,20 @@ pub type Day = time.DayNumber
 pub const end_of_time: Day = 2_932_896
 
 pub type PersonId = distinct Int
+pub type ProductId = distinct Int
+pub type ContractId = distinct Int
+pub type Quantity = Int where 1 <= it <= 1_000_000_000
 pub type RestDays = Int where 0 <= it <= 36_500
+
+// A purchase of licenses. Each covers one person for all of the products, so with several it's a
+// suite.
+pub data Terms {
+  id: ContractId,
+  products: List<ProductId>,
+  quantity: Quantity,
+  first: Day,
+  last: Day,
+  rest_days: RestDays,
+}
+
+pub fn Terms.is_in_force(self, day: Day) -> Bool { @first <= day <= @last }

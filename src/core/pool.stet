@@ -1,0 +1,139 @@
+// The licenses of one contract, as they stand on one day.
+import ./license { License, Spell }
+import ./terms { Day, PersonId, Terms }
+
+// A license is only listed once it's needed, so a huge contract costs no more than its use.
+// `first_idle` and `latest` save searching the list.
+pub type Pool {
+  pub readonly terms: Terms,
+  pub readonly today: Day,
+  pub readonly licenses: List<License> = [],
+  first_idle: Size = 0,
+  latest: Map<PersonId, Size> = Map(),
+}
+  claim @licenses.size <= @terms.quantity
+  claim every license in @licenses { keeps_terms(license, @terms, @today) }
+  claim @first_idle <= @licenses.size
+  claim every at in 0..@first_idle { @licenses[at].state(@today) is not :idle }
+  claim @first_idle == @licenses.size or @licenses[@first_idle].state(@today) is :idle
+  claim every _, at in @latest { at < @licenses.size }
+  claim every at, license in @licenses {
+    if license.state(@today) is :assigned(person) | :resting(person) { @latest.get(person) == at }
+  }
+
+// Each spell is within the contract's dates, and has either ended or runs to the contract's end.
+spec fn keeps_terms(license: License, terms: Terms, today: Day) -> Bool {
+  license.rest_days == terms.rest_days and every spell in license.spells {
+    terms.first <= spell.first <= today
+      and spell.last <= terms.last
+      and (spell.last < today or spell.last == terms.last)
+  }
+}
+
+pub fn Pool.new(take terms: Terms, today: Day) -> Pool { Pool { terms, today } }
+
+pub fn Pool.advance(edit self, day: Day) {
+  proved require day >= @today
+  claim @today == day and @terms == old @terms
+  claim every person: PersonId {
+    @covers(person) == ((old self).covers(person) and day <= @terms.last)
+  }
+
+  @today = day
+  @first_idle = next_idle(@licenses, 0, day)
+}
+
+fn next_idle(licenses: [License], from: Size, today: Day) -> Size {
+  require from <= licenses.size
+  claim from <= result <= licenses.size
+  claim every at in from..result { licenses[at].state(today) is not :idle }
+  claim result == licenses.size or licenses[result].state(today) is :idle
+
+  from
+    + (licenses[from..].find_where(license => license.state(today) is :idle)
+      else licenses.size - from)
+}
+
+// ## One person's license
+
+// The position of the license that covers this person today.
+pub fn Pool.license_of(self, person: PersonId) -> Size? {
+  at = try @latest.get(person)
+  if @licenses[at].state(@today) == :assigned(person) { at } else { none }
+}
+
+pub fn Pool.covers(self, person: PersonId) -> Bool {
+  claim result == any license in @licenses { license.covers(person, @today) }
+
+  @license_of(person) is not none
+}
+
+pub fn Pool.is_resting_for(self, person: PersonId) -> Bool {
+  claim result == any license in @licenses { license.state(@today) == :resting(person) }
+
+  @latest.get(person) is some(at) and @licenses[at].state(@today) == :resting(person)
+}
+
+pub fn Pool.can_assign(self, person: PersonId) -> Bool {
+  // A license that's idle is never refused.
+  claim if @tally().idle > 0 { result }
+
+  @terms.is_in_force(@today) and (@first_idle < @terms.quantity or @is_resting_for(person))
+}
+
+// Gives the person back their own resting license, or else the first idle one.
+pub fn Pool.assign(edit self, person: PersonId) {
+  proved require @can_assign(person) and not @covers(person)
+  claim @today == old @today and @terms == old @terms
+  claim every other: PersonId {
+    @covers(other) == (other == person or (old self).covers(other))
+  }
+
+  at = if @is_resting_for(person) { @latest[person] } else { @first_idle }
+  if at == @licenses.size { @licenses.push(License(@terms.rest_days)) }
+  @licenses[at].assign(Spell { person, first: @today, last: @terms.last })
+  @latest[person] = at
+  @first_idle = next_idle(@licenses, @first_idle, @today)
+}
+
+pub fn Pool.release(edit self, person: PersonId) {
+  proved require @covers(person)
+  claim @today == old @today and @terms == old @terms
+  claim every other: PersonId {
+    @covers(other) == (other != person and (old self).covers(other))
+  }
+
+  at = @latest[person]
+  @licenses[at].release(@today)
+  if @licenses[at].state(@today) is :idle { @first_idle = min(@first_idle, at) }
+}
+
+// ## Counting
+
+pub data Tally { owned: Size, assigned: Size, resting: Size, idle: Size }
+
+// Each state is counted for itself, and none is taken to be the remainder.
+pub fn Pool.tally(self) -> Tally {
+  claim result.assigned + result.resting + result.idle == result.owned
+  claim result.owned == if @terms.first <= @today <= @terms.last { @terms.quantity } else { 0 }
+  claim result.assigned == @licenses.count(license => license.state(@today) is :assigned(_))
+  claim if result.owned > 0 {
+    result.resting == @licenses.count(license => license.state(@today) is :resting(_))
+  }
+
+  if not @terms.is_in_force(@today) { return Tally { owned: 0, assigned: 0, resting: 0, idle: 0 } }
+
+  never_used = @terms.quantity - @licenses.size
+  var tally = Tally { owned: @terms.quantity, assigned: 0, resting: 0, idle: never_used }
+  for at, license in @licenses {
+    invariant tally.assigned + tally.resting + tally.idle == never_used + at
+
+    match license.state(@today) {
+      :assigned(_) => tally.assigned += 1
+      :resting(_) => tally.resting += 1
+      :idle => tally.idle += 1
+    }
+  }
+
+  tally
+}
