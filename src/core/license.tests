@@ -1,5 +1,4 @@
-const ann = PersonId(1)
-const bo = PersonId(2)
+import ./samples { ann, bo }
 
 fn held_by_ann(rest_days: RestDays) -> License {
   var license = License(rest_days)

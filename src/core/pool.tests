@@ -1,13 +1,9 @@
-import ./terms { ContractId, ProductId, Quantity }
-
-const ann = PersonId(1)
-const bo = PersonId(2)
-const cy = PersonId(3)
+import ./samples { ann, bo, contract, cy, write }
+import ./terms { Quantity }
 
 // A contract for days 10 to 30 with a waiting period of 3 days, on its first day.
 fn pool_of(quantity: Quantity) -> Pool {
-  products: List<ProductId> = [ProductId(1)]
-  Pool(Terms { id: ContractId(1), products, quantity, first: 10, last: 30, rest_days: 3 }, 10)
+  Pool(contract(1, [write], quantity, first: 10, last: 30, rest_days: 3), 10)
 }
 
 test "a resting license can only go back to the person who released it" {

@@ -1,0 +1,21 @@
+// What the core's tests share.
+import ./terms { ContractId, Day, PersonId, ProductId, Quantity, RestDays, Terms }
+
+pub const ann = PersonId(1)
+pub const bo = PersonId(2)
+pub const cy = PersonId(3)
+
+pub const write = ProductId(1)
+pub const draw = ProductId(2)
+pub const plan = ProductId(3)
+
+pub fn contract(
+  id: Int,
+  products: [ProductId],
+  quantity: Quantity = 1,
+  first: Day = 0,
+  last: Day = 99,
+  rest_days: RestDays = 0,
+) -> Terms {
+  Terms { id: ContractId(id), products: copy products, quantity, first, last, rest_days }
+}
