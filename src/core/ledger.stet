@@ -1,0 +1,145 @@
+// Who uses what, and who holds which license, on one day. This keeps the rules whatever order the
+// licenses are given out in. A contract is named here by its position.
+import ./coverage { is_covered, is_essential }
+import ./pool { Pool }
+import ./terms { Day, PersonId, ProductId, Terms }
+
+// `held` is sorted. It may list contracts that have ended since the person's last change.
+data Person { needs: List<ProductId>, held: List<Size> }
+
+pub type Ledger {
+  pub readonly today: Day,
+  pub readonly contracts: List<Terms>,
+  pub readonly pools: List<Pool>,
+  people: Map<PersonId, Person> = Map(),
+}
+  claim @pools.size == @contracts.size
+  claim every at, pool in @pools { pool.terms == @contracts[at] and pool.today == @today }
+
+  // What a person is said to hold is what the pools have given them.
+  claim every at, pool in @pools {
+    every id: PersonId {
+      pool.covers(id)
+        == (pool.terms.is_in_force(@today)
+          and @people.get(id) is some(person)
+          and person.held.has(at))
+    }
+  }
+
+  claim every _, person in @people {
+    every at in person.held {
+      at < @contracts.size
+        and @contracts[at].first <= @today
+        and is_essential(at, person.held, person.needs, @contracts)
+    }
+  }
+
+// A person covered by a suite holds another license only for a product that they use, and that the
+// suite doesn't include.
+pub proof fn suite_leaves_no_separate_license(
+  ledger: Ledger,
+  id: PersonId,
+  suite: Size,
+  other: Size,
+) {
+  require suite < ledger.pools.size, other < ledger.pools.size, suite != other
+  claim if ledger.pools[suite].covers(id) and ledger.pools[other].covers(id) {
+    any product in ledger.needs(id) {
+      ledger.pools[other].terms.products.has(product)
+        and not ledger.pools[suite].terms.products.has(product)
+    }
+  }
+}
+
+pub fn Ledger.new(take contracts: List<Terms>, today: Day) -> Ledger {
+  claim result.today == today
+
+  pools = contracts.map(terms => Pool(terms, today))
+  Ledger { today, contracts, pools }
+}
+
+pub fn Ledger.advance(edit self, day: Day) {
+  proved require day >= @today
+  claim @today == day and @contracts == old @contracts
+
+  for at in 0..@pools.size { @pools[at].advance(day) }
+  @today = day
+}
+
+// The products that the person uses today.
+pub fn Ledger.needs(self, id: PersonId) -> List<ProductId> {
+  if @people.get(id) is some(person) { copy person.needs } else { [] }
+}
+
+// The contracts whose licenses cover the person today.
+pub fn Ledger.held(self, id: PersonId) -> List<Size> {
+  claim every at in result { at < @pools.size }
+  claim every at, pool in @pools { result.has(at) == pool.covers(id) }
+
+  person = @people.get(id) else return []
+  person.held.filter(at => @contracts[at].is_in_force(@today))
+}
+
+// The products that the person uses today without a license.
+pub fn Ledger.uncovered(self, id: PersonId) -> List<ProductId> {
+  claim every product: ProductId {
+    result.has(product)
+      == (@needs(id).has(product)
+        and not any pool in @pools { pool.covers(id) and pool.terms.products.has(product) })
+  }
+
+  held = @held(id)
+  @needs(id).filter(product => not held.any(at => @contracts[at].products.has(product)))
+}
+
+// Says what the person uses from today, and releases the licenses that they no longer need.
+pub fn Ledger.set_needs(edit self, id: PersonId, take needs: List<ProductId>) {
+  claim @today == old @today and @contracts == old @contracts
+
+  held = @held(id)
+  kept = coverage.without_spares(held, needs, @contracts)
+  release_all_but(edit @pools, id, held, kept)
+  @people[id] = Person { needs, held: kept }
+}
+
+// Gives the person one of a contract's licenses, and releases any that it makes spare.
+pub fn Ledger.grant(edit self, id: PersonId, at: Size) {
+  proved require at < @pools.size, @pools[at].can_assign(id), not @pools[at].covers(id)
+  claim @today == old @today and @contracts == old @contracts
+
+  needs = @needs(id)
+  var held = @held(id)
+  held.push(at)
+  held.sort()
+  kept = coverage.without_spares(held, needs, @contracts)
+  @pools[at].assign(id)
+  release_all_but(edit @pools, id, held, kept)
+  @people[id] = Person { needs, held: kept }
+}
+
+fn release_all_but(edit pools: List<Pool>, id: PersonId, held: [Size], kept: [Size]) {
+  proved require every at in held { at < pools.size }
+  claim is_released(pools, old pools, id, held, kept)
+
+  for done, at in held {
+    invariant is_released(pools, old pools, id, held[..done], kept)
+
+    if not kept.has(at) and pools[at].covers(id) { pools[at].release(id) }
+  }
+}
+
+// Says that the person has given up what's in `held` and not in `kept`, and nobody else anything.
+spec fn is_released(
+  after: [Pool],
+  before: [Pool],
+  id: PersonId,
+  held: [Size],
+  kept: [Size],
+) -> Bool {
+  after.size == before.size and every at, pool in after {
+    pool.terms == before[at].terms and pool.today == before[at].today and every other: PersonId {
+      pool.covers(other)
+        == (before[at].covers(other) and not (other == id and held.has(at) and not kept.has(at)))
+    }
+  }
+}

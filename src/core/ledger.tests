@@ -1,0 +1,34 @@
+import ./samples { ann, contract, draw, write }
+
+test "a suite replaces a separate license, which then rests" {
+  var ledger = Ledger([contract(1, [write], rest_days: 5), contract(2, [write, draw])], 0)
+  ledger.set_needs(ann, [write])
+  ledger.grant(ann, 0)
+
+  ledger.advance(10)
+  ledger.set_needs(ann, [write, draw])
+  expect ledger.uncovered(ann) == [draw]
+  ledger.grant(ann, 1)
+  expect ledger.held(ann) == [1] and ledger.uncovered(ann).is_empty()
+  expect ledger.pools[0].tally().resting == 1
+}
+
+test "a suite is kept until the last of its products is given up" {
+  var ledger = Ledger([contract(1, [write, draw])], 0)
+  ledger.set_needs(ann, [write])
+  ledger.grant(ann, 0)
+
+  ledger.advance(1)
+  ledger.set_needs(ann, [draw])
+  expect ledger.held(ann) == [0]
+  ledger.set_needs(ann, [])
+  expect ledger.held(ann).is_empty() and not ledger.pools[0].covers(ann)
+}
+
+test "a contract that has ended covers nobody" {
+  var ledger = Ledger([contract(1, [write], last: 9)], 0)
+  ledger.set_needs(ann, [write])
+  ledger.grant(ann, 0)
+  ledger.advance(10)
+  expect ledger.uncovered(ann) == [write]
+}
