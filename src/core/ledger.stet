@@ -52,18 +52,39 @@ pub proof fn suite_leaves_no_separate_license(
 }
 
 pub fn Ledger.new(take contracts: List<Terms>, today: Day) -> Ledger {
-  claim result.today == today
+  claim result.today == today and result.contracts == old contracts
+  claim every id: PersonId, product: ProductId { not result.is_short(id, product) }
 
   pools = contracts.map(terms => Pool(terms, today))
   Ledger { today, contracts, pools }
 }
 
-pub fn Ledger.advance(edit self, day: Day) {
+// Says that the person uses the product today, and that no license covers them for it.
+pub spec fn Ledger.is_short(self, id: PersonId, product: ProductId) -> Bool {
+  @people.get(id) is some(person)
+    and person.needs.has(product)
+    and not any pool in @pools { pool.covers(id) and pool.terms.products.has(product) }
+}
+
+// Returns the people who lose a license because its contract has ended.
+pub fn Ledger.advance(edit self, day: Day) -> ignorable List<PersonId> {
   proved require day >= @today
   claim @today == day and @contracts == old @contracts
+  claim every id: PersonId, product: ProductId {
+    result.has(id) or @is_short(id, product) == (old self).is_short(id, product)
+  }
 
+  lapsed =
+    @pools.flat_map(pool => if @today <= pool.terms.last < day { pool.holders() } else { [] })
   for at in 0..@pools.size { @pools[at].advance(day) }
   @today = day
+  prove every at, pool in @pools {
+    every id: PersonId {
+      lapsed.has(id) or pool.covers(id) == (old @pools)[at].covers(id)
+    }
+  }
+
+  lapsed
 }
 
 // The products that the person uses today.
@@ -82,11 +103,7 @@ pub fn Ledger.held(self, id: PersonId) -> List<Size> {
 
 // The products that the person uses today without a license.
 pub fn Ledger.uncovered(self, id: PersonId) -> List<ProductId> {
-  claim every product: ProductId {
-    result.has(product)
-      == (@needs(id).has(product)
-        and not any pool in @pools { pool.covers(id) and pool.terms.products.has(product) })
-  }
+  claim every product: ProductId { result.has(product) == @is_short(id, product) }
 
   held = @held(id)
   @needs(id).filter(product => not held.any(at => @contracts[at].products.has(product)))
@@ -95,6 +112,9 @@ pub fn Ledger.uncovered(self, id: PersonId) -> List<ProductId> {
 // Says what the person uses from today, and releases the licenses that they no longer need.
 pub fn Ledger.set_needs(edit self, id: PersonId, take needs: List<ProductId>) {
   claim @today == old @today and @contracts == old @contracts
+  claim every other: PersonId, product: ProductId {
+    other == id or @is_short(other, product) == (old self).is_short(other, product)
+  }
 
   held = @held(id)
   kept = coverage.without_spares(held, needs, @contracts)
@@ -106,15 +126,39 @@ pub fn Ledger.set_needs(edit self, id: PersonId, take needs: List<ProductId>) {
 pub fn Ledger.grant(edit self, id: PersonId, at: Size) {
   proved require at < @pools.size, @pools[at].can_assign(id), not @pools[at].covers(id)
   claim @today == old @today and @contracts == old @contracts
+  claim every other: PersonId, product: ProductId {
+    other == id or @is_short(other, product) == (old self).is_short(other, product)
+  }
+
+  // They gain the contract's products, and lose none that they use.
+  claim every product: ProductId {
+    @is_short(id, product)
+      == ((old self).is_short(id, product) and not @contracts[at].products.has(product))
+  }
 
   needs = @needs(id)
   var held = @held(id)
+  prove every product: ProductId {
+    @is_short(id, product) == (needs.has(product) and not is_covered(product, held, @contracts))
+  }
+
   held.push(at)
   held.sort()
+  prove every product in needs {
+    is_covered(product, held, @contracts)
+      == (not @is_short(id, product) or @contracts[at].products.has(product))
+  }
+
   kept = coverage.without_spares(held, needs, @contracts)
   @pools[at].assign(id)
   release_all_but(edit @pools, id, held, kept)
   @people[id] = Person { needs, held: kept }
+
+  spec person = @people[id]
+  prove every other, pool in @pools { pool.covers(id) == person.held.has(other) }
+  prove every product in person.needs {
+    @is_short(id, product) == not is_covered(product, person.held, @contracts)
+  }
 }
 
 fn release_all_but(edit pools: List<Pool>, id: PersonId, held: [Size], kept: [Size]) {

@@ -68,6 +68,12 @@ pub fn Pool.covers(self, person: PersonId) -> Bool {
   @license_of(person) is not none
 }
 
+pub fn Pool.holders(self) -> List<PersonId> {
+  claim every person: PersonId { result.has(person) == @covers(person) }
+
+  @latest.keys().filter(person => @covers(person))
+}
+
 pub fn Pool.is_resting_for(self, person: PersonId) -> Bool {
   claim result == any license in @licenses { license.state(@today) == :resting(person) }
 

@@ -1,0 +1,59 @@
+import ./samples { ann, bo, contract, draw, plan, write }
+
+fn change(person: PersonId, needs: [ProductId]) -> Change { Change { person, needs: copy needs } }
+
+fn opened(contracts: [Terms], changes: [Change]) -> Allocator {
+  var allocator = Allocator(contracts, 0)
+  allocator.open_day(0, changes)
+  allocator
+}
+
+fn Allocator.contracts_of(self, person: PersonId) -> List<Int> {
+  @ledger.held(person).map(at => Int(@ledger.contracts[at].id))
+}
+
+test "a suite is for someone who uses several of its products, unless it's all there is" {
+  contracts = [contract(1, [write, draw], 9), contract(2, [write], 9)]
+  expect opened(contracts, [change(ann, [write, draw])]).contracts_of(ann) == [1]
+  expect opened(contracts, [change(ann, [write])]).contracts_of(ann) == [2]
+  expect opened(contracts, [change(ann, [draw])]).contracts_of(ann) == [1]
+}
+
+test "of like contracts, the one that lasts longest is used first, and then the first recorded" {
+  contracts = [contract(3, [write]), contract(2, [write]), contract(1, [write], last: 50)]
+  expect opened(contracts, [change(ann, [write])]).contracts_of(ann) == [2]
+}
+
+test "whoever lacks the most goes first, and then the lowest id" {
+  contracts = [contract(1, [write, draw])]
+  expect opened(contracts, [change(ann, [write]), change(bo, [write, draw])]).short.keys() == [ann]
+  expect opened(contracts, [change(bo, [write]), change(ann, [write])]).short.keys() == [bo]
+}
+
+test "a license isn't taken from someone who still needs it" {
+  var allocator = opened([contract(1, [write, draw])], [change(bo, [write])])
+  allocator.open_day(1, [change(ann, [write, draw])])
+  expect allocator.short.keys() == [ann]
+}
+
+test "a person's own resting license comes before a preferred contract" {
+  contracts = [contract(1, [write, draw], rest_days: 5), contract(2, [write])]
+  var allocator = opened(contracts, [change(ann, [draw])])
+  allocator.open_day(1, [change(ann, [])])
+  allocator.open_day(2, [change(ann, [write])])
+  expect allocator.contracts_of(ann) == [1]
+}
+
+test "a license that a suite frees reaches someone who has had their turn" {
+  contracts = [contract(1, [write, plan]), contract(2, [write, draw])]
+  var allocator = opened(contracts, [change(bo, [write])])
+  allocator.open_day(1, [change(ann, [plan]), change(bo, [write, draw])])
+  expect allocator.contracts_of(ann) == [1] and allocator.contracts_of(bo) == [2]
+}
+
+test "when a contract ends, its people move to another or go short" {
+  contracts = [contract(1, [write], 2, last: 9), contract(2, [write], first: 5)]
+  var allocator = opened(contracts, [change(ann, [write]), change(bo, [write])])
+  allocator.open_day(10, [])
+  expect allocator.contracts_of(ann) == [2] and allocator.short.keys() == [bo]
+}
