@@ -48,6 +48,12 @@ pub fn License.state(self, today: Day) -> State {
   if today <= latest.last + @rest_days { :resting(latest.person) } else { :idle }
 }
 
+// The day from which it's idle, if it's left alone.
+pub fn License.idle_from(self) -> Int {
+  latest = @spells.last() else return terms.start_of_time
+  latest.last + @rest_days + 1
+}
+
 // A resting license may go back to the person who released it.
 pub fn License.assign(edit self, spell: Spell) {
   proved require @state(spell.first) is :idle or @state(spell.first) == :resting(spell.person)

@@ -62,7 +62,7 @@ fn index_offers(contracts: [Terms]) -> Map<ProductId, List<Size>> {
 
 // Moves on to a later day, and gives out that day's licenses.
 pub fn Allocator.open_day(edit self, day: Day, changes: [Change]) {
-  proved require day >= @ledger.today
+  require day >= @ledger.today
   claim @ledger.today == day
 
   // Nobody is left short of a product while a license for it could be theirs.

@@ -54,6 +54,22 @@ fn next_idle(licenses: [License], from: Size, today: Day) -> Size {
       else licenses.size - from)
 }
 
+// The next day on which time alone could change who is or can be covered: when the contract starts
+// or ends, or when a license wakes while none is idle.
+pub fn Pool.next_change(self) -> Int? {
+  claim if result is some(day) { day > @today }
+
+  if @today < @terms.first { return @terms.first }
+  if @today > @terms.last { return none }
+
+  var soonest = @terms.last + 1
+  if @first_idle == @terms.quantity {
+    for license in @licenses { soonest = min(soonest, license.idle_from()) }
+  }
+
+  soonest
+}
+
 // ## One person's license
 
 // The position of the license that covers this person today.

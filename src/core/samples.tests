@@ -1,5 +1,5 @@
 // What the core's tests share.
-import ./terms { ContractId, Day, PersonId, ProductId, Quantity, RestDays, Terms }
+import ./terms { ContractId, Day, PersonId, ProductId, Quantity, RestDays, Terms, Usage }
 
 pub const ann = PersonId(1)
 pub const bo = PersonId(2)
@@ -18,4 +18,8 @@ pub fn contract(
   rest_days: RestDays = 0,
 ) -> Terms {
   Terms { id: ContractId(id), products: copy products, quantity, first, last, rest_days }
+}
+
+pub fn usage(person: PersonId, product: ProductId, first: Day, last: Day) -> Usage {
+  Usage { person, product, first, last }
 }

@@ -4,6 +4,8 @@ import time
 // Days are counted from 1970-01-01. Every range of them includes both its first and its last.
 pub type Day = time.DayNumber
 
+pub const start_of_time: Day = -719_528
+
 // The last day of whatever has no end, which is 9999-12-31.
 pub const end_of_time: Day = 2_932_896
 
@@ -25,3 +27,6 @@ pub data Terms {
 }
 
 pub fn Terms.is_in_force(self, day: Day) -> Bool { @first <= day <= @last }
+
+// A record that a person used a product. Records may overlap.
+pub data Usage { person: PersonId, product: ProductId, first: Day, last: Day } where first <= last

@@ -1,0 +1,116 @@
+// A slow and plain version of README.md's "How licenses are applied", which calls nothing of the
+// code's. It goes through every day from day 0, and keeps a diary of who had each license.
+import random
+import ./terms { ContractId, PersonId, ProductId, Terms, Usage }
+
+pub const last_day = 39
+pub const people = [PersonId(1), PersonId(2), PersonId(3), PersonId(4), PersonId(5)]
+pub const products = [ProductId(1), ProductId(2), ProductId(3), ProductId(4)]
+
+pub data Seat { terms: Terms, number: Int, diary: List<PersonId?> }
+pub data Model { usages: List<Usage>, seats: List<Seat> }
+
+// A small company with too few licenses, so that its records overlap in many ways.
+pub fn random_records(seed: u64) -> (List<Terms>, List<Usage>) {
+  var rng = random.new(seed), contracts = List<Terms>(), usages = List<Usage>()
+  for id in reverse 0..rng.below(8) {
+    var included = List<ProductId>()
+    for _ in 0..=rng.below(3) { included.push_unique(products[rng.below(4)]) }
+    first = rng.below(3) * rng.below(10)
+    last = [first, first + rng.below(20), 30, terms.end_of_time][rng.below(4)]
+    (quantity, rest_days) = (1 + rng.below(3), [0, 0, 1, 3, 8][rng.below(5)])
+    contracts.push(Terms {
+      id: ContractId(id),
+      products: included,
+      quantity,
+      first,
+      last,
+      rest_days,
+    })
+  }
+
+  for _ in 0..rng.below(40) {
+    (person, product, first) = (people[rng.below(5)], products[rng.below(4)], rng.below(32))
+    last = if rng.below(10) == 0 { terms.end_of_time } else { first + rng.below(12) }
+    usages.push(Usage { person, product, first, last })
+  }
+
+  (contracts, usages)
+}
+
+pub fn Model.new(contracts: [Terms], usages: [Usage]) -> Model {
+  var model = Model { usages: copy usages, seats: [] }
+  for terms in contracts.sorted_by(each => (each.products.size, -each.last, Int(each.id))) {
+    for number in 0..terms.quantity { model.seats.push(Seat { terms, number, diary: [] }) }
+  }
+
+  for day in 0..=last_day { model.add_day(day) }
+  model
+}
+
+fn Model.add_day(edit self, day: Int) {
+  for edit seat in @seats {
+    seat.diary.push(if day > 0 and seat.is_owned(day) { seat.diary[day - 1] } else { none })
+  }
+
+  for person in people { @release_spares(person, day) }
+  loop {
+    var has_given = false
+    short = people.filter(person => not @lacks(person, day).is_empty())
+    for person in short.sorted_by(each => -@lacks(each, day).size) {
+      while @best_seat(person, day) is some(at) {
+        @seats[at].diary[day] = person
+        @release_spares(person, day)
+        has_given = true
+      }
+    }
+
+    if not has_given { return }
+  }
+}
+
+fn Model.release_spares(edit self, person: PersonId, day: Int) {
+  for at in reverse 0..@seats.size {
+    if @seats[at].diary[day] != person { continue }
+    lacked = @lacks(person, day)
+    @seats[at].diary[day] = none
+    if @lacks(person, day) != lacked { @seats[at].diary[day] = person }
+  }
+}
+
+fn Model.best_seat(self, person: PersonId, day: Int) -> Int? {
+  lacked = @lacks(person, day)
+  var ranked = List<(Int, Bool, Int)>()
+  for at, seat in @seats {
+    gain = lacked.count(product => seat.terms.products.has(product))
+    resting_for = seat.resting_for(day)
+    is_free = seat.diary[day] is none and (resting_for is none or resting_for == person)
+    if gain > 0 and seat.is_owned(day) and is_free { ranked.push((-gain, resting_for is none, at)) }
+  }
+
+  (try ranked.min()).2
+}
+
+pub fn Model.is_using(self, person: PersonId, product: ProductId, day: Int) -> Bool {
+  @usages.any(
+    each => each.person == person and each.product == product and each.first <= day <= each.last
+  )
+}
+
+pub fn Model.lacks(self, person: PersonId, day: Int) -> List<ProductId> {
+  products.filter(product => {
+    @is_using(person, product, day)
+      and not @seats.any(seat => seat.diary[day] == person and seat.terms.products.has(product))
+  })
+}
+
+pub fn Seat.is_owned(self, day: Int) -> Bool { @terms.first <= day <= @terms.last }
+
+pub fn Seat.resting_for(self, day: Int) -> PersonId? {
+  if @diary[day] is not none { return none }
+  for earlier in reverse max(day - @terms.rest_days, 0)..day {
+    if @diary[earlier] is some(person) { return person }
+  }
+
+  none
+}
