@@ -84,3 +84,23 @@ pub Products is row_ids.Table {
 
 pub fn products() -> sql.Rows<Products> { Products.rows().read_only() }
 pub fn editable_products(_: Buyer) -> sql.Writable<Products, sql.Everyone> { Products.rows() }
+
+pub type Contracts {}
+Contracts is tables.Shared { name = "contract" }
+
+pub Contracts is row_ids.Table {
+  Key = Int
+  fn column() -> row_ids.Column { Contracts.whole().ids_in("id") }
+}
+
+pub fn contracts() -> sql.Rows<Contracts> { Contracts.rows().read_only() }
+pub fn editable_contracts(_: Buyer) -> sql.Writable<Contracts, sql.Everyone> { Contracts.rows() }
+
+pub type ContractProducts {}
+ContractProducts is tables.Shared { name = "contract_product" }
+
+pub fn contract_products() -> sql.Rows<ContractProducts> { ContractProducts.rows().read_only() }
+
+pub fn editable_contract_products(_: Buyer) -> sql.Writable<ContractProducts, sql.Everyone> {
+  ContractProducts.rows()
+}

@@ -31,5 +31,21 @@ pub Migrations is db.Schema {
         insert into account (name, role) values ('admin', 'admin')
         """,
     ),
+    db.step(
+      "create_contract",
+      """
+        create table contract (
+          id bigserial primary key,
+          name text not null,
+          licenses bigint not null check (licenses > 0),
+          first_day date not null,
+          last_day date check (last_day >= first_day),
+          waiting_days bigint not null check (waiting_days >= 0));
+        create table contract_product (
+          contract_id bigint not null references contract on delete cascade,
+          product_id bigint not null references product,
+          primary key (contract_id, product_id))
+        """,
+    ),
   ]
 }

@@ -1,6 +1,7 @@
 // These tests run the real server beside an empty database, on a simulated network and clock.
 import json
 import keys { FakeKeys }
+import tasks
 import server/db { Schema }
 import server/scenarios { TestClient, anonymous, as_user }
 import server/test_db
@@ -66,5 +67,95 @@ test "buyers keep the catalog, and managers only read it" {
     expect max.put("/products/2", `{"name":"Plan"}`).status() == 403
     expect max.get("/products").json_at("items")
       == `[{"id":1,"name":"Draw"},{"id":2,"name":"Write"}]`
+  })
+}
+
+// ## Contracts
+
+// Write is product 1, and Draw is product 2.
+fn add_products() {
+  for name in ["Write", "Draw"] {
+    expect admin().post("/products", json.object().text("name", name).finish()).status() == 201
+  }
+}
+
+const office: Str = `{"name":"Office","product_ids":[2,1],"licenses":1,"first_day":"2027-01-01"}`
+
+test "a buyer records, corrects and deletes a contract, which a manager may only read" {
+  with_server(() => {
+    (bea, max) = (add_account("bea", :buyer), add_account("max", :manager))
+    add_products()
+    added = bea.post("/contracts", office)
+    expect added.status() == 201
+    expect added.body
+      == `{"id":1,"name":"Office","product_ids":[1,2],"licenses":1,`
+        + `"first_day":"2027-01-01","last_day":null,"waiting_days":0}`
+
+    expect max.post("/contracts", office).status() == 403
+    expect max.patch("/contracts/1", `{"licenses":9}`).status() == 403
+    expect max.delete("/contracts/1").status() == 403
+    expect max.get("/contracts").json_at("items.0") == added.body
+
+    changed = bea.patch("/contracts/1", `{"product_ids":[2],"last_day":"2027-01-01"}`)
+    expect changed.json_at("product_ids") == "[2]" and changed.text_at("last_day") == "2027-01-01"
+    expect bea.patch("/contracts/1", `{"last_day":null}`).json_at("last_day") == "null"
+
+    expect bea.delete("/contracts/1").status() == 204
+    expect bea.get("/contracts/1").status() == 404
+  })
+}
+
+test "a contract that makes no sense is refused, and nothing of it is saved" {
+  with_server(() => {
+    add_products()
+    added = admin().post("/contracts", office)
+    for bad in [
+      `{"product_ids":[]}`,
+      `{"product_ids":[1,1]}`,
+      `{"product_ids":[1,3],"licenses":5}`,
+      `{"licenses":0}`,
+      `{"waiting_days":-1}`,
+      `{"first_day":"2027-02-29"}`,
+      `{"last_day":"2026-12-31"}`,
+    ] {
+      expect admin().patch("/contracts/1", bad).status() == 400
+    }
+
+    expect admin().post("/contracts", office.replace("[2,1]", "[3]")).status() == 400
+    expect admin().get("/contracts").json_at("items") == "[{added.body}]"
+  })
+}
+
+test "when buyers change a contract at once, no change is lost" {
+  with_server(() => {
+    add_products()
+    _ = admin().post("/contracts", office)
+    patches = [`{"licenses":7}`, `{"waiting_days":30}`, `{"product_ids":[2]}`]
+    statuses = tasks.map_index(3, i => admin().patch("/contracts/1", patches[i]).status())
+    expect statuses.all(status => status == 200)
+
+    saved = admin().get("/contracts/1")
+    expect saved.int_at("licenses") == 7 and saved.int_at("waiting_days") == 30
+    expect saved.json_at("product_ids") == "[2]"
+  })
+}
+
+test "a retry doesn't buy twice, even if a reply is lost" {
+  with_server(() => {
+    add_products()
+    buyer = admin().with_header("idempotency-key", "k")
+    _ = simulate(only: [:lost_reply], () => buyer.post("/contracts", office))
+    expect buyer.post("/contracts", office).status() == 201
+    expect buyer.get("/contracts").int_at("items.size") == 1
+  })
+}
+
+test "a contract may have the calendar's first and last dates" {
+  with_server(() => {
+    add_products()
+    _ = admin().post("/contracts", office)
+    saved = admin().patch("/contracts/1", `{"first_day":"0001-01-01","last_day":"9999-12-31"}`)
+    expect saved.text_at("first_day") == "0001-01-01" and saved.text_at("last_day") == "9999-12-31"
+    expect admin().patch("/contracts/1", `{"first_day":"0000-01-01"}`).status() == 400
   })
 }
