@@ -57,6 +57,17 @@ pub Buyer is verbs.Caller<Text> {
   }
 }
 
+pub check Manager { pub readonly account_id: Int, is_admin: Bool }
+
+pub Manager is verbs.Caller<Text> {
+  checks = ["manager"]
+  fn admit(take by: SignedIn<Text>, _given: (), edit _tx: verbs.NoDatabase) -> Manager {
+    refuse_unless(by, :manager)
+    account_id = by.id.to_int() else panic("sign_in names a caller by their account's id")
+    Manager { account_id, is_admin: by.role == Int(Role.admin) }
+  }
+}
+
 // ## Tables
 // They belong to one company, so whoever is signed in may read any but the accounts.
 
@@ -103,4 +114,30 @@ pub fn contract_products() -> sql.Rows<ContractProducts> { ContractProducts.rows
 
 pub fn editable_contract_products(_: Buyer) -> sql.Writable<ContractProducts, sql.Everyone> {
   ContractProducts.rows()
+}
+
+pub type People {}
+People is tables.Shared { name = "person" }
+
+pub People is row_ids.Table {
+  Key = Int
+  fn column() -> row_ids.Column { People.whole().ids_in("id") }
+}
+
+pub fn people() -> sql.Rows<People> { People.rows().read_only() }
+pub fn editable_people(_: Manager) -> sql.Writable<People, sql.Everyone> { People.rows() }
+
+pub type Assignments {}
+
+Assignments is tables.Shared {
+  name = "assignment"
+  fixed = ["recorded_by"]
+}
+
+pub fn assignments() -> sql.Rows<Assignments> { Assignments.rows().read_only() }
+
+// A manager changes only what they recorded, and an admin anything.
+pub fn editable_assignments(manager: Manager) -> sql.Writable<Assignments, sql.Everyone> {
+  if manager.is_admin { return Assignments.rows() }
+  Assignments.rows().restrict_to("recorded_by = {manager.account_id}")
 }

@@ -47,5 +47,29 @@ pub Migrations is db.Schema {
           primary key (contract_id, product_id))
         """,
     ),
+    db.step(
+      "create_person",
+      """
+        create table person (
+          id bigserial primary key,
+          name text not null,
+          staff_number text not null,
+          number_key text not null unique)
+        """,
+    ),
+    db.step(
+      "create_assignment",
+      """
+        create table assignment (
+          id bigserial primary key,
+          person_id bigint not null references person,
+          product_id bigint not null references product,
+          first_day date not null,
+          last_day date check (last_day >= first_day),
+          recorded_by bigint not null references account);
+        create index assignment_by_person on assignment (person_id, id);
+        create index assignment_by_product on assignment (product_id, id)
+        """,
+    ),
   ]
 }

@@ -10,14 +10,18 @@ import server/db { Db }
 import server/http
 import ./access { Role }
 import ./accounts
+import ./assignments
 import ./contracts
 import ./database
+import ./people
 import ./products
 
 fn add_routes(edit router: http.Router<Text>) {
   accounts.add_routes(edit router)
   products.add_routes(edit router)
   contracts.add_routes(edit router)
+  people.add_routes(edit router)
+  assignments.add_routes(edit router)
   router.health("/healthz", () => true)
 }
 

@@ -3,7 +3,7 @@ import json
 import keys { FakeKeys }
 import tasks
 import server/db { Schema }
-import server/scenarios { TestClient, anonymous, as_user }
+import server/scenarios { Reply, TestClient, anonymous, as_user }
 import server/test_db
 
 with scenarios
@@ -157,5 +157,79 @@ test "a contract may have the calendar's first and last dates" {
     saved = admin().patch("/contracts/1", `{"first_day":"0001-01-01","last_day":"9999-12-31"}`)
     expect saved.text_at("first_day") == "0001-01-01" and saved.text_at("last_day") == "9999-12-31"
     expect admin().patch("/contracts/1", `{"first_day":"0000-01-01"}`).status() == 400
+  })
+}
+
+// ## People and assignments
+
+fn add_person(client: TestClient, name: Str, staff_number: Str) -> Reply {
+  client.post(
+    "/people",
+    json.object().text("name", name).text("staff_number", staff_number).finish(),
+  )
+}
+
+fn assign(client: TestClient, person: Int, product: Int, first: Str, last: Str? = none) -> Reply {
+  var body =
+    json.object().int("person_id", person).int("product_id", product).text("first_day", first)
+  if last is some(day) { body = body.text("last_day", day) }
+  client.post("/assignments", body.finish())
+}
+
+test "when two managers add one person at once, the person is only added once" {
+  with_server(() => {
+    (managers, numbers) =
+      ([add_account("max", :manager), add_account("mia", :manager)], ["e1", "E1"])
+    statuses = tasks.map_index(2, i => add_person(managers[i], "Ann", numbers[i]).status())
+    expect statuses.has(201) and statuses.has(409)
+
+    id = add_person(managers[0], "Ann", "e2").int_at("id")
+    expect managers[1].put("/people/{id}", `{"name":"Bo","staff_number":"e1"}`).status() == 409
+    expect managers[1].put("/people/{id}", `{"name":"Bo","staff_number":"e3"}`).status() == 200
+    expect managers[0].get("/people?staff_number=E3").text_at("items.0.name") == "Bo"
+    expect add_person(add_account("bea", :buyer), "Cy", "e4").status() == 403
+  })
+}
+
+test "an assignment is changed only by the manager who recorded it, or by an admin" {
+  with_server(() => {
+    (max, mia) = (add_account("max", :manager), add_account("mia", :manager))
+    bea = add_account("bea", :buyer)
+    add_products()
+    _ = add_person(max, "Ann", "e1")
+    added = assign(max, 1, 2, "2027-01-04")
+    expect added.body
+      == `{"id":1,"person_id":1,"product_id":2,"first_day":"2027-01-04","last_day":null,"recorded_by":2}`
+
+    expect assign(bea, 1, 2, "2027-01-04").status() == 403
+    for other in [mia, bea] {
+      expect other.patch("/assignments/1", `{"last_day":"2027-01-05"}`).status() == 403
+      expect other.delete("/assignments/1").status() == 403
+      expect other.get("/assignments/1").body == added.body
+    }
+
+    expect max.patch("/assignments/1", `{"recorded_by":3}`).status() == 400
+    expect max.patch("/assignments/1", `{"last_day":"2027-01-05"}`).text_at("last_day")
+      == "2027-01-05"
+    expect admin().patch("/assignments/1", `{"product_id":1}`).int_at("recorded_by") == 2
+    expect max.delete("/assignments/1").status() == 204
+    expect max.delete("/assignments/1").status() == 404
+  })
+}
+
+test "an assignment needs a known person and product, and dates in order" {
+  with_server(() => {
+    add_products()
+    _ = add_person(admin(), "Ann", "e1")
+    expect assign(admin(), 2, 1, "2027-01-04").text_at("field") == "person_id"
+    expect assign(admin(), 1, 3, "2027-01-04").text_at("field") == "product_id"
+    expect assign(admin(), 1, 1, "2027-01-04", "2027-01-03").status() == 400
+    expect assign(admin(), 1, 1, "2027-01-04", "2027-01-04").status() == 201
+    expect admin().patch("/assignments/1", `{"first_day":"2027-01-05"}`).status() == 400
+    expect admin().patch("/assignments/1", `{"person_id":2}`).status() == 400
+
+    expect admin().get("/assignments?person_id=1&product_id=1").int_at("items.size") == 1
+    expect admin().get("/assignments?product_id=2").int_at("items.size") == 0
+    expect admin().get("/assignments?person_id=2").int_at("items.size") == 0
   })
 }
