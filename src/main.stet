@@ -15,6 +15,7 @@ import ./contracts
 import ./database
 import ./people
 import ./products
+import ./reports
 
 fn add_routes(edit router: http.Router<Text>) {
   accounts.add_routes(edit router)
@@ -22,6 +23,7 @@ fn add_routes(edit router: http.Router<Text>) {
   contracts.add_routes(edit router)
   people.add_routes(edit router)
   assignments.add_routes(edit router)
+  reports.add_routes(edit router)
   router.health("/healthz", () => true)
 }
 

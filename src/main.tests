@@ -233,3 +233,60 @@ test "an assignment needs a known person and product, and dates in order" {
     expect admin().get("/assignments?person_id=2").int_at("items.size") == 0
   })
 }
+
+// ## Reports
+
+const january: Str = "first_day=2027-01-01&last_day=2027-01-31"
+
+// Ann has the only suite until January 10. It then rests for three days, so Bo is short of Draw on
+// the 12th and 13th. Cy has one of three licenses for Write, and is short once they end on the
+// 30th.
+fn set_up_company() {
+  add_products()
+  for name in ["Ann", "Bo", "Cy"] { _ = add_person(admin(), name, name) }
+  _ = admin().post("/contracts", office.replace("}", `,"waiting_days":3}`))
+  _ = admin().post(
+    "/contracts",
+    `{"name":"Write","product_ids":[1],"licenses":3,"first_day":"2026-01-31","last_day":"2027-01-30"}`,
+  )
+  for product in [1, 2] { _ = assign(admin(), 1, product, "2027-01-01", "2027-01-10") }
+  _ = assign(admin(), 2, 2, "2027-01-12")
+  _ = assign(admin(), 3, 1, "2026-06-01")
+}
+
+test "a waiting period and a contract's end each cause a shortage" {
+  with_server(() => {
+    set_up_company()
+    expect add_account("max", :manager).get("/reports/shortages?{january}").json_at("shortages")
+      == `[{"day":"2027-01-12","product_id":2,"demand":1,"short":1},`
+        + `{"day":"2027-01-13","product_id":2,"demand":1,"short":1},`
+        + `{"day":"2027-01-31","product_id":1,"demand":1,"short":1}]`
+
+    // The suite is resting because of a day that's outside this period.
+    one_day = admin().get("/reports/shortages?first_day=2027-01-12&last_day=2027-01-12")
+    expect one_day.int_at("shortages.size") == 1
+  })
+}
+
+test "a corrected record changes the report" {
+  with_server(() => {
+    set_up_company()
+    _ = admin().patch("/contracts/1", `{"waiting_days":1}`)
+    _ = admin().patch("/assignments/4", `{"last_day":"2027-01-30"}`)
+    expect admin().get("/reports/shortages?{january}").body == `{"shortages":[]}`
+  })
+}
+
+test "a report needs a period that's in order and not too long" {
+  with_server(() => {
+    for (query, status) in [
+      ("first_day=2028-01-01&last_day=2028-12-31", 200),
+      ("first_day=2028-01-01&last_day=2029-01-01", 400),
+      ("first_day=2028-01-02&last_day=2028-01-01", 400),
+      ("first_day=2028-01-01", 400),
+      ("first_day=9999-12-31&last_day=9999-12-31", 200),
+    ] {
+      expect admin().get("/reports/shortages?{query}").status() == status
+    }
+  })
+}

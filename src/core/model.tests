@@ -104,6 +104,14 @@ pub fn Model.lacks(self, person: PersonId, day: Int) -> List<ProductId> {
   })
 }
 
+pub fn Model.demand(self, product: ProductId, day: Int) -> Int {
+  people.count(person => @is_using(person, product, day))
+}
+
+pub fn Model.short(self, product: ProductId, day: Int) -> Int {
+  people.count(person => @lacks(person, day).has(product))
+}
+
 pub fn Seat.is_owned(self, day: Int) -> Bool { @terms.first <= day <= @terms.last }
 
 pub fn Seat.resting_for(self, day: Int) -> PersonId? {

@@ -43,6 +43,16 @@ pub fn Replay.run_to(edit self, last: Day) {
   }
 }
 
+// How many people lack a license today, for each product that any do.
+pub fn Replay.short_by_product(self) -> Map<ProductId, Int> {
+  var counts = Map<ProductId, Int>()
+  for _, missing in @allocator.short {
+    for product in missing { counts.increment(product) }
+  }
+
+  counts
+}
+
 // Each person gets one change, after all of the day's events. So someone who goes straight from one
 // record to the next keeps their license.
 fn Replay.take_changes(edit self, day: Day) -> List<Change> {

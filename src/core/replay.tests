@@ -44,8 +44,7 @@ fn expect_same(replay: Replay, plain: Model, day: Day) {
   }
 
   for product in model.products {
-    users = model.people.count(person => plain.is_using(person, product, day))
-    expect (replay.demand.get(product) else 0) == users
+    expect (replay.demand.get(product) else 0) == plain.demand(product, day)
   }
 }
 

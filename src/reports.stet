@@ -1,0 +1,81 @@
+// The routes for reports. Each reads the records as they were at one moment, and replays them.
+import error
+import json { Json }
+import time { Date }
+import server/db
+import server/http { SignedIn }
+import server/verbs { Verbs }
+import ./access
+import ./assignments
+import ./contracts { Contract }
+import ./core/figures { Period, Records, Shortage }
+import ./core/terms { ContractId, Day, PersonId, ProductId, Terms, Usage }
+
+pub fn add_routes(edit router: http.Router<Text>) {
+  // Reading a large company's whole history takes more than a request's usual share.
+  router.with(http.Options { time_limit: 2m, cpu: 30s, memory: 1 << 30 }, group => {
+    group.read("GET /reports/shortages", show_shortages)
+  })
+}
+
+// ## Inputs
+
+data Dates is http.Query { first_day: Date, last_day: Date }
+
+// A report with a row for each day and product is kept to a year, to limit the size of its reply.
+const days_in_a_year = 366
+
+fn Dates.period(self, max_days: Int) -> Period {
+  (first, last) = (@first_day.day_number(), @last_day.day_number())
+  if last < first { fail error.bad_request("last_day can't be before first_day") }
+  if last - first >= max_days {
+    fail error.bad_request("this report covers at most {max_days} days")
+  }
+
+  Period { first, last }
+}
+
+// Leaves out the assignments that begin after `last`, which can't affect the days up to it.
+fn read_records(edit tx: db.Tx, last: Day) -> Records {
+  used = tx.all<assignments.Details>("""
+    select person_id, product_id, first_day, last_day from {access.assignments()}
+    where first_day <= {Date.from_day_number(last)}
+    """)
+  bought = tx.all<Contract>("select * from {contracts.rows()}")
+  Records { contracts: bought.map(terms_of), usages: used.map(usage_of) }
+}
+
+fn terms_of(contract: Contract) -> Terms {
+  details = contract.details.value
+  Terms {
+    id: ContractId(contract.id.value),
+    products: details.product_ids.map(id => ProductId(id)),
+    quantity: details.licenses,
+    first: details.first_day.day_number(),
+    last: last_of(details.last_day),
+    rest_days: details.waiting_days,
+  }
+}
+
+fn usage_of(details: assignments.Details) -> Usage {
+  Usage {
+    person: PersonId(details.person_id),
+    product: ProductId(details.product_id),
+    first: details.first_day.day_number(),
+    last: last_of(details.last_day),
+  }
+}
+
+fn last_of(last_day: Date?) -> Day {
+  if last_day is some(date) { date.day_number() } else { terms.end_of_time }
+}
+
+// ## Reports
+
+data Shortages is Json { shortages: List<Shortage> }
+
+fn show_shortages(_: SignedIn<Text>, request: http.Request, dates: Dates) -> Shortages {
+  period = dates.period(days_in_a_year)
+  records = db.snapshot(tx => read_records(edit tx, period.last))
+  Shortages { shortages: request.compute(() => figures.shortages(records, period)) }
+}
