@@ -290,3 +290,22 @@ test "a report needs a period that's in order and not too long" {
     }
   })
 }
+
+test "the summary has each product's peaks, and what sat idle in each contract" {
+  with_server(() => {
+    set_up_company()
+    summary = admin().get("/reports/summary?{january}")
+    expect summary.json_at("products.0")
+      == `{"product_id":1,"name":"Write","peak_demand":{"count":2,"day":"2027-01-01"},`
+        + `"peak_shortage":{"count":1,"day":"2027-01-31"},"short_days":1,"short_person_days":1}`
+    expect summary.json_at("contracts.1")
+      == `{"contract_id":2,"name":"Write","owned":3,"peak_in_use":{"count":1,"day":"2027-01-01"},`
+        + `"surplus":2,"days_in_force":30,`
+        + `"assigned_license_days":30,"resting_license_days":0,"idle_license_days":60}`
+    expect summary.int_at("contracts.0.resting_license_days") == 3
+
+    earlier = admin().get("/reports/summary?first_day=2017-01-01&last_day=2026-12-31")
+    expect earlier.json_at("products.1.peak_demand") == `{"count":0,"day":null}`
+    expect earlier.int_at("contracts.size") == 1
+  })
+}

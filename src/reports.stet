@@ -1,6 +1,8 @@
 // The routes for reports. Each reads the records as they were at one moment, and replays them.
 import error
+import format { Flat }
 import json { Json }
+import sql { Row }
 import time { Date }
 import server/db
 import server/http { SignedIn }
@@ -8,13 +10,14 @@ import server/verbs { Verbs }
 import ./access
 import ./assignments
 import ./contracts { Contract }
-import ./core/figures { Period, Records, Shortage }
+import ./core/figures { ContractFigures, Period, ProductFigures, Records, Shortage }
 import ./core/terms { ContractId, Day, PersonId, ProductId, Terms, Usage }
 
 pub fn add_routes(edit router: http.Router<Text>) {
   // Reading a large company's whole history takes more than a request's usual share.
   router.with(http.Options { time_limit: 2m, cpu: 30s, memory: 1 << 30 }, group => {
     group.read("GET /reports/shortages", show_shortages)
+    group.read("GET /reports/summary", show_summary)
   })
 }
 
@@ -24,6 +27,7 @@ data Dates is http.Query { first_day: Date, last_day: Date }
 
 // A report with a row for each day and product is kept to a year, to limit the size of its reply.
 const days_in_a_year = 366
+const days_in_ten_years = 3653
 
 fn Dates.period(self, max_days: Int) -> Period {
   (first, last) = (@first_day.day_number(), @last_day.day_number())
@@ -78,4 +82,34 @@ fn show_shortages(_: SignedIn<Text>, request: http.Request, dates: Dates) -> Sho
   period = dates.period(days_in_a_year)
   records = db.snapshot(tx => read_records(edit tx, period.last))
   Shortages { shortages: request.compute(() => figures.shortages(records, period)) }
+}
+
+data Named is Row { id: Int, name: Text }
+data ProductLine is Json { product_id: Int, name: Text, figures: Flat<ProductFigures> }
+data ContractLine is Json { contract_id: Int, name: Text, figures: Flat<ContractFigures> }
+data Summary is Json { products: List<ProductLine>, contracts: List<ContractLine> }
+
+fn show_summary(_: SignedIn<Text>, request: http.Request, dates: Dates) -> Summary {
+  period = dates.period(days_in_ten_years)
+  (records, product_names, contract_names) = db.snapshot(
+    tx => (
+      read_records(edit tx, period.last),
+      tx.all<Named>("select id, name from {access.products()} order by id"),
+      tx.all<Named>("select id, name from {access.contracts()} order by id"),
+    )
+  )
+  found = request.compute(() => figures.summary(records, period))
+
+  Summary {
+    products: product_names.map(product => ProductLine {
+      product_id: product.id,
+      name: product.name,
+      figures: Flat(found.products.get(ProductId(product.id)) else ProductFigures {}),
+    }),
+    contracts: contract_names.filter_map(contract => ContractLine {
+      contract_id: contract.id,
+      name: contract.name,
+      figures: Flat(try found.contracts.get(ContractId(contract.id))),
+    }),
+  }
 }

@@ -1,8 +1,9 @@
 // The figures in the reports, read from a replay of the records.
 import json { Json }
 import time { Date }
+import ./pool { Tally }
 import ./replay { Replay }
-import ./terms { Day, ProductId, Terms, Usage }
+import ./terms { ContractId, Day, ProductId, Terms, Usage }
 
 pub data Records { contracts: List<Terms>, usages: List<Usage> }
 pub data Period { first: Day, last: Day } where first <= last
@@ -39,4 +40,78 @@ pub fn shortages(records: Records, period: Period) -> List<Shortage> {
   })
 
   found
+}
+
+// ## The summary
+
+// The most that there were on any day, and the first such day. It has no day while it's 0.
+pub data Peak { count: Int = 0, day: Date? = none }
+pub Peak is Json { writes_null = true }
+
+fn Peak.note(edit self, day: Date, count: Int) {
+  if count > @count { self = Peak { count, day } }
+}
+
+pub data ProductFigures {
+  peak_demand: Peak = Peak {},
+  peak_shortage: Peak = Peak {},
+  short_days: Int = 0,
+  short_person_days: Int = 0,
+}
+
+pub ProductFigures is Json
+
+// A resting license can't be given to anyone else, so it counts as in use. `surplus` is how many
+// were still idle on the busiest day. The totals only count the days that the contract is in force.
+pub data ContractFigures {
+  owned: Int,
+  peak_in_use: Peak = Peak {},
+  surplus: Int,
+  days_in_force: Int = 0,
+  assigned_license_days: Int = 0,
+  resting_license_days: Int = 0,
+  idle_license_days: Int = 0,
+}
+
+pub ContractFigures is Json
+
+fn ContractFigures.note(edit self, day: Date, tally: Tally) {
+  @peak_in_use.note(day, tally.assigned + tally.resting)
+  @surplus = min(@surplus, tally.idle)
+  @days_in_force += 1
+  @assigned_license_days += tally.assigned
+  @resting_license_days += tally.resting
+  @idle_license_days += tally.idle
+}
+
+// This leaves out products that were never used, and contracts that aren't in force in the period.
+pub data Summary {
+  products: Map<ProductId, ProductFigures> = Map(),
+  contracts: Map<ContractId, ContractFigures> = Map(),
+}
+
+pub fn summary(records: Records, period: Period) -> Summary {
+  var found = Summary {}
+  records.each_day(period, (day, replay) => found.note(day, replay))
+  found
+}
+
+fn Summary.note(edit self, day: Date, replay: Replay) {
+  for product, demand in replay.demand {
+    @products.get_or_insert(product, ProductFigures {}).peak_demand.note(day, demand)
+  }
+
+  for product, short in replay.short_by_product() {
+    edit figures = @products[product]
+    figures.peak_shortage.note(day, short)
+    figures.short_days += 1
+    figures.short_person_days += short
+  }
+
+  for pool in replay.allocator.ledger.pools {
+    tally = pool.tally()
+    if tally.owned == 0 { continue }
+    unused = ContractFigures { owned: tally.owned, surplus: tally.owned }
+    @contracts.get_or_insert(pool.terms.id, unused).note(day, tally)
+  }
 }

@@ -22,3 +22,49 @@ test "the shortages are the plain model's" (seed: u64) {
 
   expect shortages(records, period) == expected
 }
+
+fn daily(count_on: fn(Int) -> Int) -> List<Int> {
+  List.filled_by(period.last - period.first + 1, at => count_on(period.first + at))
+}
+
+fn peak_of(counts: [Int]) -> Peak {
+  count = counts.max() else panic("a period has a day")
+  at = counts.find(count) else panic("the most is one of them")
+  if count == 0 { Peak {} } else { Peak { count, day: Date.from_day_number(period.first + at) } }
+}
+
+test "the summary of each product is the plain model's" (seed: u64) {
+  (records, plain) = random_case(seed)
+  found = summary(records, period)
+  for product in model.products {
+    short = daily(day => plain.short(product, day))
+    expect (found.products.get(product) else ProductFigures {}) == ProductFigures {
+      peak_demand: peak_of(daily(day => plain.demand(product, day))),
+      peak_shortage: peak_of(short),
+      short_days: short.count(people => people > 0),
+      short_person_days: short.sum(),
+    }
+  }
+}
+
+test "the summary of each contract is the plain model's" (seed: u64) {
+  (records, plain) = random_case(seed)
+  found = summary(records, period)
+  for terms in records.contracts {
+    days_in_force = daily(day => Int(terms.first <= day <= terms.last)).sum()
+    expect found.contracts.has(terms.id) == (days_in_force > 0)
+    figures = found.contracts.get(terms.id) else continue
+
+    peak_in_use =
+      peak_of(daily(day => plain.counts(terms.id, day).0 + plain.counts(terms.id, day).1))
+    expect figures == ContractFigures {
+      owned: terms.quantity,
+      peak_in_use,
+      surplus: terms.quantity - peak_in_use.count,
+      days_in_force,
+      assigned_license_days: daily(day => plain.counts(terms.id, day).0).sum(),
+      resting_license_days: daily(day => plain.counts(terms.id, day).1).sum(),
+      idle_license_days: daily(day => plain.counts(terms.id, day).2).sum(),
+    }
+  }
+}

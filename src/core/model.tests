@@ -112,6 +112,16 @@ pub fn Model.short(self, product: ProductId, day: Int) -> Int {
   people.count(person => @lacks(person, day).has(product))
 }
 
+// How many of a contract's licenses are assigned, resting and idle.
+pub fn Model.counts(self, contract: ContractId, day: Int) -> (Int, Int, Int) {
+  owned = @seats.filter(seat => seat.terms.id == contract and seat.is_owned(day))
+  (
+    owned.count(seat => seat.diary[day] is not none),
+    owned.count(seat => seat.resting_for(day) is not none),
+    owned.count(seat => seat.diary[day] is none and seat.resting_for(day) is none),
+  )
+}
+
 pub fn Seat.is_owned(self, day: Int) -> Bool { @terms.first <= day <= @terms.last }
 
 pub fn Seat.resting_for(self, day: Int) -> PersonId? {
