@@ -309,3 +309,26 @@ test "the summary has each product's peaks, and what sat idle in each contract" 
     expect earlier.int_at("contracts.size") == 1
   })
 }
+
+test "a contract's report has each day's licenses, and who held them" {
+  with_server(() => {
+    set_up_company()
+    history = admin().get("/reports/contracts/1?{january}")
+    expect history.json_at("days.12")
+      == `{"day":"2027-01-13","owned":1,"assigned":0,"resting":1,"idle":0}`
+    expect history.json_at("holdings")
+      == `[{"license":1,"person_id":1,"first_day":"2027-01-01","last_day":"2027-01-10"},`
+        + `{"license":1,"person_id":2,"first_day":"2027-01-14","last_day":"2027-01-31"}]`
+    expect admin().get("/reports/contracts/3?{january}").status() == 404
+  })
+}
+
+test "a day's report says who had which license, and who went short" {
+  with_server(() => {
+    set_up_company()
+    expect admin().get("/reports/days/2027-01-12").json_at("people")
+      == `[{"person_id":2,"product_ids":[2],"licenses":[],"short_of":[2]},`
+        + `{"person_id":3,"product_ids":[1],"licenses":[{"contract_id":2,"license":1}],"short_of":[]}]`
+    expect admin().get("/reports/days/2027-02-30").status() == 404
+  })
+}

@@ -10,7 +10,9 @@ import server/verbs { Verbs }
 import ./access
 import ./assignments
 import ./contracts { Contract }
-import ./core/figures { ContractFigures, Period, ProductFigures, Records, Shortage }
+import ./core/figures {
+  ContractFigures, ContractHistory, Period, PersonDay, ProductFigures, Records, Shortage,
+}
 import ./core/terms { ContractId, Day, PersonId, ProductId, Terms, Usage }
 
 pub fn add_routes(edit router: http.Router<Text>) {
@@ -18,6 +20,8 @@ pub fn add_routes(edit router: http.Router<Text>) {
   router.with(http.Options { time_limit: 2m, cpu: 30s, memory: 1 << 30 }, group => {
     group.read("GET /reports/shortages", show_shortages)
     group.read("GET /reports/summary", show_summary)
+    group.read("GET /reports/contracts/:id", show_contract)
+    group.read("GET /reports/days/:day", show_day)
   })
 }
 
@@ -112,4 +116,22 @@ fn show_summary(_: SignedIn<Text>, request: http.Request, dates: Dates) -> Summa
       figures: Flat(try found.contracts.get(ContractId(contract.id))),
     }),
   }
+}
+
+fn show_contract(
+  _: SignedIn<Text>,
+  request: http.Request,
+  id: Int,
+  dates: Dates,
+) -> ContractHistory {
+  period = dates.period(days_in_ten_years)
+  records = db.snapshot(tx => read_records(edit tx, period.last))
+  error.found(request.compute(() => figures.contract_history(records, ContractId(id), period)))
+}
+
+data People is Json { people: List<PersonDay> }
+
+fn show_day(_: SignedIn<Text>, request: http.Request, day: Date) -> People {
+  records = db.snapshot(tx => read_records(edit tx, day.day_number()))
+  People { people: request.compute(() => figures.people_on(records, day.day_number())) }
 }

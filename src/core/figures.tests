@@ -68,3 +68,42 @@ test "the summary of each contract is the plain model's" (seed: u64) {
     }
   }
 }
+
+test "each contract's days and holdings are the plain model's" (seed: u64) {
+  (records, plain) = random_case(seed)
+  for terms in records.contracts {
+    history = contract_history(records, terms.id, period) else panic("that contract exists")
+    expect history.days.size == period.last - period.first + 1
+    for at, ContractDay { day, tally } in history.days {
+      Tally { owned, assigned, resting, idle } = tally.value
+      expect day.day_number() == period.first + at
+      expect (assigned, resting, idle) == plain.counts(terms.id, period.first + at)
+      expect owned == assigned + resting + idle
+    }
+
+    for seat in plain.seats.filter(each => each.terms.id == terms.id) {
+      for day in 0..=model.last_day {
+        holders = history.holdings
+          .filter(each => each.license == seat.number + 1)
+          .filter(each => each.first_day.day_number() <= day <= each.last_day.day_number())
+        expected = if period.first <= day <= period.last { seat.diary[day] } else { none }
+        expect holders.size <= 1 and holders.first()?.person_id == expected
+      }
+    }
+  }
+}
+
+test "each person's day is the plain model's" (seed: u64, offset: u8) {
+  (records, plain) = random_case(seed)
+  day = Int(offset) % (model.last_day + 1)
+  expected = model.people.map(person_id => PersonDay {
+    person_id,
+    product_ids: model.products.filter(product => plain.is_using(person_id, product, day)),
+    licenses: plain.seats
+      .filter(seat => seat.diary[day] == person_id)
+      .map(seat => HeldLicense { contract_id: seat.terms.id, license: seat.number + 1 }),
+    short_of: plain.lacks(person_id, day),
+  })
+
+  expect people_on(records, day) == expected.filter(person => not person.product_ids.is_empty())
+}

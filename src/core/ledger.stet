@@ -87,6 +87,11 @@ pub fn Ledger.advance(edit self, day: Day) -> ignorable List<PersonId> {
   lapsed
 }
 
+// The people who use any product today.
+pub fn Ledger.users(self) -> List<PersonId> {
+  @people.filter_map((id, person) => if person.needs.is_empty() { none } else { id })
+}
+
 // The products that the person uses today.
 pub fn Ledger.needs(self, id: PersonId) -> List<ProductId> {
   if @people.get(id) is some(person) { copy person.needs } else { [] }

@@ -1,4 +1,5 @@
 // The licenses of one contract, as they stand on one day.
+import json { Json }
 import ./license { License, Spell }
 import ./terms { Day, PersonId, Terms }
 
@@ -133,6 +134,7 @@ pub fn Pool.release(edit self, person: PersonId) {
 // ## Counting
 
 pub data Tally { owned: Size, assigned: Size, resting: Size, idle: Size }
+pub Tally is Json
 
 // Each state is counted for itself, and none is taken to be the remainder.
 pub fn Pool.tally(self) -> Tally {
