@@ -1,0 +1,93 @@
+#!/usr/bin/env python3
+"""Runs each report of the built server on ten years of a large company's records, over the longest
+period that it allows, and checks the answers against each other and against plain SQL."""
+import json
+import os
+import subprocess
+import time
+import urllib.request
+
+PEOPLE = int(os.environ.get("PEOPLE", 5_000))
+TOKEN = "a token for the large company test"
+
+# Each person has 20 assignments among 50 products. Each product has a contract for each year, and
+# every fifth one is also sold in a suite with the next two. Some years have too few licenses.
+RECORDS = f"""
+select setseed(0.5);
+insert into product (name, name_key) select n, n from generate_series(1, 50) n;
+insert into person (name, staff_number, number_key) select n, n, n from generate_series(1, {PEOPLE}) n;
+insert into contract (id, name, licenses, first_day, last_day, waiting_days)
+  select n + 1, n, {PEOPLE} * (0.01 + random() * 0.05), date '2018-01-01' + n / 60 * 365 + n % 60,
+    date '2018-01-01' + n / 60 * 365 + n % 60 + 364, n % 4 * 30
+  from generate_series(0, 599) n;
+insert into contract_product
+  select n + 1, n % 60 + 1 from generate_series(0, 599) n where n % 60 < 50
+  union all
+  select n + 1, (n % 60 - 50) * 5 + k from generate_series(0, 599) n, generate_series(1, 3) k
+  where n % 60 >= 50;
+insert into assignment (person_id, product_id, first_day, last_day, recorded_by)
+  select person, 1 + floor(random() * 50), day, day + floor(random() * 900)::int, 1
+  from (select n % {PEOPLE} + 1 as person, date '2018-01-01' + floor(random() * 3650)::int as day
+    from generate_series(1, {PEOPLE} * 20) n) as drawn;
+analyze assignment;
+"""
+
+
+def sql(statements):
+    command = ["psql", "-XAtq", "-v", "ON_ERROR_STOP=1", os.environ["DATABASE_URL"]]
+    return subprocess.run(command, input=statements, text=True, check=True, stdout=subprocess.PIPE).stdout
+
+
+def get(path):
+    request = urllib.request.Request(os.environ["URL"] + path, headers={"Authorization": f"Bearer {TOKEN}"})
+    began = time.monotonic()
+    with urllib.request.urlopen(request, timeout=150) as reply:
+        body = reply.read()
+    print(f"{time.monotonic() - began:5.1f} s {len(body):9} bytes  {path}", flush=True)
+    return json.loads(body)
+
+
+def wait_until_up():
+    for _ in range(600):
+        try:
+            return get("/products")
+        except OSError:
+            time.sleep(0.1)
+    raise SystemExit("the server didn't start")
+
+
+def check_reports():
+    decade = "first_day=2018-01-01&last_day=2028-01-01"
+    summary = get(f"/reports/summary?{decade}")
+    assert len(summary["products"]) == 50 and len(summary["contracts"]) == 600
+    for line in summary["contracts"]:
+        total = sum(line[f"{state}_license_days"] for state in ["assigned", "resting", "idle"])
+        assert total == line["owned"] * line["days_in_force"], line
+
+    peak = summary["products"][0]["peak_demand"]
+    users = sql(f"""select count(distinct person_id) from assignment
+        where product_id = 1 and '{peak["day"]}' between first_day and last_day""")
+    assert int(users) == peak["count"]
+
+    suite = get(f"/reports/contracts/354?{decade}")
+    assigned = sum(day["assigned"] for day in suite["days"])
+    assert assigned == summary["contracts"][353]["assigned_license_days"] > 0
+
+    shortages = get("/reports/shortages?first_day=2024-01-01&last_day=2024-12-31")["shortages"]
+    people = get("/reports/days/2024-07-01")["people"]
+    short = sum(row["short"] for row in shortages if row["day"] == "2024-07-01")
+    assert short == sum(len(person["short_of"]) for person in people) > 0
+    held = [(each["contract_id"], each["license"]) for person in people for each in person["licenses"]]
+    assert len(held) == len(set(held)) > 0
+
+    assert get("/reports/days/9999-12-31")["people"] == []
+
+
+server = subprocess.Popen([os.environ["PROGRAM"]], env={**os.environ, "ADMIN_TOKEN": TOKEN})
+try:
+    wait_until_up()
+    sql(RECORDS)
+    check_reports()
+finally:
+    server.terminate()
+    server.wait()
