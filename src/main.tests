@@ -2,8 +2,9 @@
 import json
 import keys { FakeKeys }
 import tasks
+import server/access_test { Customer }
 import server/db { Schema }
-import server/scenarios { Reply, TestClient, anonymous, as_user }
+import server/scenarios { Reply, TestClient, anonymous, as_user, kill, start }
 import server/test_db
 
 with scenarios
@@ -331,4 +332,58 @@ test "a day's report says who had which license, and who went short" {
         + `{"person_id":3,"product_ids":[1],"licenses":[{"contract_id":2,"license":1}],"short_of":[]}]`
     expect admin().get("/reports/days/2027-02-30").status() == 404
   })
+}
+
+// ## The whole server
+
+test "the records outlast a crash" {
+  with_server(() => {
+    set_up_company()
+    before = admin().get("/reports/summary?{january}").body
+    kill()
+    start([])
+    expect admin().get("/reports/summary?{january}").body == before
+  })
+}
+
+fn set_up_team(name: Str) -> Customer {
+  (buyer, manager) = (add_account("{name} buyer", :buyer), add_account("{name} manager", :manager))
+  colleague = add_account("{name} colleague", :manager)
+  product = buyer.post("/products", json.object().text("name", name).finish()).int_at("id")
+  _ = buyer.post("/contracts", office.replace("2,1", "{product}"))
+  person = add_person(manager, name, name).int_at("id")
+  recorder = assign(manager, person, product, "2026-12-31").int_at("recorded_by")
+  for report in ["shortages", "summary", "contracts/1"] {
+    _ = buyer.get("/reports/{report}?first_day=2026-12-31&last_day=2027-01-01")
+  }
+
+  _ = buyer.get("/reports/days/2027-01-01")
+
+  // A second row gives each list a second page.
+  _ = buyer.post("/products", json.object().text("name", "{name} 2").finish())
+  _ = buyer.post("/contracts", office.replace("2,1", "{product}"))
+  _ = assign(manager, add_person(manager, name, "{name} 2").int_at("id"), product, "2027-01-01")
+  for list in ["/products", "/contracts", "/people", "/assignments"] {
+    _ = buyer.get("{list}?after={buyer.get("{list}?limit=1").text_at("next")}")
+  }
+
+  Customer {
+    people: [buyer, manager, colleague],
+    staff: [admin()],
+    staff_only: ["/accounts/*"],
+    never_changes: [
+      ([manager, colleague], "select * from product"),
+      ([manager, colleague], "select * from contract"),
+      ([manager, colleague], "select * from contract_product"),
+      ([buyer], "select * from person"),
+      ([buyer, colleague], "select * from assignment where recorded_by = {recorder}"),
+      ([buyer, manager], "select id, name, role, token_hash::text from account"),
+    ],
+  }
+}
+
+// This finds each route by itself, so it also covers those that are added later.
+test "no route lets a role change what isn't theirs" {
+  set_time_limit(5m)
+  access_test.run(with_server, set_up_team, [:shared("/*")], read_rows: test_db.rows)
 }
