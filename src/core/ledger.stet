@@ -116,6 +116,7 @@ pub fn Ledger.uncovered(self, id: PersonId) -> List<ProductId> {
 
 // Says what the person uses from today, and releases the licenses that they no longer need.
 pub fn Ledger.set_needs(edit self, id: PersonId, take needs: List<ProductId>) {
+  claim @needs(id) == old needs
   claim @today == old @today and @contracts == old @contracts
   claim every other: PersonId, product: ProductId {
     other == id or @is_short(other, product) == (old self).is_short(other, product)

@@ -24,6 +24,14 @@ pub spec fn License.is_current(self, today: Int) -> Bool {
   every spell in @spells { spell.first <= today }
 }
 
+// Says that the two agree on who was covered before today. Without it, a license could seem to keep
+// its waiting period by forgetting who had it.
+pub spec fn License.has_same_past(self, other: License, today: Day) -> Bool {
+  every person: PersonId, day: Day {
+    day >= today or @covers(person, day) == other.covers(person, day)
+  }
+}
+
 // A license never covers two people on one day, or within a waiting period of each other.
 pub proof fn is_never_shared(license: License, a: PersonId, a_day: Day, b: PersonId, b_day: Day) {
   claim if a != b and license.covers(a, a_day) and license.covers(b, b_day) {
@@ -58,6 +66,7 @@ pub fn License.idle_from(self) -> Int {
 pub fn License.assign(edit self, spell: Spell) {
   proved require @state(spell.first) is :idle or @state(spell.first) == :resting(spell.person)
   claim @spells == old @spells + [spell]
+  claim @has_same_past(old self, spell.first)
 
   @spells.push(spell)
 }
@@ -66,6 +75,7 @@ pub fn License.assign(edit self, spell: Spell) {
 // forgotten and starts no waiting period.
 pub fn License.release(edit self, today: Day) {
   proved require @state(today) is :assigned(_)
+  claim @has_same_past(old self, today)
 
   spell = @spells.pop() else panic("an assigned license has a spell")
   if spell.first < today { @spells.push(Spell { ..spell, last: today - 1 }) }

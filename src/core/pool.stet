@@ -31,11 +31,16 @@ spec fn keeps_terms(license: License, terms: Terms, today: Day) -> Bool {
   }
 }
 
+spec fn Pool.keeps_past(self, before: Pool) -> Bool {
+  @licenses.size >= before.licenses.size
+    and every at, license in before.licenses { @licenses[at].has_same_past(license, @today) }
+}
+
 pub fn Pool.new(take terms: Terms, today: Day) -> Pool { Pool { terms, today } }
 
 pub fn Pool.advance(edit self, day: Day) {
   proved require day >= @today
-  claim @today == day and @terms == old @terms
+  claim @today == day and @terms == old @terms and @licenses == old @licenses
   claim every person: PersonId {
     @covers(person) == ((old self).covers(person) and day <= @terms.last)
   }
@@ -98,8 +103,7 @@ pub fn Pool.is_resting_for(self, person: PersonId) -> Bool {
 }
 
 pub fn Pool.can_assign(self, person: PersonId) -> Bool {
-  // A license that's idle is never refused.
-  claim if @tally().idle > 0 { result }
+  claim result == (@tally().idle > 0 or (@tally().owned > 0 and @is_resting_for(person)))
 
   @terms.is_in_force(@today) and (@first_idle < @terms.quantity or @is_resting_for(person))
 }
@@ -107,7 +111,7 @@ pub fn Pool.can_assign(self, person: PersonId) -> Bool {
 // Gives the person back their own resting license, or else the first idle one.
 pub fn Pool.assign(edit self, person: PersonId) {
   proved require @can_assign(person) and not @covers(person)
-  claim @today == old @today and @terms == old @terms
+  claim @today == old @today and @terms == old @terms and @keeps_past(old self)
   claim every other: PersonId {
     @covers(other) == (other == person or (old self).covers(other))
   }
@@ -121,7 +125,7 @@ pub fn Pool.assign(edit self, person: PersonId) {
 
 pub fn Pool.release(edit self, person: PersonId) {
   proved require @covers(person)
-  claim @today == old @today and @terms == old @terms
+  claim @today == old @today and @terms == old @terms and @keeps_past(old self)
   claim every other: PersonId {
     @covers(other) == (other != person and (old self).covers(other))
   }
