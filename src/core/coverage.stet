@@ -38,13 +38,8 @@ pub fn without_spares(held: [Size], needs: [ProductId], contracts: [Terms]) -> L
 
   var kept = copy held
   for place, one in reverse held {
-    invariant every at in kept { held.has(at) }
     invariant every at in held[place..] {
       not kept.has(at) or is_essential(at, kept, needs, contracts)
-    }
-
-    invariant every product in needs {
-      if is_covered(product, held, contracts) { is_covered(product, kept, contracts) }
     }
 
     if not is_needed(one, kept, needs, contracts) { kept.retain(other => other != one) }

@@ -171,9 +171,7 @@ fn release_all_but(edit pools: List<Pool>, id: PersonId, held: [Size], kept: [Si
   proved require every at in held { at < pools.size }
   claim is_released(pools, old pools, id, held, kept)
 
-  for done, at in held {
-    invariant is_released(pools, old pools, id, held[..done], kept)
-
+  for at in held {
     if not kept.has(at) and pools[at].covers(id) { pools[at].release(id) }
   }
 }

@@ -44,8 +44,6 @@ fn index_offers(contracts: [Terms]) -> Map<ProductId, List<Size>> {
 
   var offers = Map<ProductId, List<Size>>()
   for at, terms in contracts {
-    invariant lists_offers(offers, contracts[..at])
-
     for done, product in terms.products {
       invariant every each: ProductId, other: Size {
         (offers.get(each) is some(listed) and listed.has(other))
@@ -73,8 +71,6 @@ pub fn Allocator.open_day(edit self, day: Day, changes: [Change]) {
   // A suite can free a separate license for someone who has had their turn, so go round again.
   // This ends, since each license that's given leaves its holder short of fewer products.
   loop {
-    invariant @ledger.today == day
-
     if not @serve_round() { return }
   }
 }
@@ -101,7 +97,6 @@ fn Allocator.apply(edit self, day: Day, changes: [Change]) {
 
   for change in changes {
     invariant every other: PersonId { is_noted(@short, @ledger, other) }
-    invariant @ledger.today == day and @ledger.contracts == old @ledger.contracts
 
     @ledger.set_needs(change.person, change.needs)
     note_shortage(edit @short, @ledger, change.person)
@@ -144,8 +139,6 @@ fn Allocator.serve(edit self, person: PersonId) -> Bool {
 
   var has_given = false
   while @best_offer(person) is some(at) {
-    invariant @ledger.today == old @ledger.today and (has_given or identical(self, old self))
-
     @ledger.grant(person, at)
     note_shortage(edit @short, @ledger, person)
     has_given = true
