@@ -13,3 +13,12 @@
 4. Assigned, resting and idle licenses add up to those owned, and a contract covers nobody outside its dates.
 5. Nobody is reported short while a license that they could have is available.
 6. Only buyers change contracts, and a manager's records are changed by no other manager.
+
+## Other rules
+- The service is for one company. Teams aren't modeled, so any manager may record use by any person, and correct any person's name or staff number.
+- An assignment is accepted whether or not a license exists for it. Overlapping assignments of one person to one product count as one use.
+- A period may lie in the future. Assignments and contracts with no last day are then taken to go on.
+- Product names and staff numbers are unique, ignoring case and spaces at either end. A clash gets 409. Contract names may repeat.
+- Products, people and accounts can't be deleted, and an account's role can't be changed.
+- The first admin's `ADMIN_TOKEN` is revoked by changing the setting, and not by a route.
+- A name has up to 200 characters, and a contract up to 200 products, a billion licenses and 36,500 waiting days. Dates run from the year 1 to 9999.
