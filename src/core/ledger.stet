@@ -34,6 +34,17 @@ pub type Ledger {
     }
   }
 
+  // Time only moves forward, and no step changes who had a license on an earlier day.
+  claim every method { @today >= old @today and @keeps_past(old self, @today) }
+
+// Says that the two have the same contracts, and agree on who had each license on every day before
+// `until`.
+pub spec fn Ledger.keeps_past(self, before: Ledger, until: Int) -> Bool {
+  @contracts == before.contracts
+    and @pools.size == before.pools.size
+    and every at, pool in @pools { pool.keeps_past(before.pools[at], until) }
+}
+
 // A person covered by a suite holds another license only for a product that they use, and that the
 // suite doesn't include.
 pub proof fn suite_leaves_no_separate_license(
@@ -170,6 +181,7 @@ pub fn Ledger.grant(edit self, id: PersonId, at: Size) {
 fn release_all_but(edit pools: List<Pool>, id: PersonId, held: [Size], kept: [Size]) {
   proved require every at in held { at < pools.size }
   claim is_released(pools, old pools, id, held, kept)
+  claim every at, pool in pools { pool.keeps_past((old pools)[at], pool.today) }
 
   for at in held {
     if not kept.has(at) and pools[at].covers(id) { pools[at].release(id) }

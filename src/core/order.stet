@@ -14,6 +14,7 @@ pub type Allocator {
 }
   claim every person: PersonId { is_noted(@short, @ledger, person) }
   claim lists_offers(@offers, @ledger.contracts)
+  claim every method { @ledger.keeps_past(old @ledger, @ledger.today) }
 
 spec fn is_noted(short: Map<PersonId, List<ProductId>>, ledger: Ledger, person: PersonId) -> Bool {
   every product: ProductId {

@@ -22,6 +22,9 @@ pub type Pool {
     if license.state(@today) is :assigned(person) | :resting(person) { @latest.get(person) == at }
   }
 
+  // No step changes who had a license on an earlier day.
+  claim every method { @keeps_past(old self, @today) }
+
 // Each spell is within the contract's dates, and has either ended or runs to the contract's end.
 spec fn keeps_terms(license: License, terms: Terms, today: Day) -> Bool {
   license.rest_days == terms.rest_days and every spell in license.spells {
@@ -31,9 +34,26 @@ spec fn keeps_terms(license: License, terms: Terms, today: Day) -> Bool {
   }
 }
 
-spec fn Pool.keeps_past(self, before: Pool) -> Bool {
-  @licenses.size >= before.licenses.size
-    and every at, license in before.licenses { @licenses[at].has_same_past(license, @today) }
+// Says that the license at this position covered the person on that day. After today, it's what
+// will be so if the pool is left alone.
+pub spec fn Pool.gave(self, at: Int, person: PersonId, day: Int) -> Bool {
+  0 <= at < @licenses.size and @licenses[at].covers(person, day)
+}
+
+// Says that the two agree on who had each license on every day before `until`.
+pub spec fn Pool.keeps_past(self, before: Pool, until: Int) -> Bool {
+  @terms == before.terms and every at: Size, person: PersonId, day: Day {
+    day >= until or @gave(at, person, day) == before.gave(at, person, day)
+  }
+}
+
+// Once a day on which someone had a license is past, no later steps give that license to anyone
+// else for that day, or within the waiting period.
+pub proof fn is_never_passed_on_early(then: Pool, now: Pool, at: Size, a: PersonId, a_day: Day) {
+  require now.keeps_past(then, a_day + 1), then.gave(at, a, a_day)
+  claim every b: PersonId, b_day: Day {
+    if b != a and now.gave(at, b, b_day) { (a_day - b_day).abs() > then.terms.rest_days }
+  }
 }
 
 pub fn Pool.new(take terms: Terms, today: Day) -> Pool { Pool { terms, today } }
@@ -111,7 +131,7 @@ pub fn Pool.can_assign(self, person: PersonId) -> Bool {
 // Gives the person back their own resting license, or else the first idle one.
 pub fn Pool.assign(edit self, person: PersonId) {
   proved require @can_assign(person) and not @covers(person)
-  claim @today == old @today and @terms == old @terms and @keeps_past(old self)
+  claim @today == old @today and @terms == old @terms
   claim every other: PersonId {
     @covers(other) == (other == person or (old self).covers(other))
   }
@@ -125,7 +145,7 @@ pub fn Pool.assign(edit self, person: PersonId) {
 
 pub fn Pool.release(edit self, person: PersonId) {
   proved require @covers(person)
-  claim @today == old @today and @terms == old @terms and @keeps_past(old self)
+  claim @today == old @today and @terms == old @terms
   claim every other: PersonId {
     @covers(other) == (other != person and (old self).covers(other))
   }
