@@ -64,23 +64,30 @@ pub proof fn suite_leaves_no_separate_license(
 
 pub fn Ledger.new(take contracts: List<Terms>, today: Day) -> Ledger {
   claim result.today == today and result.contracts == old contracts
-  claim every id: PersonId, product: ProductId { not result.is_short(id, product) }
+  claim every id: PersonId, product: ProductId { not result.is_using(id, product) }
 
   pools = contracts.map(terms => Pool(terms, today))
   Ledger { today, contracts, pools }
 }
 
+pub spec fn Ledger.is_using(self, id: PersonId, product: ProductId) -> Bool {
+  @people.get(id) is some(person) and person.needs.has(product)
+}
+
 // Says that the person uses the product today, and that no license covers them for it.
 pub spec fn Ledger.is_short(self, id: PersonId, product: ProductId) -> Bool {
-  @people.get(id) is some(person)
-    and person.needs.has(product)
+  @is_using(id, product)
     and not any pool in @pools { pool.covers(id) and pool.terms.products.has(product) }
+}
+
+pub spec fn Ledger.has_same_use(self, other: Ledger) -> Bool {
+  every id: PersonId, product: ProductId { @is_using(id, product) == other.is_using(id, product) }
 }
 
 // Returns the people who lose a license because its contract has ended.
 pub fn Ledger.advance(edit self, day: Day) -> ignorable List<PersonId> {
   proved require day >= @today
-  claim @today == day and @contracts == old @contracts
+  claim @today == day and @has_same_use(old self)
   claim every id: PersonId, product: ProductId {
     result.has(id) or @is_short(id, product) == (old self).is_short(id, product)
   }
@@ -128,9 +135,14 @@ pub fn Ledger.uncovered(self, id: PersonId) -> List<ProductId> {
 // Says what the person uses from today, and releases the licenses that they no longer need.
 pub fn Ledger.set_needs(edit self, id: PersonId, take needs: List<ProductId>) {
   claim @needs(id) == old needs
-  claim @today == old @today and @contracts == old @contracts
+  claim @today == old @today
   claim every other: PersonId, product: ProductId {
     other == id or @is_short(other, product) == (old self).is_short(other, product)
+  }
+
+  claim every other: PersonId, product: ProductId {
+    @is_using(other, product)
+      == if other == id { (old needs).has(product) } else { (old self).is_using(other, product) }
   }
 
   held = @held(id)
@@ -142,7 +154,7 @@ pub fn Ledger.set_needs(edit self, id: PersonId, take needs: List<ProductId>) {
 // Gives the person one of a contract's licenses, and releases any that it makes spare.
 pub fn Ledger.grant(edit self, id: PersonId, at: Size) {
   proved require at < @pools.size, @pools[at].can_assign(id), not @pools[at].covers(id)
-  claim @today == old @today and @contracts == old @contracts
+  claim @today == old @today and @has_same_use(old self)
   claim every other: PersonId, product: ProductId {
     other == id or @is_short(other, product) == (old self).is_short(other, product)
   }

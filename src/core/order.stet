@@ -33,7 +33,8 @@ spec fn lists_offers(offers: Map<ProductId, List<Size>>, contracts: [Terms]) -> 
 // Narrow contracts come first, which saves suites for those who need them. Then come those that
 // last longest, so that what's left idle is in the contracts that are next up for renewal.
 pub fn Allocator.new(contracts: [Terms], today: Day) -> Allocator {
-  claim result.ledger.today == today
+  claim result.ledger.today == today and is_permutation(result.ledger.contracts, contracts)
+  claim every person: PersonId, product: ProductId { not result.ledger.is_using(person, product) }
 
   preferred = contracts.sorted_by(terms => (terms.products.size, -terms.last, Int(terms.id)))
   offers = index_offers(preferred)
@@ -62,7 +63,7 @@ fn index_offers(contracts: [Terms]) -> Map<ProductId, List<Size>> {
 // Moves on to a later day, and gives out that day's licenses.
 pub fn Allocator.open_day(edit self, day: Day, changes: [Change]) {
   require day >= @ledger.today
-  claim @ledger.today == day
+  claim @ledger.today == day and has_changed(@ledger, old @ledger, changes)
 
   // Nobody is left short of a product while a license for it could be theirs.
   claim every person: PersonId { not @could_help(person) }
@@ -76,6 +77,19 @@ pub fn Allocator.open_day(edit self, day: Day, changes: [Change]) {
   }
 }
 
+// Says that each person uses just what their last change lists, or with none, what they used
+// before.
+pub spec fn has_changed(after: Ledger, before: Ledger, changes: [Change]) -> Bool {
+  every person: PersonId, product: ProductId {
+    after.is_using(person, product)
+      == if changes.last_where(change => change.person == person) is some(change) {
+        change.needs.has(product)
+      } else {
+        before.is_using(person, product)
+      }
+  }
+}
+
 spec fn Allocator.could_help(self, person: PersonId) -> Bool {
   any pool in @ledger.pools {
     pool.can_assign(person)
@@ -85,7 +99,7 @@ spec fn Allocator.could_help(self, person: PersonId) -> Bool {
 
 fn Allocator.apply(edit self, day: Day, changes: [Change]) {
   proved require day >= @ledger.today
-  claim @ledger.today == day
+  claim @ledger.today == day and has_changed(@ledger, old @ledger, changes)
 
   lapsed = @ledger.advance(day)
   for done, person in lapsed {
@@ -96,7 +110,8 @@ fn Allocator.apply(edit self, day: Day, changes: [Change]) {
     note_shortage(edit @short, @ledger, person)
   }
 
-  for change in changes {
+  for done, change in changes {
+    invariant has_changed(@ledger, old @ledger, changes[..done])
     invariant every other: PersonId { is_noted(@short, @ledger, other) }
 
     @ledger.set_needs(change.person, change.needs)
@@ -117,7 +132,7 @@ fn note_shortage(edit short: Map<PersonId, List<ProductId>>, ledger: Ledger, per
 // Gives a turn to everyone who's short, starting with those who lack the most. Returns whether
 // anyone was given a license.
 fn Allocator.serve_round(edit self) -> Bool {
-  claim @ledger.today == old @ledger.today
+  claim @ledger.today == old @ledger.today and @ledger.has_same_use(old @ledger)
   claim result or every person: PersonId { not @could_help(person) }
 
   queue = @short.keys().sorted_by(person => (-@short[person].size, Int(person)))
@@ -135,7 +150,7 @@ fn Allocator.serve_round(edit self) -> Bool {
 
 // Gives the person licenses for as long as one would help. Returns whether any did.
 fn Allocator.serve(edit self, person: PersonId) -> Bool {
-  claim @ledger.today == old @ledger.today
+  claim @ledger.today == old @ledger.today and @ledger.has_same_use(old @ledger)
   claim result or (identical(self, old self) and not @could_help(person))
 
   var has_given = false
