@@ -76,8 +76,14 @@ pub spec fn Ledger.is_using(self, id: PersonId, product: ProductId) -> Bool {
 
 // Says that the person uses the product today, and that no license covers them for it.
 pub spec fn Ledger.is_short(self, id: PersonId, product: ProductId) -> Bool {
-  @is_using(id, product)
-    and not any pool in @pools { pool.covers(id) and pool.terms.products.has(product) }
+  @is_using(id, product) and not @is_licensed(id, product, @today)
+}
+
+// Says that the person holds a license for the product, whose contract lasts until that day.
+pub spec fn Ledger.is_licensed(self, id: PersonId, product: ProductId, until: Int) -> Bool {
+  any pool in @pools {
+    pool.covers(id) and pool.terms.products.has(product) and until <= pool.terms.last
+  }
 }
 
 pub spec fn Ledger.has_same_use(self, other: Ledger) -> Bool {
@@ -90,6 +96,10 @@ pub fn Ledger.advance(edit self, day: Day) -> ignorable List<PersonId> {
   claim @today == day and @has_same_use(old self)
   claim every id: PersonId, product: ProductId {
     result.has(id) or @is_short(id, product) == (old self).is_short(id, product)
+  }
+
+  claim every id: PersonId, product: ProductId {
+    @is_licensed(id, product, day) == (old self).is_licensed(id, product, day)
   }
 
   lapsed =
@@ -119,6 +129,9 @@ pub fn Ledger.needs(self, id: PersonId) -> List<ProductId> {
 pub fn Ledger.held(self, id: PersonId) -> List<Size> {
   claim every at in result { at < @pools.size }
   claim every at, pool in @pools { result.has(at) == pool.covers(id) }
+  claim every product: ProductId {
+    is_covered(product, result, @contracts) == @is_licensed(id, product, @today)
+  }
 
   person = @people.get(id) else return []
   person.held.filter(at => @contracts[at].is_in_force(@today))
@@ -137,7 +150,12 @@ pub fn Ledger.set_needs(edit self, id: PersonId, take needs: List<ProductId>) {
   claim @needs(id) == old needs
   claim @today == old @today
   claim every other: PersonId, product: ProductId {
-    other == id or @is_short(other, product) == (old self).is_short(other, product)
+    other == id
+      or @is_licensed(other, product, @today) == (old self).is_licensed(other, product, @today)
+  }
+
+  claim every product: ProductId {
+    if (old self).is_licensed(id, product, @today) { not @is_short(id, product) }
   }
 
   claim every other: PersonId, product: ProductId {
@@ -149,6 +167,12 @@ pub fn Ledger.set_needs(edit self, id: PersonId, take needs: List<ProductId>) {
   kept = coverage.without_spares(held, needs, @contracts)
   release_all_but(edit @pools, id, held, kept)
   @people[id] = Person { needs, held: kept }
+
+  spec person = @people[id]
+  prove every at, pool in @pools { pool.covers(id) == person.held.has(at) }
+  prove every product in person.needs {
+    @is_licensed(id, product, @today) == is_covered(product, person.held, @contracts)
+  }
 }
 
 // Gives the person one of a contract's licenses, and releases any that it makes spare.
@@ -180,7 +204,9 @@ pub fn Ledger.grant(edit self, id: PersonId, at: Size) {
 
   kept = coverage.without_spares(held, needs, @contracts)
   @pools[at].assign(id)
+  prove every other, pool in @pools { pool.covers(id) == held.has(other) }
   release_all_but(edit @pools, id, held, kept)
+  prove every other, pool in @pools { pool.covers(id) == kept.has(other) }
   @people[id] = Person { needs, held: kept }
 
   spec person = @people[id]

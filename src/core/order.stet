@@ -65,6 +65,9 @@ pub fn Allocator.open_day(edit self, day: Day, changes: [Change]) {
   require day >= @ledger.today
   claim @ledger.today == day and has_changed(@ledger, old @ledger, changes)
 
+  // Nobody loses cover for a product that they use, unless its contract has ended.
+  claim if changes.all_distinct(change => change.person) { keeps_cover(@ledger, old @ledger) }
+
   // Nobody is left short of a product while a license for it could be theirs.
   claim every person: PersonId { not @could_help(person) }
 
@@ -90,6 +93,18 @@ pub spec fn has_changed(after: Ledger, before: Ledger, changes: [Change]) -> Boo
   }
 }
 
+pub spec fn keeps_cover(after: Ledger, before: Ledger) -> Bool {
+  every person: PersonId, product: ProductId {
+    if before.is_licensed(person, product, after.today) { not after.is_short(person, product) }
+  }
+}
+
+spec fn adds_no_shortage(after: Ledger, before: Ledger) -> Bool {
+  every person: PersonId, product: ProductId {
+    if after.is_short(person, product) { before.is_short(person, product) }
+  }
+}
+
 spec fn Allocator.could_help(self, person: PersonId) -> Bool {
   any pool in @ledger.pools {
     pool.can_assign(person)
@@ -100,6 +115,7 @@ spec fn Allocator.could_help(self, person: PersonId) -> Bool {
 fn Allocator.apply(edit self, day: Day, changes: [Change]) {
   proved require day >= @ledger.today
   claim @ledger.today == day and has_changed(@ledger, old @ledger, changes)
+  claim if changes.all_distinct(change => change.person) { keeps_cover(@ledger, old @ledger) }
 
   lapsed = @ledger.advance(day)
   for done, person in lapsed {
@@ -112,6 +128,13 @@ fn Allocator.apply(edit self, day: Day, changes: [Change]) {
 
   for done, change in changes {
     invariant has_changed(@ledger, old @ledger, changes[..done])
+    invariant if changes.all_distinct(each => each.person) { keeps_cover(@ledger, old @ledger) }
+    invariant every person: PersonId, product: ProductId {
+      changes[..done].any(each => each.person == person)
+        or @ledger.is_licensed(person, product, day)
+          == (old @ledger).is_licensed(person, product, day)
+    }
+
     invariant every other: PersonId { is_noted(@short, @ledger, other) }
 
     @ledger.set_needs(change.person, change.needs)
@@ -133,6 +156,7 @@ fn note_shortage(edit short: Map<PersonId, List<ProductId>>, ledger: Ledger, per
 // anyone was given a license.
 fn Allocator.serve_round(edit self) -> Bool {
   claim @ledger.today == old @ledger.today and @ledger.has_same_use(old @ledger)
+  claim adds_no_shortage(@ledger, old @ledger)
   claim result or every person: PersonId { not @could_help(person) }
 
   queue = @short.keys().sorted_by(person => (-@short[person].size, Int(person)))
@@ -151,6 +175,7 @@ fn Allocator.serve_round(edit self) -> Bool {
 // Gives the person licenses for as long as one would help. Returns whether any did.
 fn Allocator.serve(edit self, person: PersonId) -> Bool {
   claim @ledger.today == old @ledger.today and @ledger.has_same_use(old @ledger)
+  claim adds_no_shortage(@ledger, old @ledger)
   claim result or (identical(self, old self) and not @could_help(person))
 
   var has_given = false
