@@ -34,7 +34,7 @@ pub fn shortages(records: Records, period: Period) -> List<Shortage> {
       found.push(Shortage {
         day,
         product_id,
-        demand: replay.demand[product_id],
+        demand: replay.timeline.demand[product_id],
         short: short[product_id],
       })
     }
@@ -98,7 +98,7 @@ pub fn summary(records: Records, period: Period) -> Summary {
 }
 
 fn Summary.note(edit self, day: Date, replay: Replay) {
-  for product, demand in replay.demand {
+  for product, demand in replay.timeline.demand {
     @products.get_or_insert(product, ProductFigures {}).peak_demand.note(day, demand)
   }
 

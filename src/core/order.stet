@@ -105,7 +105,7 @@ spec fn adds_no_shortage(after: Ledger, before: Ledger) -> Bool {
   }
 }
 
-spec fn Allocator.could_help(self, person: PersonId) -> Bool {
+pub spec fn Allocator.could_help(self, person: PersonId) -> Bool {
   any pool in @ledger.pools {
     pool.can_assign(person)
       and any product in pool.terms.products { @ledger.is_short(person, product) }

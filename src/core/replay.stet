@@ -1,46 +1,67 @@
 // Runs through the records from their very beginning, since who holds a license today, and which
 // ones are resting, depends on every day before. Days on which nothing can change are skipped.
-import ./order { Allocator, Change }
-import ./terms { Day, PersonId, ProductId, Terms, Usage }
+import ./order { Allocator }
+import ./terms { Day, PersonId, ProductId, Terms, Usage, is_in_use }
+import ./timeline { Timeline }
 
-// A record opens on its first day, and closes on the day after its last.
-data Event { day: Int, person: PersonId, product: ProductId, opens: Bool }
+pub type Replay { pub readonly allocator: Allocator, pub readonly timeline: Timeline }
+  claim is_in_step(@allocator, @timeline)
 
-// `demand` has the number of people who use each product today. `open` lists a product once for
-// each of the person's records that's open.
-pub type Replay {
-  pub readonly allocator: Allocator,
-  pub readonly demand: Map<ProductId, Int> = Map(),
-  events: List<Event>,
-  next_event: Size = 0,
-  open: Map<PersonId, List<ProductId>> = Map(),
+  // Once a day has been reached, who had each license on it is final.
+  claim every method {
+    @timeline.usages == old @timeline.usages
+      and @allocator.ledger.keeps_past(old @allocator.ledger, old @timeline.today + 1)
+  }
+
+// Says that people use just what the records say, and that today's licenses have been given out.
+spec fn is_in_step(allocator: Allocator, timeline: Timeline) -> Bool {
+  allocator.ledger.today == timeline.today
+    and follows(allocator, timeline)
+    and every person: PersonId { not allocator.could_help(person) }
+}
+
+spec fn follows(allocator: Allocator, timeline: Timeline) -> Bool {
+  every person: PersonId, product: ProductId {
+    allocator.ledger.is_using(person, product)
+      == is_in_use(timeline.usages, person, product, timeline.today)
+  }
 }
 
 pub fn Replay.new(contracts: [Terms], usages: [Usage]) -> Replay {
-  var events = List<Event>()
-  for Usage { person, product, first, last } in usages {
-    events.push(Event { day: first, person, product, opens: true })
-    events.push(Event { day: last + 1, person, product, opens: false })
-  }
+  claim result.timeline.today == terms.start_of_time and result.timeline.usages == usages
+  claim is_permutation(result.allocator.ledger.contracts, contracts)
 
-  events.sort_by_int(event => event.day)
-  Replay { allocator: Allocator(contracts, terms.start_of_time), events }
+  var allocator = Allocator(contracts, terms.start_of_time), timeline = Timeline(usages)
+  allocator.open_day(terms.start_of_time, timeline.advance(terms.start_of_time))
+  Replay { allocator, timeline }
 }
 
 pub fn Replay.run_to(edit self, last: Day) {
-  require last >= @allocator.ledger.today
+  require last >= @timeline.today
+  claim @timeline.today == last
 
-  loop {
-    var day: Int = last
-    if @events.get(@next_event) is some(event) { day = min(day, event.day) }
-    for pool in @allocator.ledger.pools {
-      if pool.next_change() is some(change) { day = min(day, change) }
-    }
+  while @timeline.today < last {
+    invariant @timeline.usages == old @timeline.usages
+      and old @timeline.today <= @timeline.today <= last
+    invariant @allocator.ledger.keeps_past(old @allocator.ledger, old @timeline.today + 1)
 
-    changes = @take_changes(day)
-    @allocator.open_day(day, changes)
-    if day == last { return }
+    @step_toward(last)
   }
+}
+
+// Goes to the next day on which anything could change, or to `last` if that's sooner.
+fn Replay.step_toward(edit self, last: Day) {
+  proved require last > @timeline.today
+  claim old @timeline.today < @timeline.today <= last
+
+  var day: Int = last
+  if @timeline.next_change() is some(change) { day = min(day, change) }
+  for pool in @allocator.ledger.pools {
+    if pool.next_change() is some(change) { day = min(day, change) }
+  }
+
+  changes = @timeline.advance(day)
+  @allocator.open_day(day, changes)
 }
 
 // How many people lack a license today, for each product that any do.
@@ -51,28 +72,4 @@ pub fn Replay.short_by_product(self) -> Map<ProductId, Int> {
   }
 
   counts
-}
-
-// Each person gets one change, after all of the day's events. So someone who goes straight from one
-// record to the next keeps their license.
-fn Replay.take_changes(edit self, day: Day) -> List<Change> {
-  var changed = Set<PersonId>()
-  while @events.get(@next_event) is some(event) and event.day == day {
-    changed.add(event.person)
-    @count(event)
-    @next_event += 1
-  }
-
-  changed.map(person => Change { person, needs: Set.of(@open[person]).into_list() })
-}
-
-fn Replay.count(edit self, event: Event) {
-  edit products = @open.get_or_insert(event.person, [])
-  if event.opens {
-    if not products.has(event.product) { @demand.increment(event.product) }
-    products.push(event.product)
-  } else {
-    products.remove(products.find(event.product) else panic("a record opens before it closes"))
-    if not products.has(event.product) { @demand[event.product] -= 1 }
-  }
 }

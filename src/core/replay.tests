@@ -9,8 +9,8 @@ fn replayed(contracts: [Terms], usages: [Usage], day: Day) -> Replay {
 
 test "overlapping records count a person once" {
   usages = [usage(ann, write, 0, 10), usage(ann, write, 5, 20), usage(ann, write, 5, 20)]
-  for day in [7, 11, 20] { expect replayed([], usages, day).demand[write] == 1 }
-  expect replayed([], usages, 21).demand[write] == 0
+  for day in [7, 11, 20] { expect replayed([], usages, day).timeline.demand[write] == 1 }
+  expect replayed([], usages, 21).timeline.demand[write] == 0
 }
 
 test "someone who goes straight from one record to the next keeps their license" {
@@ -44,7 +44,7 @@ fn expect_same(replay: Replay, plain: Model, day: Day) {
   }
 
   for product in model.products {
-    expect (replay.demand.get(product) else 0) == plain.demand(product, day)
+    expect (replay.timeline.demand.get(product) else 0) == plain.demand(product, day)
   }
 }
 

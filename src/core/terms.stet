@@ -30,3 +30,12 @@ pub fn Terms.is_in_force(self, day: Day) -> Bool { @first <= day <= @last }
 
 // A record that a person used a product. Records may overlap.
 pub data Usage { person: PersonId, product: ProductId, first: Day, last: Day } where first <= last
+
+pub spec fn Usage.includes(self, person: PersonId, product: ProductId, day: Int) -> Bool {
+  @person == person and @product == product and @first <= day <= @last
+}
+
+// What the records mean: a person uses a product on each day that any of their records includes.
+pub spec fn is_in_use(usages: [Usage], person: PersonId, product: ProductId, day: Int) -> Bool {
+  any usage in usages { usage.includes(person, product, day) }
+}
