@@ -62,6 +62,15 @@ pub proof fn suite_leaves_no_separate_license(
   }
 }
 
+pub proof fn Ledger.needs_each_license(self, id: PersonId, at: Size) {
+  require at < @pools.size, @pools[at].covers(id)
+  claim any product in @pools[at].terms.products {
+    @is_using(id, product) and every other, pool in @pools {
+      other == at or not (pool.terms.products.has(product) and pool.covers(id))
+    }
+  }
+}
+
 pub fn Ledger.new(take contracts: List<Terms>, today: Day) -> Ledger {
   claim result.today == today and result.contracts == old contracts
   claim every id: PersonId, product: ProductId { not result.is_using(id, product) }

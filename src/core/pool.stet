@@ -1,4 +1,6 @@
 // The licenses of one contract, as they stand on one day.
+part proofs/pool
+
 import json { Json }
 import ./license { License, Spell }
 import ./terms { Day, PersonId, Terms }
@@ -38,6 +40,31 @@ spec fn keeps_terms(license: License, terms: Terms, today: Day) -> Bool {
 // will be so if the pool is left alone.
 pub spec fn Pool.gave(self, at: Int, person: PersonId, day: Int) -> Bool {
   0 <= at < @licenses.size and @licenses[at].covers(person, day)
+}
+
+pub spec fn Pool.covered(self, person: PersonId, day: Int) -> Bool {
+  any at in 0..@licenses.size { @gave(at, person, day) }
+}
+
+// Says that one of the licenses owned could have been the person's on that day.
+pub spec fn Pool.had_one_for(self, person: PersonId, day: Int) -> Bool {
+  @terms.first <= day <= @terms.last and any at in 0..@terms.quantity { @was_free(at, person, day) }
+}
+
+// Says that nobody had this license that day, and nobody else in the waiting period before it.
+pub spec fn Pool.was_free(self, at: Int, person: PersonId, day: Int) -> Bool {
+  every holder: PersonId, held_on: Day {
+    not @gave(at, holder, held_on)
+      or held_on > day
+      or held_on + (if holder == person { 0 } else { @terms.rest_days }) < day
+  }
+}
+
+// Says that on that day the pool covers the same people as today, and has licenses for the same.
+pub spec fn Pool.is_same_on(self, day: Int) -> Bool {
+  every person: PersonId {
+    @covered(person, day) == @covers(person) and @had_one_for(person, day) == @can_assign(person)
+  }
 }
 
 // Says that the two agree on who had each license on every day before `until`.
@@ -85,12 +112,23 @@ fn next_idle(licenses: [License], from: Size, today: Day) -> Size {
 pub fn Pool.next_change(self) -> Int? {
   claim if result is some(day) { day > @today }
 
+  // The days before it can be skipped.
+  claim every day: Day {
+    if @today <= day < (result else day + 1) { @is_same_on(day) }
+  }
+
   if @today < @terms.first { return @terms.first }
   if @today > @terms.last { return none }
 
   var soonest = @terms.last + 1
   if @first_idle == @terms.quantity {
     for license in @licenses { soonest = min(soonest, license.idle_from()) }
+  }
+
+  prove every day: Day {
+    if @today <= day < soonest { @is_same_on(day) }
+  } by {
+    nothing_changes(self, day)
   }
 
   soonest

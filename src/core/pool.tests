@@ -45,3 +45,19 @@ test "a contract covers its last day, and nothing is owned after it" {
   expect not pool.covers(ann) and not pool.can_assign(bo)
   expect pool.tally() == Tally { owned: 0, assigned: 0, resting: 0, idle: 0 }
 }
+
+test "days can be skipped until a contract starts or ends, or a license wakes while none is idle" {
+  var pool = Pool(contract(1, [write], 2, first: 10, last: 30, rest_days: 3), 0)
+  expect pool.next_change() == 10
+
+  pool.advance(10)
+  pool.assign(ann)
+  pool.advance(15)
+  pool.release(ann)
+  expect pool.next_change() == 31
+  pool.assign(bo)
+  expect pool.next_change() == 18
+
+  pool.advance(31)
+  expect pool.next_change() is none
+}

@@ -1,11 +1,15 @@
 // Runs through the records from their very beginning, since who holds a license today, and which
 // ones are resting, depends on every day before. Days on which nothing can change are skipped.
+import ./history { follows_records, has_no_spares, keeps_rules_before, wastes_no_license }
 import ./order { Allocator }
 import ./terms { Day, PersonId, ProductId, Terms, Usage, is_in_use }
 import ./timeline { Timeline }
 
 pub type Replay { pub readonly allocator: Allocator, pub readonly timeline: Timeline }
   claim is_in_step(@allocator, @timeline)
+
+  // The rules have held on every day so far, including those that were skipped.
+  claim keeps_rules_before(@allocator.ledger, @timeline.usages, @timeline.today + 1)
 
   // Once a day has been reached, who had each license on it is final.
   claim every method {
@@ -16,15 +20,8 @@ pub type Replay { pub readonly allocator: Allocator, pub readonly timeline: Time
 // Says that people use just what the records say, and that today's licenses have been given out.
 spec fn is_in_step(allocator: Allocator, timeline: Timeline) -> Bool {
   allocator.ledger.today == timeline.today
-    and follows(allocator, timeline)
+    and follows_records(allocator.ledger, timeline.usages, timeline.today)
     and every person: PersonId { not allocator.could_help(person) }
-}
-
-spec fn follows(allocator: Allocator, timeline: Timeline) -> Bool {
-  every person: PersonId, product: ProductId {
-    allocator.ledger.is_using(person, product)
-      == is_in_use(timeline.usages, person, product, timeline.today)
-  }
 }
 
 pub fn Replay.new(contracts: [Terms], usages: [Usage]) -> Replay {
@@ -33,6 +30,7 @@ pub fn Replay.new(contracts: [Terms], usages: [Usage]) -> Replay {
 
   var allocator = Allocator(contracts, terms.start_of_time), timeline = Timeline(usages)
   allocator.open_day(terms.start_of_time, timeline.advance(terms.start_of_time))
+  proof history.today_keeps_rules(allocator, timeline.usages)
   Replay { allocator, timeline }
 }
 
@@ -56,12 +54,40 @@ fn Replay.step_toward(edit self, last: Day) {
 
   var day: Int = last
   if @timeline.next_change() is some(change) { day = min(day, change) }
-  for pool in @allocator.ledger.pools {
+  for done, pool in @allocator.ledger.pools {
+    invariant @timeline.today < day <= last
+    invariant every skipped: Day {
+      if @timeline.today <= skipped < day {
+        timeline.has_same_use(@timeline.usages, skipped, @timeline.today)
+          and every at in 0..done { @allocator.ledger.pools[at].is_same_on(skipped) }
+      }
+    }
+
     if pool.next_change() is some(change) { day = min(day, change) }
+  }
+
+  spec usages = @timeline.usages
+  spec then = @allocator.ledger
+  prove every skipped: Day {
+    if @timeline.today <= skipped < day {
+      wastes_no_license(then, usages, skipped) and has_no_spares(then, usages, skipped)
+    }
+  } by {
+    history.quiet_day_keeps_rules(@allocator, usages, skipped)
   }
 
   changes = @timeline.advance(day)
   @allocator.open_day(day, changes)
+  prove every past: Day {
+    if past < day {
+      wastes_no_license(@allocator.ledger, usages, past)
+        and has_no_spares(@allocator.ledger, usages, past)
+    }
+  } by {
+    history.past_day_keeps_rules(then, @allocator.ledger, usages, day, past)
+  }
+
+  proof history.today_keeps_rules(@allocator, usages)
 }
 
 // How many people lack a license today, for each product that any do.

@@ -1,0 +1,129 @@
+// The rules, as they apply to any one day of a ledger's history. They read only the dated records
+// and each license's spells, so they don't depend on which days a replay stopped at.
+import ./ledger { Ledger }
+import ./order { Allocator }
+import ./terms { Day, PersonId, ProductId, Usage, is_in_use }
+
+pub spec fn was_short(
+  ledger: Ledger,
+  usages: [Usage],
+  person: PersonId,
+  product: ProductId,
+  day: Int,
+) -> Bool {
+  is_in_use(usages, person, product, day) and not any pool in ledger.pools {
+    pool.terms.products.has(product) and pool.covered(person, day)
+  }
+}
+
+// Says that nobody was short of a product while a license for it could have been theirs.
+pub spec fn wastes_no_license(ledger: Ledger, usages: [Usage], day: Int) -> Bool {
+  every person: PersonId, product: ProductId {
+    if was_short(ledger, usages, person, product, day) {
+      every pool in ledger.pools {
+        not (pool.terms.products.has(product) and pool.had_one_for(person, day))
+      }
+    }
+  }
+}
+
+// Says that each license that someone held was their only one for some product that they used. So
+// nobody had one that they didn't use, or a separate one for the products of their suite.
+pub spec fn has_no_spares(ledger: Ledger, usages: [Usage], day: Int) -> Bool {
+  every person: PersonId, at: Size {
+    if at < ledger.pools.size and ledger.pools[at].covered(person, day) {
+      any product in ledger.pools[at].terms.products {
+        is_in_use(usages, person, product, day) and is_only_cover(ledger, at, person, product, day)
+      }
+    }
+  }
+}
+
+spec fn is_only_cover(
+  ledger: Ledger,
+  at: Int,
+  person: PersonId,
+  product: ProductId,
+  day: Int,
+) -> Bool {
+  every other, pool in ledger.pools {
+    other == at or not (pool.terms.products.has(product) and pool.covered(person, day))
+  }
+}
+
+pub spec fn keeps_rules_before(ledger: Ledger, usages: [Usage], until: Int) -> Bool {
+  every day: Day {
+    if day < until {
+      wastes_no_license(ledger, usages, day) and has_no_spares(ledger, usages, day)
+    }
+  }
+}
+
+// Says that the ledger has people using what the records give them on that day.
+pub spec fn follows_records(ledger: Ledger, usages: [Usage], day: Int) -> Bool {
+  every person: PersonId, product: ProductId {
+    ledger.is_using(person, product) == is_in_use(usages, person, product, day)
+  }
+}
+
+// Once today's licenses are given out, the rules hold on each day on which nothing has changed.
+pub proof fn quiet_day_keeps_rules(allocator: Allocator, usages: [Usage], day: Day) {
+  require every person: PersonId { not allocator.could_help(person) }
+  require follows_records(allocator.ledger, usages, day)
+  require every pool in allocator.ledger.pools { pool.is_same_on(day) }
+  claim wastes_no_license(allocator.ledger, usages, day)
+  claim has_no_spares(allocator.ledger, usages, day)
+
+  ledger = allocator.ledger
+  prove every person: PersonId, product: ProductId {
+    was_short(ledger, usages, person, product, day) == ledger.is_short(person, product)
+  }
+
+  prove every person: PersonId, at: Size {
+    if at < ledger.pools.size and ledger.pools[at].covered(person, day) {
+      any product in ledger.pools[at].terms.products {
+        is_in_use(usages, person, product, day) and is_only_cover(ledger, at, person, product, day)
+      }
+    }
+  } by {
+    ledger.needs_each_license(person, at)
+  }
+}
+
+pub proof fn today_keeps_rules(allocator: Allocator, usages: [Usage]) {
+  require every person: PersonId { not allocator.could_help(person) }
+  require follows_records(allocator.ledger, usages, allocator.ledger.today)
+  require keeps_rules_before(allocator.ledger, usages, allocator.ledger.today)
+  claim keeps_rules_before(allocator.ledger, usages, allocator.ledger.today + 1)
+
+  prove every pool in allocator.ledger.pools { pool.is_same_on(allocator.ledger.today) } by {
+    pool.history_shows_today()
+  }
+
+  quiet_day_keeps_rules(allocator, usages, allocator.ledger.today)
+}
+
+// A later step can't make the rules false of a day that's past.
+pub proof fn past_day_keeps_rules(
+  then: Ledger,
+  now: Ledger,
+  usages: [Usage],
+  until: Day,
+  day: Day,
+) {
+  require now.keeps_past(then, until), day < until
+  claim if wastes_no_license(then, usages, day) { wastes_no_license(now, usages, day) }
+  claim if has_no_spares(then, usages, day) { has_no_spares(now, usages, day) }
+  claim every person: PersonId, product: ProductId {
+    was_short(now, usages, person, product, day) == was_short(then, usages, person, product, day)
+  }
+
+  prove every at, pool in now.pools {
+    every person: PersonId {
+      pool.covered(person, day) == then.pools[at].covered(person, day)
+        and pool.had_one_for(person, day) == then.pools[at].had_one_for(person, day)
+    }
+  } by {
+    pool.past_day_is_same(then.pools[at], until, day)
+  }
+}
