@@ -1,5 +1,6 @@
 // The rules, as they apply to any one day of a ledger's history. They read only the dated records
 // and each license's spells, so they don't depend on which days a replay stopped at.
+import ./headcount { staff }
 import ./ledger { Ledger }
 import ./order { Allocator }
 import ./terms { Day, PersonId, ProductId, Usage, is_in_use }
@@ -14,6 +15,11 @@ pub spec fn was_short(
   is_in_use(usages, person, product, day) and not any pool in ledger.pools {
     pool.terms.products.has(product) and pool.covered(person, day)
   }
+}
+
+// How many people were short of the product on that day.
+pub spec fn short_on(ledger: Ledger, usages: [Usage], product: ProductId, day: Int) -> Int {
+  staff(usages).count(person => was_short(ledger, usages, person, product, day))
 }
 
 // Says that nobody was short of a product while a license for it could have been theirs.

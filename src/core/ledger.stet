@@ -34,6 +34,8 @@ pub type Ledger {
     }
   }
 
+  claim every _, person in @people { person.needs.all_distinct(product => product) }
+
   // Time only moves forward, and no step changes who had a license on an earlier day.
   claim every method { @today >= old @today and @keeps_past(old self, @today) }
 
@@ -149,6 +151,7 @@ pub fn Ledger.held(self, id: PersonId) -> List<Size> {
 // The products that the person uses today without a license.
 pub fn Ledger.uncovered(self, id: PersonId) -> List<ProductId> {
   claim every product: ProductId { result.has(product) == @is_short(id, product) }
+  claim result.all_distinct(product => product)
 
   held = @held(id)
   @needs(id).filter(product => not held.any(at => @contracts[at].products.has(product)))
@@ -156,6 +159,7 @@ pub fn Ledger.uncovered(self, id: PersonId) -> List<ProductId> {
 
 // Says what the person uses from today, and releases the licenses that they no longer need.
 pub fn Ledger.set_needs(edit self, id: PersonId, take needs: List<ProductId>) {
+  proved require needs.all_distinct(product => product)
   claim @needs(id) == old needs
   claim @today == old @today
   claim every other: PersonId, product: ProductId {

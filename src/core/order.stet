@@ -13,6 +13,7 @@ pub type Allocator {
   offers: Map<ProductId, List<Size>>,
 }
   claim every person: PersonId { is_noted(@short, @ledger, person) }
+  claim has_no_repeats(@short)
   claim lists_offers(@offers, @ledger.contracts)
   claim every method { @ledger.keeps_past(old @ledger, @ledger.today) }
 
@@ -21,6 +22,10 @@ spec fn is_noted(short: Map<PersonId, List<ProductId>>, ledger: Ledger, person: 
     (short.get(person) is some(missing) and missing.has(product))
       == ledger.is_short(person, product)
   }
+}
+
+spec fn has_no_repeats(short: Map<PersonId, List<ProductId>>) -> Bool {
+  every _, missing in short { missing.all_distinct(product => product) }
 }
 
 spec fn lists_offers(offers: Map<ProductId, List<Size>>, contracts: [Terms]) -> Bool {
@@ -63,6 +68,7 @@ fn index_offers(contracts: [Terms]) -> Map<ProductId, List<Size>> {
 // Moves on to a later day, and gives out that day's licenses.
 pub fn Allocator.open_day(edit self, day: Day, changes: [Change]) {
   require day >= @ledger.today
+  proved require every change in changes { change.needs.all_distinct(product => product) }
   claim @ledger.today == day and has_changed(@ledger, old @ledger, changes)
 
   // Nobody loses cover for a product that they use, unless its contract has ended.
@@ -114,6 +120,7 @@ pub spec fn Allocator.could_help(self, person: PersonId) -> Bool {
 
 fn Allocator.apply(edit self, day: Day, changes: [Change]) {
   proved require day >= @ledger.today
+  proved require every change in changes { change.needs.all_distinct(product => product) }
   claim @ledger.today == day and has_changed(@ledger, old @ledger, changes)
   claim if changes.all_distinct(change => change.person) { keeps_cover(@ledger, old @ledger) }
 
@@ -144,6 +151,7 @@ fn Allocator.apply(edit self, day: Day, changes: [Change]) {
 
 fn note_shortage(edit short: Map<PersonId, List<ProductId>>, ledger: Ledger, person: PersonId) {
   claim is_noted(short, ledger, person)
+  claim if has_no_repeats(old short) { has_no_repeats(short) }
   claim every other: PersonId {
     other == person or short.get(other) == (old short).get(other)
   }

@@ -1,6 +1,9 @@
 // Runs through the records from their very beginning, since who holds a license today, and which
 // ones are resting, depends on every day before. Days on which nothing can change are skipped.
-import ./history { follows_records, has_no_spares, keeps_rules_before, wastes_no_license }
+import ./headcount { listed, staff }
+import ./history {
+  follows_records, has_no_spares, keeps_rules_before, short_on, was_short, wastes_no_license,
+}
 import ./order { Allocator }
 import ./terms { Day, PersonId, ProductId, Terms, Usage, is_in_use }
 import ./timeline { Timeline }
@@ -92,9 +95,61 @@ fn Replay.step_toward(edit self, last: Day) {
 
 // How many people lack a license today, for each product that any do.
 pub fn Replay.short_by_product(self) -> Map<ProductId, Int> {
+  claim every _, count in result { count > 0 }
+  claim every product: ProductId {
+    (result.get(product) else 0)
+      == short_on(@allocator.ledger, @timeline.usages, product, @timeline.today)
+  }
+
+  spec ledger = @allocator.ledger
+  spec usages = @timeline.usages
+  prove every pool in ledger.pools { pool.is_same_on(ledger.today) } by {
+    pool.history_shows_today()
+  }
+
+  prove every person: PersonId, product: ProductId {
+    was_short(ledger, usages, person, product, ledger.today) == ledger.is_short(person, product)
+  }
+
+  prove every product: ProductId {
+    listed(@allocator.short, product) == short_on(ledger, usages, product, ledger.today)
+  } by {
+    headcount.lists_count_people(
+      @allocator.short,
+      product,
+      staff(usages),
+      person => was_short(ledger, usages, person, product, ledger.today),
+    )
+  }
+
+  count_listed(@allocator.short)
+}
+
+fn count_listed(lists: Map<PersonId, List<ProductId>>) -> Map<ProductId, Int> {
+  proved require every _, list in lists { list.all_distinct(product => product) }
+  claim every _, count in result { count > 0 }
+  claim every product: ProductId { (result.get(product) else 0) == listed(lists, product) }
+
   var counts = Map<ProductId, Int>()
-  for _, missing in @allocator.short {
-    for product in missing { counts.increment(product) }
+  spec var people = 0
+  for _, list in lists {
+    invariant people + _rest.size() == lists.size and 0 <= people
+    invariant every each: ProductId {
+      (counts.get(each) else 0)
+        == lists.entry_list()[..people].count(entry => entry.value.has(each))
+    }
+
+    for done, product in list {
+      invariant every each: ProductId {
+        (counts.get(each) else 0)
+          == lists.entry_list()[..people].count(entry => entry.value.has(each))
+            + Int(list[..done].has(each))
+      }
+
+      counts.increment(product)
+    }
+
+    spec people += 1
   }
 
   counts

@@ -1,4 +1,5 @@
 // Turns dated records of use into each day's changes.
+import ./headcount { demand_on, listed, staff }
 import ./order { Change }
 import ./terms { Day, PersonId, ProductId, Usage, is_in_use }
 
@@ -19,6 +20,7 @@ pub type Timeline {
 }
   claim lists_records(@events, @usages) and is_split(@events, @next_event, @today)
   claim lists_open(@open, @events[..@next_event]) and shows_use(@open, @usages, @today)
+  claim counts_open(@demand, @open)
   claim every method { @usages == old @usages }
 
 // How many records of this person and product the events open, less those that they close.
@@ -58,6 +60,10 @@ spec fn lists_open(open: Open, events: [Event]) -> Bool {
   every person: PersonId, product: ProductId {
     open_count(open, person, product) == balance(events, person, product)
   }
+}
+
+spec fn counts_open(demand: Map<ProductId, Int>, open: Open) -> Bool {
+  every product: ProductId { (demand.get(product) else 0) == listed(open, product) }
 }
 
 spec fn shows_use(open: Open, usages: [Usage], day: Int) -> Bool {
@@ -101,6 +107,20 @@ pub fn Timeline.new(usages: [Usage]) -> Timeline {
   Timeline { usages: proof_only(usages), today: terms.start_of_time - 1, events }
 }
 
+// `demand` counts each person once, however their records overlap.
+pub proof fn Timeline.demand_counts_people(self) {
+  claim every product: ProductId {
+    (@demand.get(product) else 0) == demand_on(@usages, product, @today)
+  } by {
+    headcount.lists_count_people(
+      @open,
+      product,
+      staff(@usages),
+      person => is_in_use(@usages, person, product, @today),
+    )
+  }
+}
+
 // Says that the records give everyone the same products on both days.
 pub spec fn has_same_use(usages: [Usage], a: Int, b: Int) -> Bool {
   every person: PersonId, product: ProductId {
@@ -132,6 +152,7 @@ pub fn Timeline.next_change(self) -> Int? {
 pub fn Timeline.advance(edit self, day: Day) -> List<Change> {
   proved require day >= @today
   claim @today == day and result.all_distinct(change => change.person)
+  claim every change in result { change.needs.all_distinct(product => product) }
   claim every change in result {
     every product: ProductId {
       change.needs.has(product) == is_in_use(@usages, change.person, product, day)
@@ -146,6 +167,7 @@ pub fn Timeline.advance(edit self, day: Day) -> List<Change> {
   var changed = Set<PersonId>()
   while @events.get(@next_event) is some(event) and event.day <= day {
     invariant @next_event <= @events.size and lists_open(@open, @events[..@next_event])
+    invariant counts_open(@demand, @open)
     invariant every at in 0..@next_event { @events[at].day <= day }
     invariant every person: PersonId, product: ProductId {
       changed.has(person)
@@ -163,6 +185,7 @@ pub fn Timeline.advance(edit self, day: Day) -> List<Change> {
 }
 
 fn products_of(open: Open, person: PersonId) -> List<ProductId> {
+  claim result.all_distinct(product => product)
   claim every product: ProductId {
     result.has(product) == (open_count(open, person, product) > 0)
   }
@@ -171,6 +194,8 @@ fn products_of(open: Open, person: PersonId) -> List<ProductId> {
 }
 
 fn count(edit open: Open, edit demand: Map<ProductId, Int>, event: Event) {
+  proved require counts_open(demand, open)
+  claim counts_open(demand, open)
   claim every person: PersonId, product: ProductId {
     open_count(open, person, product)
       == open_count(old open, person, product) + effect(event, person, product)
