@@ -1,6 +1,5 @@
 // The rules, as they apply to any one day of a ledger's history. They read only the dated records
 // and each license's spells, so they don't depend on which days a replay stopped at.
-import ./headcount { staff }
 import ./ledger { Ledger }
 import ./order { Allocator }
 import ./terms { Day, PersonId, ProductId, Usage, is_in_use }
@@ -15,11 +14,6 @@ pub spec fn was_short(
   is_in_use(usages, person, product, day) and not any pool in ledger.pools {
     pool.terms.products.has(product) and pool.covered(person, day)
   }
-}
-
-// How many people were short of the product on that day.
-pub spec fn short_on(ledger: Ledger, usages: [Usage], product: ProductId, day: Int) -> Int {
-  staff(usages).count(person => was_short(ledger, usages, person, product, day))
 }
 
 // Says that nobody was short of a product while a license for it could have been theirs.
@@ -110,14 +104,8 @@ pub proof fn today_keeps_rules(allocator: Allocator, usages: [Usage]) {
 }
 
 // A later step can't make the rules false of a day that's past.
-pub proof fn past_day_keeps_rules(
-  then: Ledger,
-  now: Ledger,
-  usages: [Usage],
-  until: Day,
-  day: Day,
-) {
-  require now.keeps_past(then, until), day < until
+pub proof fn past_day_keeps_rules(then: Ledger, now: Ledger, usages: [Usage], day: Day) {
+  require now.keeps_past(then, day + 1)
   claim if wastes_no_license(then, usages, day) { wastes_no_license(now, usages, day) }
   claim if has_no_spares(then, usages, day) { has_no_spares(now, usages, day) }
   claim every person: PersonId, product: ProductId {
@@ -130,6 +118,6 @@ pub proof fn past_day_keeps_rules(
         and pool.had_one_for(person, day) == then.pools[at].had_one_for(person, day)
     }
   } by {
-    pool.past_day_is_same(then.pools[at], until, day)
+    pool.past_day_is_same(then.pools[at], day)
   }
 }

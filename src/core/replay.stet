@@ -2,7 +2,7 @@
 // ones are resting, depends on every day before. Days on which nothing can change are skipped.
 import ./headcount { listed, staff }
 import ./history {
-  follows_records, has_no_spares, keeps_rules_before, short_on, was_short, wastes_no_license,
+  follows_records, has_no_spares, keeps_rules_before, was_short, wastes_no_license,
 }
 import ./order { Allocator }
 import ./terms { Day, PersonId, ProductId, Terms, Usage, is_in_use }
@@ -27,6 +27,12 @@ spec fn is_in_step(allocator: Allocator, timeline: Timeline) -> Bool {
     and every person: PersonId { not allocator.could_help(person) }
 }
 
+// How many people were short of the product on that day.
+pub spec fn Replay.short_on(self, product: ProductId, day: Int) -> Int {
+  staff(@timeline.usages)
+    .count(person => was_short(@allocator.ledger, @timeline.usages, person, product, day))
+}
+
 pub fn Replay.new(contracts: [Terms], usages: [Usage]) -> Replay {
   claim result.timeline.today == terms.start_of_time and result.timeline.usages == usages
   claim is_permutation(result.allocator.ledger.contracts, contracts)
@@ -40,6 +46,9 @@ pub fn Replay.new(contracts: [Terms], usages: [Usage]) -> Replay {
 pub fn Replay.run_to(edit self, last: Day) {
   require last >= @timeline.today
   claim @timeline.today == last
+  claim every product: ProductId, day: Day {
+    day > old @timeline.today or @short_on(product, day) == (old self).short_on(product, day)
+  }
 
   while @timeline.today < last {
     invariant @timeline.usages == old @timeline.usages
@@ -47,6 +56,12 @@ pub fn Replay.run_to(edit self, last: Day) {
     invariant @allocator.ledger.keeps_past(old @allocator.ledger, old @timeline.today + 1)
 
     @step_toward(last)
+  }
+
+  prove every product: ProductId, day: Day {
+    if day <= old @timeline.today { @short_on(product, day) == (old self).short_on(product, day) }
+  } by {
+    history.past_day_keeps_rules(old @allocator.ledger, @allocator.ledger, @timeline.usages, day)
   }
 }
 
@@ -87,7 +102,7 @@ fn Replay.step_toward(edit self, last: Day) {
         and has_no_spares(@allocator.ledger, usages, past)
     }
   } by {
-    history.past_day_keeps_rules(then, @allocator.ledger, usages, day, past)
+    history.past_day_keeps_rules(then, @allocator.ledger, usages, past)
   }
 
   proof history.today_keeps_rules(@allocator, usages)
@@ -97,8 +112,7 @@ fn Replay.step_toward(edit self, last: Day) {
 pub fn Replay.short_by_product(self) -> Map<ProductId, Int> {
   claim every _, count in result { count > 0 }
   claim every product: ProductId {
-    (result.get(product) else 0)
-      == short_on(@allocator.ledger, @timeline.usages, product, @timeline.today)
+    (result.get(product) else 0) == @short_on(product, @timeline.today)
   }
 
   spec ledger = @allocator.ledger
@@ -112,7 +126,7 @@ pub fn Replay.short_by_product(self) -> Map<ProductId, Int> {
   }
 
   prove every product: ProductId {
-    listed(@allocator.short, product) == short_on(ledger, usages, product, ledger.today)
+    listed(@allocator.short, product) == @short_on(product, ledger.today)
   } by {
     headcount.lists_count_people(
       @allocator.short,

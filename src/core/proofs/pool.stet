@@ -40,8 +40,8 @@ proof fn is_free_once_rested(pool: Pool, at: Size, person: PersonId, day: Day) {
   }
 }
 
-pub proof fn Pool.past_day_is_same(self, then: Pool, until: Day, day: Day) {
-  require @keeps_past(then, until), day < until
+pub proof fn Pool.past_day_is_same(self, then: Pool, day: Day) {
+  require @keeps_past(then, day + 1)
   claim every person: PersonId { @covered(person, day) == then.covered(person, day) }
   claim every person: PersonId { @had_one_for(person, day) == then.had_one_for(person, day) }
 
