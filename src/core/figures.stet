@@ -1,5 +1,5 @@
 // The figures in the reports, read from a replay of the records.
-part shortages, summary
+part shortages, summary, proofs/summary
 
 import format { Flat }
 import json { Json }

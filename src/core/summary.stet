@@ -5,6 +5,19 @@ part of figures
 pub data Peak { count: Int = 0, day: Date? = none }
 pub Peak is Json { writes_null = true }
 
+// Says that this is the peak of some daily counts, which begin on the day `first`.
+spec fn Peak.is_of(self, counts: [Int], first: Int) -> Bool {
+  (every count in counts { count <= @count })
+    and if @day is some(day) {
+      @count > 0
+        and 0 <= day.day_number() - first < counts.size
+        and counts[day.day_number() - first] == @count
+        and every at in 0..day.day_number() - first { counts[at] < @count }
+    } else {
+      @count == 0
+    }
+}
+
 fn Peak.note(edit self, day: Date, count: Int) {
   if count > @count { self = Peak { count, day } }
 }
@@ -48,6 +61,11 @@ pub data Summary {
 }
 
 pub fn summary(records: Records, period: Period) -> Summary {
+  claim any replay: Replay {
+    records.led_to(replay, period.last)
+      and sums_up(result.products, replay, period.first, period.last + 1)
+  }
+
   // Assigned, resting and idle license-days add up to those owned. The database keeps ids unique.
   claim if records.contracts.all_distinct(terms => terms.id) {
     every terms in records.contracts {
@@ -57,15 +75,26 @@ pub fn summary(records: Records, period: Period) -> Summary {
 
   var replay = Replay(records.contracts, records.usages), found = Summary {}
   for day in period.first..period.last + 1 {
-    invariant records.gave(replay)
+    invariant records.gave(replay) and (day == period.first or replay.timeline.today == day - 1)
+    invariant sums_up(found.products, replay, period.first, day)
     invariant if replay.allocator.ledger.contracts.all_distinct(terms => terms.id) {
       every terms in replay.allocator.ledger.contracts {
         adds_up(found.contracts.get(terms.id), terms, period.first, day)
       }
     }
 
+    spec yesterday = replay
     replay.run_to(day)
-    note_products(edit found.products, replay)
+    prove every product: ProductId {
+      daily_short(replay, product, period.first, day)
+        == daily_short(yesterday, product, period.first, day)
+    }
+
+    prove sums_up(found.products, replay, period.first, day)
+    spec earlier = found.products
+    date = Date.from_day_number(day)
+    note_products(edit found.products, replay, date)
+    proof sums_up_one_more(found.products, earlier, replay, period.first, date)
     note_contracts(edit found.contracts, replay.allocator.ledger, proof_only(period.first))
   }
 
@@ -138,13 +167,71 @@ fn note_contract(
   contracts.get_or_insert(pool.terms.id, unused).note(day, tally)
 }
 
-fn note_products(edit products: Map<ProductId, ProductFigures>, replay: Replay) {
-  day = Date.from_day_number(replay.allocator.ledger.today)
+spec fn figures_of(products: Map<ProductId, ProductFigures>, product: ProductId) -> ProductFigures {
+  products.get(product) else ProductFigures {}
+}
+
+// Says that each product's figures are those of its daily demand and shortages on these days.
+spec fn sums_up(
+  products: Map<ProductId, ProductFigures>,
+  replay: Replay,
+  first: Int,
+  until: Int,
+) -> Bool {
+  every product: ProductId {
+    figures_of(products, product).are_of(
+      daily_demand(replay, product, first, until),
+      daily_short(replay, product, first, until),
+      first,
+    )
+  }
+}
+
+spec fn daily_demand(replay: Replay, product: ProductId, first: Int, until: Int) -> [Int] {
+  range_list(first, until).map(day => demand_on(replay.timeline.usages, product, day))
+}
+
+spec fn daily_short(replay: Replay, product: ProductId, first: Int, until: Int) -> [Int] {
+  range_list(first, until).map(day => replay.short_on(product, day))
+}
+
+spec fn ProductFigures.are_of(self, demand: [Int], short: [Int], first: Int) -> Bool {
+  @peak_demand.is_of(demand, first)
+    and @peak_shortage.is_of(short, first)
+    and @short_days == short.count(people => people > 0)
+    and @short_person_days == short.sum()
+}
+
+fn note_products(edit products: Map<ProductId, ProductFigures>, replay: Replay, day: Date) {
+  proved require day.day_number() == replay.timeline.today
+  proved require every product: ProductId { figures_of(products, product).peak_demand.count >= 0 }
+  claim adds_day(products, old products, replay, day)
+
+  proof replay.timeline.demand_counts_people()
   for product, demand in replay.timeline.demand {
+    invariant every each: ProductId {
+      figures_of(products, each).follow(
+        figures_of(old products, each),
+        day,
+        if _rest.has(each) { 0 } else { replay.timeline.demand.get(each) else 0 },
+        0,
+      )
+    }
+
     products.get_or_insert(product, ProductFigures {}).peak_demand.note(day, demand)
   }
 
-  for product, short in replay.short_by_product() {
+  shorts = replay.short_by_product()
+  for product, short in shorts {
+    invariant every each: ProductId {
+      figures_of(products, each).follow(
+        figures_of(old products, each),
+        day,
+        replay.timeline.demand.get(each) else 0,
+        if _rest.has(each) { 0 } else { shorts.get(each) else 0 },
+      )
+    }
+
     edit figures = products[product]
     figures.peak_shortage.note(day, short)
     figures.short_days += 1
