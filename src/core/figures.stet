@@ -6,6 +6,7 @@ import json { Json }
 import time { Date }
 import ./headcount { demand_on }
 import ./ledger { Ledger }
+import ./license { Spell }
 import ./pool { Pool, Tally }
 import ./replay { Replay }
 import ./terms { ContractId, Day, PersonId, ProductId, Terms, Usage }
@@ -35,20 +36,105 @@ pub ContractHistory is Json
 
 // Returns none if there's no such contract.
 pub fn contract_history(records: Records, id: ContractId, period: Period) -> ContractHistory? {
+  claim (result is none) == every terms in records.contracts { terms.id != id }
+  claim if result is some(history) {
+    any replay: Replay {
+      records.led_to(replay, period.last) and any pool in replay.allocator.ledger.pools {
+        pool.terms.id == id
+          and accounts_for(history.days, pool.terms, period.first, period.last + 1)
+          and are_apart(history.holdings, pool.terms.rest_days)
+          and shows_every_spell(history.holdings, pool, period)
+      }
+    }
+  }
+
   if not records.contracts.any(terms => terms.id == id) { return none }
 
-  var days = List<ContractDay>(), holdings = List<Holding>()
-  var replay = Replay(records.contracts, records.usages)
-  for day in period.first..=period.last {
+  var replay = Replay(records.contracts, records.usages), days = List<ContractDay>()
+  at = replay.allocator.ledger.contracts.find_where(terms => terms.id == id)
+    else panic("each contract has a pool")
+  spec terms = replay.allocator.ledger.contracts[at]
+  for day in period.first..period.last + 1 {
+    invariant at < replay.allocator.ledger.contracts.size
+      and replay.allocator.ledger.contracts[at] == terms
+    invariant records.gave(replay) and (day == period.first or replay.timeline.today == day - 1)
+    invariant accounts_for(days, terms, period.first, day)
+
     replay.run_to(day)
     days.push(ContractDay {
       day: Date.from_day_number(day),
-      tally: Flat(pool_of(replay, id).tally()),
+      tally: Flat(replay.allocator.ledger.pools[at].tally()),
     })
   }
 
-  for at, license in pool_of(replay, id).licenses {
-    for spell in license.spells {
+  ContractHistory { days, holdings: holdings_of(replay.allocator.ledger.pools[at], period) }
+}
+
+// Says that there's a row for each of these days, whose licenses add up to those owned on it.
+spec fn accounts_for(rows: [ContractDay], terms: Terms, first: Int, until: Int) -> Bool {
+  rows.size == until - first and every at, row in rows {
+    row.day.day_number() == first + at
+      and row.tally.value.owned
+        == (if terms.first <= first + at <= terms.last { terms.quantity } else { 0 })
+      and row.tally.value.assigned + row.tally.value.resting + row.tally.value.idle
+        == row.tally.value.owned
+  }
+}
+
+// Says that no license is shown with two people on one day, or within a waiting period.
+spec fn are_apart(holdings: [Holding], rest_days: Int) -> Bool {
+  every a in holdings {
+    every b in holdings {
+      a.license != b.license
+        or a.person_id == b.person_id
+        or a.last_day.day_number() + rest_days < b.first_day.day_number()
+        or b.last_day.day_number() + rest_days < a.first_day.day_number()
+    }
+  }
+}
+
+spec fn Holding.is_from(self, pool: Pool) -> Bool {
+  1 <= @license <= pool.licenses.size and any spell in pool.licenses[@license - 1].spells {
+    spell.person == @person_id
+      and spell.first <= @first_day.day_number()
+      and @last_day.day_number() <= spell.last
+  }
+}
+
+// Says that nobody's time with a license in the period is left out.
+spec fn shows_every_spell(holdings: [Holding], pool: Pool, period: Period) -> Bool {
+  every at, license in pool.licenses {
+    every spell in license.spells { is_shown(holdings, at, spell, period) }
+  }
+}
+
+spec fn is_shown(holdings: [Holding], at: Int, spell: Spell, period: Period) -> Bool {
+  spell.last < period.first or any holding in holdings {
+    holding.license == at + 1
+      and holding.person_id == spell.person
+      and holding.first_day.day_number() == max(spell.first, period.first)
+      and holding.last_day.day_number() == min(spell.last, period.last)
+  }
+}
+
+fn holdings_of(pool: Pool, period: Period) -> List<Holding> {
+  claim are_apart(result, pool.terms.rest_days) and shows_every_spell(result, pool, period)
+
+  var holdings = List<Holding>()
+  for at, license in pool.licenses {
+    invariant every holding in holdings { holding.is_from(pool) }
+    invariant every earlier in 0..at {
+      every spell in pool.licenses[earlier].spells { is_shown(holdings, earlier, spell, period) }
+    }
+
+    for done, spell in license.spells {
+      invariant every earlier in 0..at {
+        every each in pool.licenses[earlier].spells { is_shown(holdings, earlier, each, period) }
+      }
+
+      invariant every each in license.spells[..done] { is_shown(holdings, at, each, period) }
+      invariant every holding in holdings { holding.is_from(pool) }
+
       if spell.last < period.first { continue }
       holdings.push(Holding {
         license: at + 1,
@@ -59,12 +145,7 @@ pub fn contract_history(records: Records, id: ContractId, period: Period) -> Con
     }
   }
 
-  ContractHistory { days, holdings }
-}
-
-fn pool_of(replay: Replay, id: ContractId) -> read Pool {
-  replay.allocator.ledger.pools.first_where(pool => pool.terms.id == id)
-    else panic("each contract has a pool")
+  holdings
 }
 
 // ## One day
