@@ -162,19 +162,75 @@ pub data PersonDay {
 pub PersonDay is Json
 
 pub fn people_on(records: Records, day: Day) -> List<PersonDay> {
+  claim any replay: Replay { records.led_to(replay, day) and are_true_of(result, replay) }
+
+  // Everyone who used a product has one row, and nobody else has any.
+  claim result.all_distinct(row => row.person_id)
+  claim every person: PersonId {
+    result.any(row => row.person_id == person)
+      == any usage in records.usages { usage.person == person and usage.first <= day <= usage.last }
+  }
+
   var replay = Replay(records.contracts, records.usages)
   replay.run_to(day)
 
   ledger = replay.allocator.ledger
-  ledger.users().sorted().map(person_id => PersonDay {
+  users = ledger.users().sorted()
+  prove every person: PersonId {
+    users.has(person)
+      == any usage in records.usages { usage.person == person and usage.first <= day <= usage.last }
+  } by {
+    prove every usage in records.usages {
+      if usage.includes(person, usage.product, day) { ledger.is_using(person, usage.product) }
+    }
+  }
+
+  rows = users.map(person => person_day(ledger, person))
+  prove records.led_to(replay, day)
+  prove every row in rows { row.is_true_of(replay.allocator.ledger) }
+  prove records.led_to(replay, day) and are_true_of(rows, replay)
+  rows
+}
+
+spec fn are_true_of(rows: [PersonDay], replay: Replay) -> Bool {
+  every row in rows { row.is_true_of(replay.allocator.ledger) }
+}
+
+// Says that the row lists just what the person uses today, what they're short of, and the licenses
+// that are theirs.
+spec fn PersonDay.is_true_of(self, ledger: Ledger) -> Bool {
+  (every product: ProductId {
+    @product_ids.has(product) == ledger.is_using(@person_id, product)
+      and @short_of.has(product) == ledger.is_short(@person_id, product)
+  })
+    and (every held in @licenses {
+      any pool in ledger.pools { held.is_in(pool, @person_id) }
+    })
+    and every pool in ledger.pools {
+      if pool.covers(@person_id) {
+        any held in @licenses { held.is_in(pool, @person_id) }
+      }
+    }
+}
+
+spec fn HeldLicense.is_in(self, pool: Pool, person: PersonId) -> Bool {
+  @contract_id == pool.terms.id and pool.gave(@license - 1, person, pool.today)
+}
+
+fn person_day(ledger: Ledger, person_id: PersonId) -> PersonDay {
+  claim result.person_id == person_id and result.is_true_of(ledger)
+
+  PersonDay {
     person_id,
     product_ids: ledger.needs(person_id).sorted(),
     licenses: ledger.held(person_id).map(at => held_license(ledger.pools[at], person_id)),
     short_of: ledger.uncovered(person_id).sorted(),
-  })
+  }
 }
 
 fn held_license(pool: Pool, person: PersonId) -> HeldLicense {
+  claim result.is_in(pool, person)
+
   at = pool.license_of(person) else panic("the pool covers this person")
   HeldLicense { contract_id: pool.terms.id, license: at + 1 }
 }

@@ -128,6 +128,12 @@ pub fn Ledger.advance(edit self, day: Day) -> ignorable List<PersonId> {
 
 // The people who use any product today.
 pub fn Ledger.users(self) -> List<PersonId> {
+  claim result.all_distinct(id => id)
+  claim every id: PersonId {
+    result.has(id) == any product: ProductId { @is_using(id, product) }
+  }
+
+  prove every id, person in @people { person.needs.is_empty() or @is_using(id, person.needs[0]) }
   @people.filter_map((id, person) => if person.needs.is_empty() { none } else { id })
 }
 
