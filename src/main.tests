@@ -1,11 +1,15 @@
 // These tests run the real server beside an empty database, on a simulated network and clock.
 import json
 import keys { FakeKeys }
+import random
 import tasks
 import server/access_test { Customer }
 import server/db { Schema }
 import server/scenarios { Reply, TestClient, anonymous, as_user, kill, start }
 import server/test_db
+import ./core/model { Model }
+import ./core/terms { ContractId, Terms, Usage }
+import ./replies { Replies }
 
 with scenarios
 
@@ -331,6 +335,95 @@ test "a day's report says who had which license, and who went short" {
       == `[{"person_id":2,"product_ids":[2],"licenses":[],"short_of":[2]},`
         + `{"person_id":3,"product_ids":[1],"licenses":[{"contract_id":2,"license":1}],"short_of":[]}]`
     expect admin().get("/reports/days/2027-02-30").status() == 404
+  })
+}
+
+// ## Drawn records
+
+fn with_dates(take body: json.Writer, first: Int, last: Int) -> Text {
+  last_day = if last == terms.end_of_time { none } else { some(replies.date(last)) }
+  body.text("first_day", replies.date(first)).opt_text("last_day", last_day).finish()
+}
+
+fn contract_body(bought: Terms) -> Text {
+  body = json.object()
+    .text("name", replies.contract_name(bought))
+    .ints("product_ids", replies.ids(bought.products))
+    .int("licenses", bought.quantity)
+    .int("waiting_days", bought.rest_days)
+  with_dates(body, bought.first, bought.last)
+}
+
+fn assignment_body(usage: Usage) -> Text {
+  body = json.object().int("person_id", Int(usage.person)).int("product_id", Int(usage.product))
+  with_dates(body, usage.first, usage.last)
+}
+
+// Saves each of the records, and returns their ids. Some are first saved as another of them, and
+// that mistake is then either corrected, or deleted and saved again.
+fn save_with_mistakes(path: Str, bodies: [Text], edit rng: random.Rng) -> List<Int> {
+  var ids = List<Int>()
+  for body in bodies {
+    if rng.below(2) == 0 {
+      wrong = admin().post(path, bodies[rng.below(bodies.size)]).int_at("id")
+      if rng.below(2) == 0 {
+        ids.push(admin().patch("{path}/{wrong}", body).int_at("id"))
+        continue
+      }
+
+      expect admin().delete("{path}/{wrong}").status() == 204
+    }
+
+    ids.push(admin().post(path, body).int_at("id"))
+  }
+
+  ids
+}
+
+// Returns the contracts with the ids that the server gave them.
+fn save_company(drawn: [Terms], usages: [Usage], edit rng: random.Rng) -> List<Terms> {
+  for product in model.products {
+    body = json.object().text("name", replies.product_name(product)).finish()
+    expect admin().post("/products", body).int_at("id") == Int(product)
+  }
+
+  for person in model.people {
+    expect add_person(admin(), "Ann", "e{Int(person)}").int_at("id") == Int(person)
+  }
+
+  _ = save_with_mistakes("/assignments", usages.map(assignment_body), edit rng)
+  ids = save_with_mistakes("/contracts", drawn.map(contract_body), edit rng)
+  List.filled_by(drawn.size, at => Terms { ..copy drawn[at], id: ContractId(ids[at]) })
+}
+
+fn expect_reports(expected: Replies) {
+  dates = "first_day={replies.date(expected.first)}&last_day={replies.date(expected.last)}"
+  expect admin().get("/reports/shortages?{dates}").body == expected.shortages()
+  expect admin().get("/reports/summary?{dates}").body == expected.summary()
+  for bought in expected.contracts {
+    expect admin().get("/reports/contracts/{Int(bought.id)}?{dates}").body
+      == expected.contract(bought)
+  }
+
+  for day in [expected.first, expected.last] {
+    expect admin().get("/reports/days/{replies.date(day)}").body == expected.people_on(day)
+  }
+}
+
+test "every report on drawn records is the plain model's, after corrections" (seed: u64) {
+  set_time_limit(5m)
+  with_server(() => {
+    (drawn, usages) = model.random_records(seed)
+    var rng = random.new(~seed)
+    saved = save_company(drawn, usages, edit rng)
+    plain = Model(saved, usages)
+
+    // One period is all of the model's days, and the others begin and end among the records.
+    expect_reports(Replies { plain, contracts: saved, first: 0, last: model.last_day })
+    for _ in 0..2 {
+      (a, b) = (rng.below(model.last_day + 1), rng.below(model.last_day + 1))
+      expect_reports(Replies { plain, contracts: saved, first: min(a, b), last: max(a, b) })
+    }
   })
 }
 
