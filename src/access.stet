@@ -52,6 +52,8 @@ pub check Buyer {}
 pub Buyer is verbs.Caller<Text> {
   checks = ["buyer"]
   fn admit(take by: SignedIn<Text>, _given: (), edit _tx: verbs.NoDatabase) -> Buyer {
+    claim succeeds == (old by.role == Int(Role.buyer) or old by.role == Int(Role.admin))
+
     refuse_unless(by, :buyer)
     Buyer {}
   }
@@ -62,6 +64,10 @@ pub check Manager { pub readonly account_id: Int, is_admin: Bool }
 pub Manager is verbs.Caller<Text> {
   checks = ["manager"]
   fn admit(take by: SignedIn<Text>, _given: (), edit _tx: verbs.NoDatabase) -> Manager {
+    claim succeeds == (old by.role == Int(Role.manager) or old by.role == Int(Role.admin))
+    claim if succeeds { result.is_admin == (old by.role == Int(Role.admin)) }
+    claim if succeeds { (old by.id).to_int() == result.account_id }
+
     refuse_unless(by, :manager)
     account_id = by.id.to_int() else panic("sign_in names a caller by their account's id")
     Manager { account_id, is_admin: by.role == Int(Role.admin) }

@@ -7,6 +7,7 @@ import server/access_test { Customer }
 import server/db { Schema }
 import server/scenarios { Reply, TestClient, anonymous, as_user, kill, start }
 import server/test_db
+import server/two_worlds
 import ./core/model { Model }
 import ./core/terms { ContractId, Terms, Usage }
 import ./replies { Replies }
@@ -45,6 +46,19 @@ test "only admins hand out tokens, and a replaced or revoked token stops working
     expect admin().post("/accounts/2/token", "").status() == 201
     expect admin().delete("/accounts/3/token").status() == 204
     expect bea.get("/products").status() == 401 and max.get("/products").status() == 401
+  })
+}
+
+test "nobody but an admin can tell what an account is called, or what its role is" {
+  set_time_limit(5m)
+  two_worlds.run(with_server, worlds => {
+    (bea, max) = (add_account("bea", :buyer), add_account("max", :manager))
+    _ = worlds.secretly_either(
+      owner: admin(),
+      outsiders: [bea, max],
+      () => admin().post("/accounts", `{"name":"auditor","role":"admin"}`),
+      () => admin().post("/accounts", `{"name":"temp","role":"manager"}`),
+    )
   })
 }
 
