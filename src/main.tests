@@ -352,6 +352,41 @@ test "a day's report says who had which license, and who went short" {
   })
 }
 
+test "a report that's made while a contract changes has all of the change or none" {
+  with_server(() => {
+    set_up_company()
+    report = "/reports/summary?{january}"
+    before = admin().get(report).body
+    patch = `{"name":"Draw","product_ids":[2],"licenses":2}`
+    seen = simulate(only: [], () => tasks.map_index(4, i => {
+      if i == 0 { admin().patch("/contracts/1", patch) } else { admin().get(report) }
+    }))
+
+    after = admin().get(report).body
+    expect seen[0].status() == 200 and after != before
+    expect seen[1..].all(reply => reply.body == before or reply.body == after)
+  })
+}
+
+test "reports reach both ends of the calendar, with the largest contract" {
+  with_server(() => {
+    add_products()
+    for name in ["Ann", "Bo"] { _ = add_person(admin(), name, name) }
+    _ = admin().post("/contracts", office)
+    largest = `{"first_day":"0001-01-01","licenses":1000000000,"waiting_days":36500}`
+    expect admin().patch("/contracts/1", largest).status() == 200
+    _ = assign(admin(), 1, 1, "0001-01-01", "9999-12-30")
+    _ = assign(admin(), 2, 2, "9999-12-31")
+
+    expect admin().get("/reports/days/0001-01-01").int_at("people.0.licenses.size") == 1
+    expect admin().get("/reports/days/0000-12-31").status() == 400  // There is no year 0.
+    line = admin().get("/reports/summary?first_day=9990-01-01&last_day=9999-12-31")
+    expect line.int_at("contracts.0.assigned_license_days") == 3652
+    expect line.int_at("contracts.0.resting_license_days") == 1
+    expect line.int_at("contracts.0.idle_license_days") == 3652 * 999_999_999 - 1
+  })
+}
+
 // ## Drawn records
 
 fn with_dates(take body: json.Writer, first: Int, last: Int) -> Text {
