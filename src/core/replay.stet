@@ -69,6 +69,7 @@ pub fn Replay.run_to(edit self, last: Day) {
 fn Replay.step_toward(edit self, last: Day) {
   proved require last > @timeline.today
   claim old @timeline.today < @timeline.today <= last
+  claim order.keeps_cover(@allocator.ledger, old @allocator.ledger)
 
   var day: Int = last
   if @timeline.next_change() is some(change) { day = min(day, change) }
