@@ -55,8 +55,6 @@ pub fn contract_history(records: Records, id: ContractId, period: Period) -> Con
     else panic("each contract has a pool")
   spec terms = replay.allocator.ledger.contracts[at]
   for day in period.first..period.last + 1 {
-    invariant at < replay.allocator.ledger.contracts.size
-      and replay.allocator.ledger.contracts[at] == terms
     invariant records.gave(replay) and (day == period.first or replay.timeline.today == day - 1)
     invariant accounts_for(days, terms, period.first, day)
 
@@ -122,11 +120,6 @@ fn holdings_of(pool: Pool, period: Period) -> List<Holding> {
 
   var holdings = List<Holding>()
   for at, license in pool.licenses {
-    invariant every holding in holdings { holding.is_from(pool) }
-    invariant every earlier in 0..at {
-      every spell in pool.licenses[earlier].spells { is_shown(holdings, earlier, spell, period) }
-    }
-
     for done, spell in license.spells {
       invariant every earlier in 0..at {
         every each in pool.licenses[earlier].spells { is_shown(holdings, earlier, each, period) }
@@ -185,11 +178,7 @@ pub fn people_on(records: Records, day: Day) -> List<PersonDay> {
     }
   }
 
-  rows = users.map(person => person_day(ledger, person))
-  prove records.led_to(replay, day)
-  prove every row in rows { row.is_true_of(replay.allocator.ledger) }
-  prove records.led_to(replay, day) and are_true_of(rows, replay)
-  rows
+  users.map(person => person_day(ledger, person))
 }
 
 spec fn are_true_of(rows: [PersonDay], replay: Replay) -> Bool {

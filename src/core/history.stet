@@ -75,10 +75,6 @@ pub proof fn quiet_day_keeps_rules(allocator: Allocator, usages: [Usage], day: D
   claim has_no_spares(allocator.ledger, usages, day)
 
   ledger = allocator.ledger
-  prove every person: PersonId, product: ProductId {
-    was_short(ledger, usages, person, product, day) == ledger.is_short(person, product)
-  }
-
   prove every person: PersonId, at: Size {
     if at < ledger.pools.size and ledger.pools[at].covered(person, day) {
       any product in ledger.pools[at].terms.products {

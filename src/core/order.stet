@@ -170,7 +170,6 @@ fn Allocator.serve_round(edit self) -> Bool {
   queue = @short.keys().sorted_by(person => (-@short[person].size, Int(person)))
   var has_given = false
   for done, person in queue {
-    invariant @ledger.today == old @ledger.today
     invariant has_given
       or (identical(self, old self) and every served in queue[..done] { not @could_help(served) })
 

@@ -118,10 +118,6 @@ pub fn Replay.short_by_product(self) -> Map<ProductId, Int> {
 
   spec ledger = @allocator.ledger
   spec usages = @timeline.usages
-  prove every pool in ledger.pools { pool.is_same_on(ledger.today) } by {
-    pool.history_shows_today()
-  }
-
   prove every person: PersonId, product: ProductId {
     was_short(ledger, usages, person, product, ledger.today) == ledger.is_short(person, product)
   }
@@ -149,10 +145,6 @@ fn count_listed(lists: Map<PersonId, List<ProductId>>) -> Map<ProductId, Int> {
   spec var people = 0
   for _, list in lists {
     invariant people + _rest.size() == lists.size and 0 <= people
-    invariant every each: ProductId {
-      (counts.get(each) else 0)
-        == lists.entry_list()[..people].count(entry => entry.value.has(each))
-    }
 
     for done, product in list {
       invariant every each: ProductId {

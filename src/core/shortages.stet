@@ -18,19 +18,10 @@ pub fn shortages(records: Records, period: Period) -> List<Shortage> {
 
     replay.run_to(day)
     prove lists_shortages(found, replay, period.first, day)
-    rows = shortages_today(replay)
-    proof rows_join(found, rows, replay, period.first, day)
-    found.append(rows)
+    found.append(shortages_today(replay))
   }
 
   found
-}
-
-proof fn rows_join(a: [Shortage], b: [Shortage], replay: Replay, first: Day, day: Day) {
-  require first <= day,
-    lists_shortages(a, replay, first, day),
-    lists_shortages(b, replay, day, day + 1)
-  claim lists_shortages(a + b, replay, first, day + 1)
 }
 
 // Says that there's one row for each of these days and each product that anyone was short of, and

@@ -76,6 +76,8 @@ pub fn summary(records: Records, period: Period) -> Summary {
   var replay = Replay(records.contracts, records.usages), found = Summary {}
   for day in period.first..period.last + 1 {
     invariant records.gave(replay) and (day == period.first or replay.timeline.today == day - 1)
+
+    // The figures so far are those of the days before this one.
     invariant sums_up(found.products, replay, period.first, day)
     invariant if replay.allocator.ledger.contracts.all_distinct(terms => terms.id) {
       every terms in replay.allocator.ledger.contracts {
@@ -90,7 +92,6 @@ pub fn summary(records: Records, period: Period) -> Summary {
         == daily_short(yesterday, product, period.first, day)
     }
 
-    prove sums_up(found.products, replay, period.first, day)
     spec earlier = found.products
     date = Date.from_day_number(day)
     note_products(edit found.products, replay, date)

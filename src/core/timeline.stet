@@ -140,7 +140,6 @@ pub fn Timeline.next_change(self) -> Int? {
       shows_use(@open, @usages, day)
     }
   } by {
-    prove is_split(@events, @next_event, day)
     open_records_show_use(@open, @events, @next_event, @usages, day)
   }
 

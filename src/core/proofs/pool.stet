@@ -7,7 +7,6 @@ proof fn nothing_changes(pool: Pool, day: Day) {
     or every license in pool.licenses { day < license.idle_from() }
   claim pool.is_same_on(day)
 
-  prove every person: PersonId { pool.covered(person, day) == pool.covers(person) }
   prove every person: PersonId, at: Size {
     if at < pool.licenses.size {
       pool.was_free(at, person, day)
@@ -17,12 +16,6 @@ proof fn nothing_changes(pool: Pool, day: Day) {
   } by {
     is_free_once_rested(pool, at, person, day)
   }
-
-  prove every person: PersonId {
-    pool.first_idle == pool.terms.quantity or pool.was_free(pool.first_idle, person, day)
-  }
-
-  prove every person: PersonId { pool.had_one_for(person, day) == pool.can_assign(person) }
 }
 
 proof fn is_free_once_rested(pool: Pool, at: Size, person: PersonId, day: Day) {
@@ -30,24 +23,12 @@ proof fn is_free_once_rested(pool: Pool, at: Size, person: PersonId, day: Day) {
   claim pool.was_free(at, person, day)
     == (day >= pool.licenses[at].idle_from()
       or pool.licenses[at].state(pool.today) == :resting(person))
-
-  if pool.licenses[at].spells.last() is some(latest) {
-    prove pool.gave(at, latest.person, min(latest.last, day))
-    prove every spell in pool.licenses[at].spells {
-      spell.last <= latest.last
-        and (spell.person == latest.person or spell.last + pool.terms.rest_days < latest.first)
-    }
-  }
 }
 
 pub proof fn Pool.past_day_is_same(self, then: Pool, day: Day) {
   require @keeps_past(then, day + 1)
   claim every person: PersonId { @covered(person, day) == then.covered(person, day) }
   claim every person: PersonId { @had_one_for(person, day) == then.had_one_for(person, day) }
-
-  prove every person: PersonId, at: Size {
-    @was_free(at, person, day) == then.was_free(at, person, day)
-  }
 }
 
 pub proof fn Pool.history_shows_today(self) {

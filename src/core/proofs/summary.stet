@@ -24,21 +24,6 @@ spec fn Peak.follows(self, earlier: Peak, day: Date, count: Int) -> Bool {
     }
 }
 
-proof fn one_more_day(
-  now: ProductFigures,
-  earlier: ProductFigures,
-  demands: [Int],
-  shorts: [Int],
-  first: Int,
-  day: Date,
-  demand: Int,
-  short: Int,
-) {
-  require earlier.are_of(demands, shorts, first), now.follow(earlier, day, demand, short)
-  require demands.size == shorts.size, day.day_number() == first + demands.size
-  claim now.are_of(demands + [demand], shorts + [short], first)
-}
-
 proof fn sums_up_one_more(
   now: Map<ProductId, ProductFigures>,
   earlier: Map<ProductId, ProductFigures>,
@@ -65,16 +50,6 @@ proof fn sums_up_one_more(
       == daily_demand(replay, product, first, today) + [demand]
     prove daily_short(replay, product, first, today + 1)
       == daily_short(replay, product, first, today) + [short]
-    one_more_day(
-      figures_of(now, product),
-      figures_of(earlier, product),
-      daily_demand(replay, product, first, today),
-      daily_short(replay, product, first, today),
-      first,
-      day,
-      demand,
-      short,
-    )
   }
 }
 
