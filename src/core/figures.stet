@@ -14,12 +14,13 @@ import ./terms { ContractId, Day, PersonId, ProductId, Terms, Usage }
 pub data Records { contracts: List<Terms>, usages: List<Usage> }
 pub data Period { first: Day, last: Day } where first <= last
 
-// Says that this is a replay of just these records, as it stands on that day.
+// Says that this is a replay of just these records, as it stands on that day. A report
+// claims that its figures are those of some such replay, which has kept the rules on every day.
 spec fn Records.led_to(self, replay: Replay, day: Int) -> Bool {
-  replay.timeline.today == day and @gave(replay)
+  replay.timeline.today == day and @are_behind(replay)
 }
 
-spec fn Records.gave(self, replay: Replay) -> Bool {
+spec fn Records.are_behind(self, replay: Replay) -> Bool {
   replay.timeline.usages == @usages
     and is_permutation(replay.allocator.ledger.contracts, @contracts)
 }
@@ -55,7 +56,8 @@ pub fn contract_history(records: Records, id: ContractId, period: Period) -> Con
     else panic("each contract has a pool")
   spec terms = replay.allocator.ledger.contracts[at]
   for day in period.first..period.last + 1 {
-    invariant records.gave(replay) and (day == period.first or replay.timeline.today == day - 1)
+    invariant records.are_behind(replay)
+      and (day == period.first or replay.timeline.today == day - 1)
     invariant accounts_for(days, terms, period.first, day)
 
     replay.run_to(day)

@@ -4,6 +4,7 @@ import ./ledger { Ledger }
 import ./order { Allocator }
 import ./terms { Day, PersonId, ProductId, Usage, is_in_use }
 
+// Says that the person used the product on that day, and that no license covered them for it.
 pub spec fn was_short(
   ledger: Ledger,
   usages: [Usage],

@@ -64,6 +64,7 @@ pub proof fn suite_leaves_no_separate_license(
   }
 }
 
+// Each license that a person holds is their only one for some product that they use.
 pub proof fn Ledger.needs_each_license(self, id: PersonId, at: Size) {
   require at < @pools.size, @pools[at].covers(id)
   claim any product in @pools[at].terms.products {

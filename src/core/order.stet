@@ -99,6 +99,7 @@ pub spec fn has_changed(after: Ledger, before: Ledger, changes: [Change]) -> Boo
   }
 }
 
+// Says that nobody is short of a product for which they held a license that's still in force.
 pub spec fn keeps_cover(after: Ledger, before: Ledger) -> Bool {
   every person: PersonId, product: ProductId {
     if before.is_licensed(person, product, after.today) { not after.is_short(person, product) }

@@ -85,6 +85,7 @@ fn Replay.step_toward(edit self, last: Day) {
     if pool.next_change() is some(change) { day = min(day, change) }
   }
 
+  // The rules hold on the days that are skipped, and opening the next day leaves those alone.
   spec usages = @timeline.usages
   spec then = @allocator.ledger
   prove every skipped: Day {

@@ -13,7 +13,8 @@ pub fn shortages(records: Records, period: Period) -> List<Shortage> {
 
   var replay = Replay(records.contracts, records.usages), found = List<Shortage>()
   for day in period.first..period.last + 1 {
-    invariant records.gave(replay) and (day == period.first or replay.timeline.today == day - 1)
+    invariant records.are_behind(replay)
+      and (day == period.first or replay.timeline.today == day - 1)
     invariant lists_shortages(found, replay, period.first, day)
 
     replay.run_to(day)

@@ -75,7 +75,8 @@ pub fn summary(records: Records, period: Period) -> Summary {
 
   var replay = Replay(records.contracts, records.usages), found = Summary {}
   for day in period.first..period.last + 1 {
-    invariant records.gave(replay) and (day == period.first or replay.timeline.today == day - 1)
+    invariant records.are_behind(replay)
+      and (day == period.first or replay.timeline.today == day - 1)
 
     // The figures so far are those of the days before this one.
     invariant sums_up(found.products, replay, period.first, day)
@@ -119,6 +120,7 @@ spec fn adds_up(found: ContractFigures?, terms: Terms, first: Int, until: Int) -
     and figures.peak_in_use.count >= 0
 }
 
+// Adds today to each contract's figures. `first` is the period's first day.
 fn note_contracts(
   edit contracts: Map<ContractId, ContractFigures>,
   ledger: Ledger,
