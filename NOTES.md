@@ -13,6 +13,8 @@
 4. Assigned, resting and idle licenses add up to those owned, and a contract covers nobody outside its dates.
 5. Nobody is reported short while a license that they could have is available.
 6. Only buyers change contracts, and a manager's records are changed by no other manager.
+7. A license is never taken from someone who would then be short, and replaying a later day never changes who had it on an earlier one.
+8. A report counts each person once, on just the days that their records include.
 
 ## Other rules
 - The service is for one company. Teams aren't modeled, so any manager may record use by any person, and correct any person's name or staff number.

@@ -66,12 +66,31 @@ A released license rests for `waiting_days` after the last day that it covered s
 
 ## What's proved, and what's tested
 
-Proved of the ledger in src/core/, for any contracts and any changes in what people use:
-- A license never covers two people on the same day, or passes to someone else during its waiting period.
-- A person covered by a suite holds another license only for a product that they use and that the suite doesn't include.
-- On each day, a contract's assigned, resting and idle licenses add up to those owned, and it covers nobody outside its dates.
-- A person is listed as short of a product exactly when they use it and no license covers them for it. Nobody is left short while a license for it is idle, or resting after their own use.
+The proofs cover src/core/, from records in memory to each report's figures, for any contracts and assignments.
 
-Only tested, against a plain day-by-day model on generated records: that licenses go out in the order above, that dated records are turned into the right daily changes, and the reports' demand, peaks, totals and lists.
+Proved of every day of a replay, including the days that it skips:
+- A license never covers two people on the same day, or passes to someone else during its waiting period. No later step changes who had it on an earlier day.
+- A replay ends on the day asked for, and people then use just what the dated records say.
+- Each license that a person holds is their only one for some product that they use. So a person covered by a suite has no separate license for its products.
+- A contract covers nobody outside its dates.
+- Nobody is short of a product while a license for it is idle, or resting after their own use.
 
-Only tested, on the running server: that records are saved and read back into reports correctly, who may change what, retries, and simultaneous writes.
+In each step from one day to a later one, it's also proved that nobody loses cover for a product that they use, unless its contract has ended.
+
+Proved of each report, whose figures are those of a replay that keeps those rules:
+- **Shortages** has one row for each day and product that anyone was short of, and no other. `demand` counts the people whose records include that day, once each, and `short` those of them who had no license.
+- **The summary** has each product's true peaks and totals. A contract has figures just if it's in force in the period. Its assigned, resting and idle license-days add up to `owned` times `days_in_force`, while `peak_in_use` and `surplus` add up to `owned`. This takes it that contracts' ids differ, which the database's primary key ensures.
+- **A contract's report** has a row for each day, whose assigned, resting and idle licenses add up to those owned. Its holdings leave nobody's time out, and never show one license with two people on a day or within a waiting period.
+- **A day's report** has one row for each person who used a product, with just their products, licenses and shortages.
+
+Of the server, one thing is proved: the check for a buyer passes just buyers and admins, and the check for a manager just managers and admins. The compiler makes a handler pass one of them before it can take those roles' tables for writing from src/access.stet.
+
+Only tested, against a plain day-by-day model on generated records:
+- That licenses go out in the order above. The proofs allow any order that keeps the rules, so they don't say that two reports agree on who had a license.
+- How a contract's licenses divide into assigned, resting and idle in the reports, its peak, that its holdings show nothing extra, and the order of rows.
+- The way from the API to the database and back to each report's JSON, after corrections and deletions.
+- That a replay finishes, and doesn't panic. The proofs are about the calls that return.
+
+Only tested, on the running server: signing in, who may change which rows, that accounts are hidden from all but admins, retries, simultaneous writes, and that a summary made during a change sees all of it or none.
+
+Checked at run time: the limits on each field as a request is read, and by the database, that dates are in order, references exist and keys are unique.
