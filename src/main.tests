@@ -49,6 +49,21 @@ test "only admins hand out tokens, and a replaced or revoked token stops working
   })
 }
 
+test "an admin who's being revoked can't give themselves a new token" {
+  with_server(() => {
+    eve = add_account("eve", :admin)
+    (renewed, revoked) = tasks.all(
+      () => eve.with_slow_body(2s).post("/accounts/2/token", `{    }`),
+      () => {
+        _ = tasks.sleep(1s)
+        admin().delete("/accounts/2/token")
+      },
+    )
+
+    expect revoked.status() == 204 and renewed.status() == 401
+  })
+}
+
 test "nobody but an admin can tell what an account is called, or what its role is" {
   set_time_limit(5m)
   two_worlds.run(with_server, worlds => {
