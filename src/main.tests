@@ -503,6 +503,56 @@ test "the records outlast a crash" {
   })
 }
 
+// Every route that writes, with a request that would work for account 2. A slow body can't be
+// empty.
+const writes: List<(Role, Str, Str, Str)> = [
+  (:admin, "POST", "/accounts", `{"name":"spare","role":"admin"}`),
+  (:admin, "POST", "/accounts/3/token", `{    }`),
+  (:admin, "DELETE", "/accounts/3/token", `{    }`),
+  (:buyer, "POST", "/products", `{"name":"Plan"}`),
+  (:buyer, "PUT", "/products/1", `{"name":"Plan"}`),
+  (:buyer, "POST", "/contracts", office),
+  (:buyer, "PATCH", "/contracts/1", `{"licenses":9}`),
+  (:buyer, "DELETE", "/contracts/1", `{    }`),
+  (:manager, "POST", "/people", `{"name":"Di","staff_number":"Di"}`),
+  (:manager, "PUT", "/people/1", `{"name":"Di","staff_number":"Di"}`),
+  (:manager, "POST", "/assignments", `{"person_id":2,"product_id":1,"first_day":"2027-01-01"}`),
+  (:manager, "PATCH", "/assignments/5", `{"product_id":2}`),
+  (:manager, "DELETE", "/assignments/5", `{    }`),
+]
+
+fn saved_rows() -> List<List<Text?>> {
+  test_db.rows("""
+    select account::text from account union all select product::text from product
+    union all select contract::text from contract union all select person::text from person
+    union all select contract_product::text from contract_product
+    union all select assignment::text from assignment order by 1
+    """)
+}
+
+test "once a token has been revoked or replaced, nothing more is saved with it" {
+  set_time_limit(5m)
+  (role, method, path, body) = writes[each(0..writes.size)]
+  ending = each("DELETE", "POST")
+  with_server(() => {
+    set_up_company()
+    (leaver, _) = (add_account("leaver", role), add_account("colleague", role))
+    if role == :manager { _ = assign(leaver, 1, 1, "2027-01-01") }
+
+    (late, at_the_end) = tasks.all(
+      () => leaver.with_slow_body(2s).call(method, path, body),
+      () => {
+        _ = tasks.sleep(1s)
+        expect admin().call(ending, "/accounts/2/token", "").status() < 300
+        saved_rows()
+      },
+    )
+
+    expect late.status() == 401 and saved_rows() == at_the_end
+    expect admin().with_slow_body(2s).call(method, path, body).status() < 300
+  })
+}
+
 fn set_up_team(name: Str) -> Customer {
   (buyer, manager) = (add_account("{name} buyer", :buyer), add_account("{name} manager", :manager))
   colleague = add_account("{name} colleague", :manager)
