@@ -15,6 +15,7 @@
 6. Only buyers change contracts, and a manager's records are changed by no other manager.
 7. A license is never taken from someone who would then be short, and replaying a later day never changes who had it on an earlier one.
 8. A report counts each person once, on just the days that their records include.
+9. Once a token has been revoked or replaced, nothing more is saved with it, even by a request that had already begun.
 
 ## Other rules
 - The service is for one company. Teams aren't modeled, so any manager may record use by any person, and correct any person's name or staff number.

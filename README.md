@@ -83,7 +83,7 @@ Proved of each report, whose figures are those of a replay that keeps those rule
 - **A contract's report** has a row for each day, whose assigned, resting and idle licenses add up to those owned. Its holdings leave nobody's time out, and never show one license with two people on a day or within a waiting period.
 - **A day's report** has one row for each person who used a product, with just their products, licenses and shortages.
 
-Of the server, one thing is proved: the check for a buyer passes just buyers and admins, and the check for a manager just managers and admins. The compiler makes a handler pass one of them before it can take those roles' tables for writing from src/access.stet.
+Of the server, the checks on who may write are proved. The one for a buyer passes just buyers and admins, and the one for a manager just managers and admins. They and the one for an admin pass only once the caller's token has been looked up again. The compiler makes a handler pass the right one before it can take a table for writing from src/access.stet.
 
 Only tested, against a plain day-by-day model on generated records:
 - That licenses go out in the order above. The proofs allow any order that keeps the rules, so they don't say that two reports agree on who had a license.
@@ -91,6 +91,6 @@ Only tested, against a plain day-by-day model on generated records:
 - The way from the API to the database and back to each report's JSON, after corrections and deletions.
 - That a replay finishes, and doesn't panic. The proofs are about the calls that return.
 
-Only tested, on the running server: signing in, who may change which rows, that accounts are hidden from all but admins, retries, simultaneous writes, and that a summary made during a change sees all of it or none.
+Only tested, on the running server: signing in, that the second look refuses a token that has ended, who may change which rows, that accounts are hidden from all but admins, retries, simultaneous writes, and that a summary made during a change sees all of it or none.
 
 Checked at run time: the limits on each field as a request is read, and by the database, that dates are in order, references exist and keys are unique.

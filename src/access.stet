@@ -6,6 +6,7 @@ import json { Json }
 import keys
 import sql { Row }
 import server/auth
+import server/db { Tx }
 import server/http { SignedIn, Staff }
 import server/row_ids
 import server/tables
@@ -14,63 +15,99 @@ import server/verbs
 // ## Callers
 
 // The library knows a role by its position, and its `Staff` is an admin. A buyer doesn't outrank a
-// manager, so each of those has a caller of its own below.
+// manager, so each role has a caller of its own below, which its routes need in order to write.
 pub type Role = manager | buyer | admin
 pub Role is Json
 pub Role is Row
 
 // A migration adds this account.
-const first_admin_id: Str = "1"
+const first_admin_id = 1
+
+// An account, and the stored token that it signed in with. `ADMIN_TOKEN` isn't stored, so has none.
+pub type Login { account_id: Int, token_hash: List<u8>? }
+
+fn Login.name(self) -> Text { "{@account_id}" }
 
 data TokenOwner is Row { id: Int, role: Role }
 
 // The first admin's token is a setting. Every other is stored, as its hash.
-pub fn sign_in(request: http.SignInRequest, admin_token: keys.Key) -> auth.SignIn<Text> {
+pub fn sign_in(request: http.SignInRequest, admin_token: keys.Key) -> auth.SignIn<Login> {
   proof = auth.verify_key("ADMIN_TOKEN", request.bearer(), admin_token) catch e {
     return auth.key_unavailable(e)
   }
 
   if proof is not none {
-    return auth.by_proof_lookup(proof, _ => :found(copy first_admin_id, Int(Role.admin)))
+    return auth.by_proof_lookup_with_id(
+      proof,
+      _ => :found(Login { account_id: first_admin_id, token_hash: none }, Int(Role.admin)),
+      login => login.name(),
+    )
   }
 
-  auth.by_hash(request.bearer(), hash => {
-    owner = Accounts.whole().find_by_token<TokenOwner>("token_hash", hash) else return :unknown
-    :found("{owner.id}", Int(owner.role))
-  })
+  auth.by_hash_with_id(request.bearer(), find_login, login => login.name())
+}
+
+fn find_login(take hash: [u8; 32]) -> auth.LookupResult<Login> {
+  owner = Accounts.whole().find_by_token<TokenOwner>("token_hash", hash) else return :unknown
+  :found(Login { account_id: owner.id, token_hash: copy hash[..] }, Int(owner.role))
+}
+
+// A token can end between signing in and saving, as while a body arrives. So a write looks at it
+// again, and locks it, which makes a revocation wait until that write is over. The lock isn't a
+// shared one, since a stream of writes could then keep the revocation waiting for good.
+fn hold_token(edit tx: Tx, login: Login) {
+  hash = login.token_hash else return
+  held = tx.one<Int>("select id from {Accounts.rows()} where token_hash = {hash} for no key update")
+  if held is none { fail error.new(401, code: "token_ended") }
 }
 
 // An admin may do the work of any role.
-fn refuse_unless(caller: SignedIn<Text>, role: Role) {
+fn refuse_unless(caller: SignedIn<Login>, role: Role) {
   if caller.role != Int(role) and caller.role != Int(Role.admin) {
     fail error.forbidden("this is for a {role} or an admin")
   }
 }
 
+pub check Admin {}
+
+pub Admin is verbs.Caller<Login> {
+  checks = ["admin"]
+  fn admit(take by: Staff<Login>, _given: (), edit tx: Tx) -> Admin {
+    claim succeeds == (hold_token(_, old by.id) returned _)
+
+    hold_token(edit tx, by.id)
+    Admin {}
+  }
+}
+
 pub check Buyer {}
 
-pub Buyer is verbs.Caller<Text> {
+pub Buyer is verbs.Caller<Login> {
   checks = ["buyer"]
-  fn admit(take by: SignedIn<Text>, _given: (), edit _tx: verbs.NoDatabase) -> Buyer {
-    claim succeeds == (old by.role == Int(Role.buyer) or old by.role == Int(Role.admin))
+  fn admit(take by: SignedIn<Login>, _given: (), edit tx: Tx) -> Buyer {
+    claim (hold_token called) == (old by.role == Int(Role.buyer) or old by.role == Int(Role.admin))
+    claim succeeds == (hold_token(_, old by.id) returned _)
 
     refuse_unless(by, :buyer)
+    hold_token(edit tx, by.id)
     Buyer {}
   }
 }
 
 pub check Manager { pub readonly account_id: Int, is_admin: Bool }
 
-pub Manager is verbs.Caller<Text> {
+pub Manager is verbs.Caller<Login> {
   checks = ["manager"]
-  fn admit(take by: SignedIn<Text>, _given: (), edit _tx: verbs.NoDatabase) -> Manager {
-    claim succeeds == (old by.role == Int(Role.manager) or old by.role == Int(Role.admin))
+  fn admit(take by: SignedIn<Login>, _given: (), edit tx: Tx) -> Manager {
+    claim (hold_token called)
+      == (old by.role == Int(Role.manager) or old by.role == Int(Role.admin))
+    claim succeeds == (hold_token(_, old by.id) returned _)
     claim if succeeds { result.is_admin == (old by.role == Int(Role.admin)) }
-    claim if succeeds { (old by.id).to_int() == result.account_id }
+    claim if succeeds { result.account_id == old by.id.account_id }
 
     refuse_unless(by, :manager)
-    account_id = by.id.to_int() else panic("sign_in names a caller by their account's id")
-    Manager { account_id, is_admin: by.role == Int(Role.admin) }
+    hold_token(edit tx, by.id)
+    Manager { account_id: by.id.account_id, is_admin: by.role == Int(Role.admin) }
   }
 }
 
@@ -89,7 +126,8 @@ pub Accounts is row_ids.Table {
   fn column() -> row_ids.Column { Accounts.whole().ids_in("id") }
 }
 
-pub fn accounts(_: Staff<Text>) -> sql.Writable<Accounts, sql.Everyone> { Accounts.rows() }
+pub fn accounts(_: Staff<Login>) -> sql.Rows<Accounts> { Accounts.rows().read_only() }
+pub fn editable_accounts(_: Admin) -> sql.Writable<Accounts, sql.Everyone> { Accounts.rows() }
 
 pub type Products {}
 Products is tables.Shared { name = "product" }

@@ -10,9 +10,9 @@ import server/http { Created, SignedIn }
 import server/owned
 import server/row
 import server/verbs { Verbs }
-import ./access { Manager }
+import ./access { Login, Manager }
 
-pub fn add_routes(edit router: http.Router<Text>) {
+pub fn add_routes(edit router: http.Router<Login>) {
   router.read("GET /assignments", list_assignments)
   router.query("GET /assignments/:id", show_assignment)
   router.change("POST /assignments", add_assignment)
@@ -31,7 +31,7 @@ data Assignment is Json, Row { id: Int, details: Flat<Details>, recorded_by: Int
 data Filter is http.Query { person_id: Int? = none, product_id: Int? = none }
 
 fn list_assignments(
-  _: SignedIn<Text>,
+  _: SignedIn<Login>,
   filter: Filter,
   paging: owned.Wanted<500>,
 ) -> Page<Assignment> {
@@ -41,7 +41,7 @@ fn list_assignments(
   db.page<Assignment>(rows, "id", paging.page())
 }
 
-fn show_assignment(_: SignedIn<Text>, edit tx: Tx, id: Int) -> Assignment {
+fn show_assignment(_: SignedIn<Login>, edit tx: Tx, id: Int) -> Assignment {
   error.found(tx.find<Assignment>(access.assignments(), id))
 }
 

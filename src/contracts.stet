@@ -10,11 +10,11 @@ import server/owned
 import server/row
 import server/row_ids { Id }
 import server/verbs { Verbs }
-import ./access { Buyer, Contracts }
+import ./access { Login, Buyer, Contracts }
 import ./core/terms { Quantity, RestDays }
 import ./names { Name }
 
-pub fn add_routes(edit router: http.Router<Text>) {
+pub fn add_routes(edit router: http.Router<Login>) {
   router.read("GET /contracts", list_contracts)
   router.query("GET /contracts/:id", show_contract)
   router.change("POST /contracts", add_contract)
@@ -50,11 +50,11 @@ pub fn rows() -> sql.Rows<Contract> {
 
 fn find(edit tx: Tx, id: Int) -> Contract { error.found(tx.find<Contract>(rows(), id)) }
 
-fn list_contracts(_: SignedIn<Text>, paging: owned.Wanted<500>) -> Page<Contract> {
+fn list_contracts(_: SignedIn<Login>, paging: owned.Wanted<500>) -> Page<Contract> {
   db.page<Contract>(rows(), "id", paging.page())
 }
 
-fn show_contract(_: SignedIn<Text>, edit tx: Tx, id: Int) -> Contract { find(edit tx, id) }
+fn show_contract(_: SignedIn<Login>, edit tx: Tx, id: Int) -> Contract { find(edit tx, id) }
 
 fn add_contract(buyer: Buyer, edit tx: Tx, new: Details) -> Created<Contract> {
   id = row.required(tx.execute_one<Int>("""

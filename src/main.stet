@@ -8,7 +8,7 @@ import system
 import server/config
 import server/db { Db }
 import server/http
-import ./access { Role }
+import ./access { Login, Role }
 import ./accounts
 import ./assignments
 import ./contracts
@@ -17,7 +17,7 @@ import ./people
 import ./products
 import ./reports
 
-fn add_routes(edit router: http.Router<Text>) {
+fn add_routes(edit router: http.Router<Login>) {
   accounts.add_routes(edit router)
   products.add_routes(edit router)
   contracts.add_routes(edit router)

@@ -64,6 +64,18 @@ test "an admin who's being revoked can't give themselves a new token" {
   })
 }
 
+test "when an admin renews their token just as it's revoked, they're left with none" {
+  with_server(() => {
+    eve = add_account("eve", :admin)
+    (renewed, revoked) = simulate(only: [], () => {
+      tasks.all(() => eve.post("/accounts/2/token", ""), () => admin().delete("/accounts/2/token"))
+    })
+
+    expect revoked.status() == 204 and renewed.status() is 201 | 401
+    expect test_db.rows("select id from account where token_hash is not null").is_empty()
+  })
+}
+
 test "nobody but an admin can tell what an account is called, or what its role is" {
   set_time_limit(5m)
   two_worlds.run(with_server, worlds => {

@@ -8,10 +8,10 @@ import server/http { Created, SignedIn }
 import server/owned
 import server/row_ids { Id }
 import server/verbs { Verbs }
-import ./access { Manager, People }
+import ./access { Login, Manager, People }
 import ./names { Name }
 
-pub fn add_routes(edit router: http.Router<Text>) {
+pub fn add_routes(edit router: http.Router<Login>) {
   router.read("GET /people", list_people)
   router.change("POST /people", add_person)
   router.change("PUT /people/:id", change_person)
@@ -22,7 +22,7 @@ data NewPerson is Json { name: Name, staff_number: Name }
 data Person is Json, Row { id: Id<People>, name: Text, staff_number: Text }
 data Filter is http.Query { staff_number: Name? = none }
 
-fn list_people(_: SignedIn<Text>, filter: Filter, paging: owned.Wanted<500>) -> Page<Person> {
+fn list_people(_: SignedIn<Login>, filter: Filter, paging: owned.Wanted<500>) -> Page<Person> {
   var rows = access.people()
   if filter.staff_number is some(number) {
     rows = rows.where("number_key = {unicode.name_key(number)}")

@@ -8,10 +8,10 @@ import server/http { Created, SignedIn }
 import server/owned
 import server/row_ids { Id }
 import server/verbs { Verbs }
-import ./access { Buyer, Products }
+import ./access { Login, Buyer, Products }
 import ./names { Name }
 
-pub fn add_routes(edit router: http.Router<Text>) {
+pub fn add_routes(edit router: http.Router<Login>) {
   router.read("GET /products", list_products)
   router.change("POST /products", add_product)
   router.change("PUT /products/:id", rename_product)
@@ -20,7 +20,7 @@ pub fn add_routes(edit router: http.Router<Text>) {
 data NewProduct is Json { name: Name }
 data Product is Json, Row { id: Id<Products>, name: Text }
 
-fn list_products(_: SignedIn<Text>, paging: owned.Wanted<500>) -> Page<Product> {
+fn list_products(_: SignedIn<Login>, paging: owned.Wanted<500>) -> Page<Product> {
   db.page<Product>(access.products(), "id", paging.page())
 }
 

@@ -7,7 +7,7 @@ import time { Date }
 import server/db
 import server/http { SignedIn }
 import server/verbs { Verbs }
-import ./access
+import ./access { Login }
 import ./assignments
 import ./contracts { Contract }
 import ./core/figures {
@@ -15,7 +15,7 @@ import ./core/figures {
 }
 import ./core/terms { ContractId, Day, PersonId, ProductId, Terms, Usage }
 
-pub fn add_routes(edit router: http.Router<Text>) {
+pub fn add_routes(edit router: http.Router<Login>) {
   // Reading a large company's whole history takes more than a request's usual share.
   router.with(http.Options { time_limit: 2m, cpu: 30s, memory: 1 << 30 }, group => {
     group.read("GET /reports/shortages", show_shortages)
@@ -82,7 +82,7 @@ fn last_of(last_day: Date?) -> Day {
 
 data Shortages is Json { shortages: List<Shortage> }
 
-fn show_shortages(_: SignedIn<Text>, request: http.Request, dates: Dates) -> Shortages {
+fn show_shortages(_: SignedIn<Login>, request: http.Request, dates: Dates) -> Shortages {
   period = dates.period(days_in_a_year)
   records = db.snapshot(tx => read_records(edit tx, period.last))
   Shortages { shortages: request.compute(() => figures.shortages(records, period)) }
@@ -93,7 +93,7 @@ data ProductLine is Json { product_id: Int, name: Text, figures: Flat<ProductFig
 data ContractLine is Json { contract_id: Int, name: Text, figures: Flat<ContractFigures> }
 data Summary is Json { products: List<ProductLine>, contracts: List<ContractLine> }
 
-fn show_summary(_: SignedIn<Text>, request: http.Request, dates: Dates) -> Summary {
+fn show_summary(_: SignedIn<Login>, request: http.Request, dates: Dates) -> Summary {
   period = dates.period(days_in_ten_years)
   (records, product_names, contract_names) = db.snapshot(
     tx => (
@@ -119,7 +119,7 @@ fn show_summary(_: SignedIn<Text>, request: http.Request, dates: Dates) -> Summa
 }
 
 fn show_contract(
-  _: SignedIn<Text>,
+  _: SignedIn<Login>,
   request: http.Request,
   id: Int,
   dates: Dates,
@@ -131,7 +131,7 @@ fn show_contract(
 
 data People is Json { people: List<PersonDay> }
 
-fn show_day(_: SignedIn<Text>, request: http.Request, day: Date) -> People {
+fn show_day(_: SignedIn<Login>, request: http.Request, day: Date) -> People {
   records = db.snapshot(tx => read_records(edit tx, day.day_number()))
   People { people: request.compute(() => figures.people_on(records, day.day_number())) }
 }
