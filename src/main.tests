@@ -49,6 +49,16 @@ test "only admins hand out tokens, and a replaced or revoked token stops working
   })
 }
 
+test "no route revokes or replaces ADMIN_TOKEN, and none says that it has" {
+  with_server(() => {
+    for method in ["DELETE", "POST"] {
+      expect admin().call(method, "/accounts/1/token", "").status() == 409
+    }
+
+    expect admin().get("/accounts").status() == 200
+  })
+}
+
 test "an admin who's being revoked can't give themselves a new token" {
   with_server(() => {
     eve = add_account("eve", :admin)
