@@ -59,6 +59,32 @@ test "no route revokes or replaces ADMIN_TOKEN, and none says that it has" {
   })
 }
 
+type TokenStep { account: Int where 1 <= it <= 4, replaces: Bool }
+type TokenSteps = List<TokenStep> where it.size <= 6
+
+test "an account's tokens work just as the replies about them say" (steps: TokenSteps) {
+  set_time_limit(5m)
+  with_server(() => {
+    var holders = [admin()] + Role.all.map(role => add_account(role.name, role))
+    var current = Map.of_pairs([(1, 0), (2, 1), (3, 2), (4, 3)])  // each account's place in holders
+    boss = add_account("boss", :admin)
+    for TokenStep { account, replaces } in steps {
+      reply = boss.call(if replaces { "POST" } else { "DELETE" }, "/accounts/{account}/token", "")
+      if reply.status() == 204 { _ = current.swap_remove(account) }
+      if reply.status() == 201 {
+        current[account] = holders.size
+        holders.push(with_token("holder", reply.text_at("token")))
+      }
+
+      expect account == 1 or reply.status() == if replaces { 201 } else { 204 }
+    }
+
+    for at, holder in holders {
+      expect holder.get("/products").status() == if current.values().has(at) { 200 } else { 401 }
+    }
+  })
+}
+
 test "an admin who's being revoked can't give themselves a new token" {
   with_server(() => {
     eve = add_account("eve", :admin)
