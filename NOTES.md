@@ -23,5 +23,5 @@
 - A period may lie in the future. Assignments and contracts with no last day are then taken to go on.
 - Product names and staff numbers are unique, ignoring case and spaces at either end. A clash gets 409. Contract names may repeat.
 - Products, people and accounts can't be deleted, and an account's role can't be changed.
-- The first admin's `ADMIN_TOKEN` is revoked by changing the setting, and not by a route.
+- The first admin's only token is `ADMIN_TOKEN`, which is revoked by changing the setting. The token routes refuse that account with 409.
 - A name has up to 200 characters, and a contract up to 200 products, a billion licenses and 36,500 waiting days. Dates run from the year 1 to 9999.

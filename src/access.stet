@@ -21,7 +21,7 @@ pub Role is Json
 pub Role is Row
 
 // A migration adds this account.
-const first_admin_id = 1
+pub const first_admin_id = 1
 
 // An account, and the stored token that it signed in with. `ADMIN_TOKEN` isn't stored, so has none.
 pub type Login { account_id: Int, token_hash: List<u8>? }

@@ -1,4 +1,5 @@
 // Admins add accounts, and hand out and revoke their tokens.
+import error
 import json { Json }
 import sql { Row }
 import server/auth
@@ -35,6 +36,7 @@ fn add_account(admin: Admin, edit tx: Tx, new: NewAccount) -> Created<Account> {
 
 // The account's last token stops working.
 fn replace_token(admin: Admin, edit tx: Tx, id: Int) -> http.Response {
+  refuse_first_admin(id)
   token = auth.new_token()
   tx.must_change(
     "update {access.editable_accounts(admin)} set token_hash = {token.hash} where id = {id}"
@@ -43,5 +45,12 @@ fn replace_token(admin: Admin, edit tx: Tx, id: Int) -> http.Response {
 }
 
 fn revoke_token(admin: Admin, edit tx: Tx, id: Int) {
+  refuse_first_admin(id)
   tx.must_change("update {access.editable_accounts(admin)} set token_hash = null where id = {id}")
+}
+
+fn refuse_first_admin(id: Int) {
+  if id == access.first_admin_id {
+    fail error.conflict("this token is the ADMIN_TOKEN setting, so change that", code: "is_setting")
+  }
 }

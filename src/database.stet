@@ -71,5 +71,13 @@ pub Migrations is db.Schema {
         create index assignment_by_product on assignment (product_id, id)
         """,
     ),
+    db.step(
+      "first_admin_has_no_stored_token",
+      """
+        update account set token_hash = null where id = 1;
+        alter table account
+          add constraint first_admin_has_no_stored_token check (id <> 1 or token_hash is null)
+        """,
+    ),
   ]
 }
