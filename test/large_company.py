@@ -1,14 +1,11 @@
 #!/usr/bin/env python3
 """Runs each report of the built server on ten years of a large company's records, over the longest
 period that it allows, and checks the answers against each other and against plain SQL."""
-import json
 import os
-import subprocess
-import time
-import urllib.request
+
+from built_server import get, running, sql
 
 PEOPLE = int(os.environ.get("PEOPLE", 5_000))
-TOKEN = "a token for the large company test"
 
 # Each person has 20 assignments among 50 products. Each product has a contract for each year, and
 # every fifth one is also sold in a suite with the next two. Some years have too few licenses.
@@ -31,29 +28,6 @@ insert into assignment (person_id, product_id, first_day, last_day, recorded_by)
     from generate_series(1, {PEOPLE} * 20) n) as drawn;
 analyze assignment;
 """
-
-
-def sql(statements):
-    command = ["psql", "-XAtq", "-v", "ON_ERROR_STOP=1", os.environ["DATABASE_URL"]]
-    return subprocess.run(command, input=statements, text=True, check=True, stdout=subprocess.PIPE).stdout
-
-
-def get(path):
-    request = urllib.request.Request(os.environ["URL"] + path, headers={"Authorization": f"Bearer {TOKEN}"})
-    began = time.monotonic()
-    with urllib.request.urlopen(request, timeout=150) as reply:
-        body = reply.read()
-    print(f"{time.monotonic() - began:5.1f} s {len(body):9} bytes  {path}", flush=True)
-    return json.loads(body)
-
-
-def wait_until_up():
-    for _ in range(600):
-        try:
-            return get("/products")
-        except OSError:
-            time.sleep(0.1)
-    raise SystemExit("the server didn't start")
 
 
 def check_reports():
@@ -83,11 +57,6 @@ def check_reports():
     assert get("/reports/days/9999-12-31")["people"] == []
 
 
-server = subprocess.Popen([os.environ["PROGRAM"]], env={**os.environ, "ADMIN_TOKEN": TOKEN})
-try:
-    wait_until_up()
+with running():
     sql(RECORDS)
     check_reports()
-finally:
-    server.terminate()
-    server.wait()
