@@ -1,0 +1,87 @@
+#!/usr/bin/env python3
+"""Checks that a report's time follows the number of assignments, and not the way that licenses were
+bought. It compares CPU times on one machine, so a slow or busy one passes too."""
+import os
+from dataclasses import dataclass
+
+from built_server import get, running, sql
+
+ASSIGNMENTS = 40_000
+DAYS = 3650
+MOST_TIMES_SLOWER = 10
+
+
+@dataclass
+class Company:
+    products: int
+    each: int  # how many assignments a person has
+    is_standard: bool = False  # Everyone uses the same products throughout, and not drawn ones.
+    purchases: int = 0  # how many times each product or suite is bought in the ten years
+    term: int = 365  # how many days a contract lasts
+    suite: int = 1  # how many products a contract has
+    supply: float = 1.0  # roughly, the licenses in force for each person who needs one
+    waiting_days: int = 30
+
+    def records(self):
+        people, kinds = ASSIGNMENTS // self.each, self.products // self.suite
+        if self.is_standard:
+            users, use = people, f"n / {people} % {self.products} + 1, date '2018-01-01', null::date"
+        else:
+            users = min(people, ASSIGNMENTS / 8 / kinds)
+            use = f"1 + floor(random() * {self.products}), day, day + floor(random() * 900)::int"
+        in_force = max(1, self.purchases * min(self.term, DAYS) / DAYS)
+        return f"""
+        truncate assignment, contract_product, contract, person, product restart identity;
+        select setseed(0.5);
+        insert into product (name, name_key) select n, n from generate_series(1, {self.products}) n;
+        insert into person (name, staff_number, number_key) select n, n, n from generate_series(1, {people}) n;
+        insert into contract (id, name, licenses, first_day, last_day, waiting_days)
+          select n + 1, n, ceil({users * self.supply / in_force}), day, day + {self.term - 1}, {self.waiting_days}
+          from (select n, date '2018-01-01' + n / {kinds} * {DAYS // max(1, self.purchases)} as day
+            from generate_series(0, {kinds * self.purchases - 1}) n) as bought;
+        insert into contract_product select id, (id - 1) % {kinds} * {self.suite} + k
+          from contract, generate_series(1, {self.suite}) k;
+        insert into assignment (person_id, product_id, first_day, last_day, recorded_by)
+          select n % {people} + 1, {use}, 1
+          from (select n, date '2018-01-01' + floor(random() * {DAYS})::int as day
+            from generate_series(0, {people * self.each - 1}) n) as drawn;
+        analyze assignment, contract, contract_product;
+        """
+
+
+def cpu_ticks(server):
+    with open(f"/proc/{server.pid}/stat") as stat:
+        fields = stat.read().rpartition(")")[2].split()
+    return int(fields[11]) + int(fields[12])
+
+
+def summary_time(server, company):
+    sql(company.records())
+    began = cpu_ticks(server)
+    summary = get("/reports/summary?first_day=2018-01-01&last_day=2027-12-29")
+    assert len(summary["contracts"]) == company.products // company.suite * company.purchases
+    return cpu_ticks(server) - began
+
+
+COMPANIES = [
+    # It adds a few perpetual licenses every month, and never has enough.
+    Company(products=20, each=20, purchases=120, term=36_500, supply=0.4),
+    # Everyone uses the same products, which are renewed each year, separately or as one suite.
+    Company(products=100, each=100, is_standard=True, purchases=10),
+    Company(products=200, each=200, is_standard=True, purchases=365, term=90, suite=200),
+]
+
+if not os.path.exists("/proc/self/stat"):
+    with open(os.environ["SKIP_FILE"], "w") as skip:
+        skip.write("it reads CPU times from /proc")
+    raise SystemExit
+
+with running() as server:
+    # With no contracts, everyone is short on every day, and there's nothing to choose from.
+    yardstick = summary_time(server, Company(products=20, each=20))
+    too_slow = 0
+    for company in COMPANIES:
+        ratio = summary_time(server, company) / yardstick
+        print(f"{ratio:5.1f} times as long: {company}", flush=True)
+        too_slow += ratio > MOST_TIMES_SLOWER
+    assert not too_slow, f"{too_slow} of {len(COMPANIES)} took over {MOST_TIMES_SLOWER} times as long"
