@@ -2,6 +2,7 @@
 """Checks that a report's time follows the number of assignments, and not the way that licenses were
 bought. It compares CPU times on one machine, so a slow or busy one passes too."""
 import os
+import random
 from dataclasses import dataclass
 
 from built_server import get, running, sql
@@ -63,12 +64,29 @@ def summary_time(server, company):
     return cpu_ticks(server) - began
 
 
+def drawn_company(seed):
+    draw = random.Random(seed).choice
+    is_standard = draw([False, True])
+    products = draw([10, 40])
+    return Company(
+        products=products,
+        each=products if is_standard else 20,
+        is_standard=is_standard,
+        purchases=draw([10, 40, 120]),
+        term=draw([90, 365, 36_500]),
+        suite=draw([1, 1, 5]),
+        supply=draw([0.3, 0.8, 2]),
+        waiting_days=draw([0, 30, 36_500]),
+    )
+
+
 COMPANIES = [
     # It adds a few perpetual licenses every month, and never has enough.
     Company(products=20, each=20, purchases=120, term=36_500, supply=0.4),
     # Everyone uses the same products, which are renewed each year, separately or as one suite.
     Company(products=100, each=100, is_standard=True, purchases=10),
     Company(products=200, each=200, is_standard=True, purchases=365, term=90, suite=200),
+    *map(drawn_company, range(int(os.environ.get("DRAWN", 8)))),
 ]
 
 if not os.path.exists("/proc/self/stat"):
