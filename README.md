@@ -50,7 +50,7 @@ The first three take `?first_day=…&last_day=…`, for up to ten years, or 366 
 | `/reports/contracts/:id` | Each day's owned, assigned, resting and idle licenses, and who held each one when |
 | `/reports/days/:day` | Each person's products on that day, their licenses, and what they were short of |
 
-A report replays all the history before it, and is stopped after two minutes. With ten years of records and constant shortages, one took up to 7 seconds for 10,000 people with 200,000 assignments, and up to 51 for five times that.
+A report replays all the history before it, and is stopped after two minutes. With ten years of records and constant shortages, one took about 7 seconds for 10,000 people with 200,000 assignments and 600 contracts, and up to 17 with 6,000 contracts. It took 27 for 1,000 people who each use 200 separately licensed products.
 
 ## How licenses are applied
 
@@ -89,7 +89,7 @@ Only tested, against a plain day-by-day model on generated records:
 - That licenses go out in the order above. The proofs allow any order that keeps the rules, so they don't say that two reports agree on who had a license.
 - How a contract's licenses divide into assigned, resting and idle in the reports, its peak, that its holdings show nothing extra, and the order of rows.
 - The way from the API to the database and back to each report's JSON, after corrections and deletions.
-- That a replay finishes, and doesn't panic. The proofs are about the calls that return.
+- That a replay finishes, and doesn't panic. The proofs are about the calls that return. A script checks that its time doesn't grow much with the number of contracts, or of products for each person.
 
 Only tested, on the running server: signing in, that the second look refuses a token that has ended, who may change which rows, that accounts are hidden from all but admins, retries, simultaneous writes, and that a summary made during a change sees all of it or none.
 

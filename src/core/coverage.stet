@@ -47,3 +47,22 @@ pub fn without_spares(held: [Size], needs: [ProductId], contracts: [Terms]) -> L
 
   kept
 }
+
+// Adds a license to those that the person needs, and drops any that are then spare. It usually
+// shares no product with the others, and then there's no need to look at each of them again.
+pub fn with_license(new: Size, held: [Size], needs: [ProductId], contracts: [Terms]) -> List<Size> {
+  proved require new < contracts.size
+  proved require every at in held { is_essential(at, held, needs, contracts) }
+  claim every at in result { at == new or held.has(at) }
+  claim every at in result { is_essential(at, result, needs, contracts) }
+  claim every product in needs {
+    is_covered(product, result, contracts)
+      == (is_covered(product, held, contracts) or contracts[new].products.has(product))
+  }
+
+  all = (held + [new]).sorted()
+  gained = contracts[new].products
+  overlaps = held.any(at => contracts[at].products.any(product => gained.has(product)))
+  if not overlaps and needs.any(product => gained.has(product)) { return all }
+  without_spares(all, needs, contracts)
+}

@@ -1,5 +1,7 @@
 // Who uses what, and who holds which license, on one day. This keeps the rules whatever order the
 // licenses are given out in. A contract is named here by its position.
+part proofs/ledger
+
 import ./coverage { is_covered, is_essential }
 import ./pool { Pool }
 import ./terms { Day, PersonId, ProductId, Terms }
@@ -147,6 +149,7 @@ pub fn Ledger.needs(self, id: PersonId) -> List<ProductId> {
 pub fn Ledger.held(self, id: PersonId) -> List<Size> {
   claim every at in result { at < @pools.size }
   claim every at, pool in @pools { result.has(at) == pool.covers(id) }
+  claim every at in result { is_essential(at, result, @needs(id), @contracts) }
   claim every product: ProductId {
     is_covered(product, result, @contracts) == @is_licensed(id, product, @today)
   }
@@ -195,8 +198,9 @@ pub fn Ledger.set_needs(edit self, id: PersonId, take needs: List<ProductId>) {
   }
 }
 
-// Gives the person one of a contract's licenses, and releases any that it makes spare.
-pub fn Ledger.grant(edit self, id: PersonId, at: Size) {
+// Gives the person one of a contract's licenses, and releases any that it makes spare. Returns the
+// contracts of those.
+pub fn Ledger.grant(edit self, id: PersonId, at: Size) -> ignorable List<Size> {
   proved require at < @pools.size, @pools[at].can_assign(id), not @pools[at].covers(id)
   claim @today == old @today and @has_same_use(old self)
   claim every other: PersonId, product: ProductId {
@@ -209,41 +213,76 @@ pub fn Ledger.grant(edit self, id: PersonId, at: Size) {
       == ((old self).is_short(id, product) and not @contracts[at].products.has(product))
   }
 
+  // No other contract has a license for anyone that it hadn't before.
+  claim every freed in result { freed < @contracts.size }
+  claim every other, pool in @pools {
+    result.has(other) or pool.offers_no_more((old @pools)[other])
+  }
+
   needs = @needs(id)
-  var held = @held(id)
-  prove every product: ProductId {
-    @is_short(id, product) == (needs.has(product) and not is_covered(product, held, @contracts))
-  }
-
-  held.push(at)
-  held.sort()
-  prove every product in needs {
-    is_covered(product, held, @contracts)
-      == (not @is_short(id, product) or @contracts[at].products.has(product))
-  }
-
-  kept = coverage.without_spares(held, needs, @contracts)
-  @pools[at].assign(id)
-  prove every other, pool in @pools { pool.covers(id) == held.has(other) }
-  release_all_but(edit @pools, id, held, kept)
-  prove every other, pool in @pools { pool.covers(id) == kept.has(other) }
+  held = @held(id)
+  kept = coverage.with_license(at, held, needs, @contracts)
+  freed = exchange(edit @pools, id, at, held, kept)
   @people[id] = Person { needs, held: kept }
-
-  spec person = @people[id]
-  prove every other, pool in @pools { pool.covers(id) == person.held.has(other) }
-  prove every product in person.needs {
-    @is_short(id, product) == not is_covered(product, person.held, @contracts)
-  }
+  proof gains_products(self, old self, id, at)
+  freed
 }
 
-fn release_all_but(edit pools: List<Pool>, id: PersonId, held: [Size], kept: [Size]) {
+// Gives the person a license from the pool at `at`, and leaves them with just those in `kept`.
+fn exchange(
+  edit pools: List<Pool>,
+  id: PersonId,
+  at: Size,
+  held: [Size],
+  kept: [Size],
+) -> List<Size> {
+  proved require at < pools.size, pools[at].can_assign(id), not pools[at].covers(id)
+  proved require every other in held { other < pools.size }
+  proved require every other, pool in pools { pool.covers(id) == held.has(other) }
+  proved require every other in kept { other == at or held.has(other) }
+  claim pools.size == old pools.size
+  claim every other, pool in pools {
+    pool.keeps_past((old pools)[other], pool.today) and pool.today == (old pools)[other].today
+  }
+
+  claim every other, pool in pools {
+    every person: PersonId {
+      pool.covers(person)
+        == if person == id { kept.has(other) } else { (old pools)[other].covers(person) }
+    }
+  }
+
+  claim every freed in result { freed < pools.size }
+  claim every other, pool in pools { result.has(other) or pool.offers_no_more((old pools)[other]) }
+
+  pools[at].assign(id)
+  release_all_but(edit pools, id, held + [at], kept)
+}
+
+// Returns the contracts whose licenses it released.
+fn release_all_but(
+  edit pools: List<Pool>,
+  id: PersonId,
+  held: [Size],
+  kept: [Size],
+) -> ignorable List<Size> {
   proved require every at in held { at < pools.size }
   claim is_released(pools, old pools, id, held, kept)
   claim every at, pool in pools { pool.keeps_past((old pools)[at], pool.today) }
+  claim every at in result { at < pools.size }
+  claim every at, pool in pools { result.has(at) or pool.offers_no_more((old pools)[at]) }
 
+  var freed = List<Size>()
   for at in held {
-    if not kept.has(at) and pools[at].covers(id) { pools[at].release(id) }
+    invariant every other, pool in pools { freed.has(other) or identical(pool, (old pools)[other]) }
+
+    if not kept.has(at) and pools[at].covers(id) {
+      pools[at].release(id)
+      freed.push(at)
+    }
   }
+
+  freed
 }
 
 // Says that the person has given up what's in `held` and not in `kept`, and nobody else anything.

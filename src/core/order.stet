@@ -1,20 +1,20 @@
 // The order in which licenses are applied, as README.md states it.
 import ./ledger { Ledger }
+import ./offers { Offers }
+import ./pool { Pool }
 import ./terms { Day, PersonId, ProductId, Terms }
 
 // All that a person uses, from a day on.
 pub data Change { person: PersonId, needs: List<ProductId> }
 
 // The ledger's contracts are in order of preference. `short` has the products that each person
-// lacks a license for, and `offers` has the contracts that include each product.
+// lacks a license for.
 pub type Allocator {
   pub readonly ledger: Ledger,
   pub readonly short: Map<PersonId, List<ProductId>> = Map(),
-  offers: Map<ProductId, List<Size>>,
 }
   claim every person: PersonId { is_noted(@short, @ledger, person) }
   claim has_no_repeats(@short)
-  claim lists_offers(@offers, @ledger.contracts)
   claim every method { @ledger.keeps_past(old @ledger, @ledger.today) }
 
 spec fn is_noted(short: Map<PersonId, List<ProductId>>, ledger: Ledger, person: PersonId) -> Bool {
@@ -28,13 +28,6 @@ spec fn has_no_repeats(short: Map<PersonId, List<ProductId>>) -> Bool {
   every _, missing in short { missing.all_distinct(product => product) }
 }
 
-spec fn lists_offers(offers: Map<ProductId, List<Size>>, contracts: [Terms]) -> Bool {
-  every product: ProductId, at: Size {
-    (offers.get(product) is some(listed) and listed.has(at))
-      == (at < contracts.size and contracts[at].products.has(product))
-  }
-}
-
 // Narrow contracts come first, which saves suites for those who need them. Then come those that
 // last longest, so that what's left idle is in the contracts that are next up for renewal.
 pub fn Allocator.new(contracts: [Terms], today: Day) -> Allocator {
@@ -42,27 +35,7 @@ pub fn Allocator.new(contracts: [Terms], today: Day) -> Allocator {
   claim every person: PersonId, product: ProductId { not result.ledger.is_using(person, product) }
 
   preferred = contracts.sorted_by(terms => (terms.products.size, -terms.last, Int(terms.id)))
-  offers = index_offers(preferred)
-  Allocator { ledger: Ledger(preferred, today), offers }
-}
-
-fn index_offers(contracts: [Terms]) -> Map<ProductId, List<Size>> {
-  claim lists_offers(result, contracts)
-
-  var offers = Map<ProductId, List<Size>>()
-  for at, terms in contracts {
-    for done, product in terms.products {
-      invariant every each: ProductId, other: Size {
-        (offers.get(each) is some(listed) and listed.has(other))
-          == ((other < at and contracts[other].products.has(each))
-            or (other == at and terms.products[..done].has(each)))
-      }
-
-      offers.get_or_insert(product, []).push(at)
-    }
-  }
-
-  offers
+  Allocator { ledger: Ledger(preferred, today) }
 }
 
 // Moves on to a later day, and gives out that day's licenses.
@@ -78,11 +51,15 @@ pub fn Allocator.open_day(edit self, day: Day, changes: [Change]) {
   claim every person: PersonId { not @could_help(person) }
 
   @apply(day, changes)
+  if @short.is_empty() { return }
 
   // A suite can free a separate license for someone who has had their turn, so go round again.
   // This ends, since each license that's given leaves its holder short of fewer products.
+  var offers = Offers(@ledger.pools)
   loop {
-    if not @serve_round() { return }
+    invariant offers.miss_none(@ledger.pools)
+
+    if not @serve_round(edit offers) { return }
   }
 }
 
@@ -125,7 +102,8 @@ fn Allocator.apply(edit self, day: Day, changes: [Change]) {
   claim @ledger.today == day and has_changed(@ledger, old @ledger, changes)
   claim if changes.all_distinct(change => change.person) { keeps_cover(@ledger, old @ledger) }
 
-  lapsed = @ledger.advance(day)
+  // Several of one person's contracts may end together.
+  lapsed = Set.of(@ledger.advance(day)).into_list()
   for done, person in lapsed {
     invariant every other: PersonId {
       lapsed[done..].has(other) or is_noted(@short, @ledger, other)
@@ -161,9 +139,24 @@ fn note_shortage(edit short: Map<PersonId, List<ProductId>>, ledger: Ledger, per
   if missing.is_empty() { _ = short.swap_remove(person) } else { short[person] = missing }
 }
 
+fn cross_off(edit short: Map<PersonId, List<ProductId>>, person: PersonId, covered: [ProductId]) {
+  claim if has_no_repeats(old short) { has_no_repeats(short) }
+  claim every other: PersonId, product: ProductId {
+    (short.get(other) is some(missing) and missing.has(product))
+      == ((old short).get(other) is some(missing)
+        and missing.has(product)
+        and not (other == person and covered.has(product)))
+  }
+
+  missing = short[person].filter(product => not covered.has(product))
+  if missing.is_empty() { _ = short.swap_remove(person) } else { short[person] = missing }
+}
+
 // Gives a turn to everyone who's short, starting with those who lack the most. Returns whether
 // anyone was given a license.
-fn Allocator.serve_round(edit self) -> Bool {
+fn Allocator.serve_round(edit self, edit offers: Offers) -> Bool {
+  proved require offers.miss_none(@ledger.pools)
+  claim offers.miss_none(@ledger.pools)
   claim @ledger.today == old @ledger.today and @ledger.has_same_use(old @ledger)
   claim adds_no_shortage(@ledger, old @ledger)
   claim result or every person: PersonId { not @could_help(person) }
@@ -174,22 +167,24 @@ fn Allocator.serve_round(edit self) -> Bool {
     invariant has_given
       or (identical(self, old self) and every served in queue[..done] { not @could_help(served) })
 
-    if @serve(person) { has_given = true }
+    if @serve(person, edit offers) { has_given = true }
   }
 
   has_given
 }
 
 // Gives the person licenses for as long as one would help. Returns whether any did.
-fn Allocator.serve(edit self, person: PersonId) -> Bool {
+fn Allocator.serve(edit self, person: PersonId, edit offers: Offers) -> Bool {
+  proved require offers.miss_none(@ledger.pools)
+  claim offers.miss_none(@ledger.pools)
   claim @ledger.today == old @ledger.today and @ledger.has_same_use(old @ledger)
   claim adds_no_shortage(@ledger, old @ledger)
   claim result or (identical(self, old self) and not @could_help(person))
 
   var has_given = false
-  while @best_offer(person) is some(at) {
-    @ledger.grant(person, at)
-    note_shortage(edit @short, @ledger, person)
+  while @best_offer(person, offers) is some(at) {
+    for freed in @ledger.grant(person, at) { offers.add(freed, @ledger.contracts[freed].products) }
+    cross_off(edit @short, person, @ledger.contracts[at].products)
     has_given = true
   }
 
@@ -198,7 +193,8 @@ fn Allocator.serve(edit self, person: PersonId) -> Bool {
 
 // The contract that covers the most of what the person lacks. In a tie, their own resting license
 // wins, since nobody else could use it, and then the preferred contract.
-fn Allocator.best_offer(self, person: PersonId) -> Size? {
+fn Allocator.best_offer(self, person: PersonId, offers: Offers) -> Size? {
+  proved require offers.miss_none(@ledger.pools)
   claim result is not none or not @could_help(person)
   claim if result is some(at) {
     at < @ledger.pools.size
@@ -207,22 +203,24 @@ fn Allocator.best_offer(self, person: PersonId) -> Size? {
   }
 
   missing = try @short.get(person)
-  open = missing.flat_map(product => @open_offers(person, product))
-  open.min_by(at => {
-    pool = @ledger.pools[at]
-    gain = missing.count(product => pool.terms.products.has(product))
-    (-gain, not pool.is_resting_for(person), at)
-  })
-}
-
-fn Allocator.open_offers(self, person: PersonId, product: ProductId) -> List<Size> {
-  claim every at: Size {
-    result.has(at)
-      == (at < @ledger.pools.size
-        and @ledger.pools[at].terms.products.has(product)
-        and @ledger.pools[at].can_assign(person))
+  prove every pool in @ledger.pools {
+    if pool.covers(person) {
+      every product in pool.terms.products { not missing.has(product) }
+    }
   }
 
-  listed = @offers.get(product) else return []
-  listed.filter(at => @ledger.pools[at].can_assign(person))
+  ranks =
+    offers.to_ask(person, missing).filter_map(at => rank(@ledger.pools[at], at, person, missing))
+  (try ranks.min()).2
+}
+
+// The least rank is the best. A contract has none if it can't help.
+fn rank(pool: Pool, at: Size, person: PersonId, missing: [ProductId]) -> (Int, Bool, Size)? {
+  claim (result is not none)
+    == (pool.can_assign(person) and any product in pool.terms.products { missing.has(product) })
+  claim if result is some(found) { found.2 == at }
+
+  if not pool.can_assign(person) { return none }
+  gain = pool.terms.products.count(product => missing.has(product))
+  if gain == 0 { none } else { (-gain, not pool.is_resting_for(person), at) }
 }

@@ -160,10 +160,29 @@ pub fn Pool.is_resting_for(self, person: PersonId) -> Bool {
   @latest.get(person) is some(at) and @licenses[at].state(@today) == :resting(person)
 }
 
+// The people whose licenses are resting.
+pub fn Pool.resting(self) -> List<PersonId> {
+  claim every person: PersonId { result.has(person) == @is_resting_for(person) }
+
+  @licenses.filter_map(license => {
+    :resting(person) = license.state(@today) else return none
+    person
+  })
+}
+
+pub fn Pool.has_idle(self) -> Bool { @terms.is_in_force(@today) and @first_idle < @terms.quantity }
+
 pub fn Pool.can_assign(self, person: PersonId) -> Bool {
   claim result == (@tally().idle > 0 or (@tally().owned > 0 and @is_resting_for(person)))
 
   @terms.is_in_force(@today) and (@first_idle < @terms.quantity or @is_resting_for(person))
+}
+
+// Says that it has a license for nobody that it hadn't one for before.
+pub spec fn Pool.offers_no_more(self, before: Pool) -> Bool {
+  every person: PersonId {
+    if @can_assign(person) { before.can_assign(person) }
+  }
 }
 
 // Gives the person back their own resting license, or else the first idle one.
@@ -173,6 +192,8 @@ pub fn Pool.assign(edit self, person: PersonId) {
   claim every other: PersonId {
     @covers(other) == (other == person or (old self).covers(other))
   }
+
+  claim @offers_no_more(old self)
 
   at = if @is_resting_for(person) { @latest[person] } else { @first_idle }
   if at == @licenses.size { @licenses.push(License(@terms.rest_days)) }
