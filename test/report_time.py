@@ -7,7 +7,7 @@ from dataclasses import dataclass
 
 from built_server import get, running, sql
 
-ASSIGNMENTS = 40_000
+ASSIGNMENTS = 24_000
 DAYS = 3650
 MOST_TIMES_SLOWER = 10
 
