@@ -37,7 +37,7 @@ Every call but `GET /healthz` needs a bearer token. `ADMIN_TOKEN` is the first a
 | `GET`, `POST /people`; `PUT /people/:id` | manager | `name`, `staff_number` |
 | `GET`, `POST /assignments`; `GET`, `PATCH`, `DELETE /assignments/:id` | manager, for their own records | `person_id`, `product_id`, `first_day`, and optionally `last_day` |
 
-A contract with several products is a suite. A range of dates includes both its ends, and one with no `last_day` has no end. Lists take `limit`, and `after` with the last page's `next`. Filter people by `staff_number`, and assignments by `person_id` or `product_id`. A write that's repeated with the same `Idempotency-Key` header is only done once, apart from replacing a token.
+A contract with several products is a suite. A range of dates includes both its ends, and one with no `last_day` has no end. Lists take `limit`, and `after` with the last page's `next`. Filter people by `staff_number`, and assignments by `person_id` or `product_id`. A write that's repeated with the same `Idempotency-Key` header within a day is only done once, apart from replacing a token.
 
 ## Reports
 

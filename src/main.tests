@@ -232,6 +232,18 @@ test "a retry doesn't buy twice, even if a reply is lost" {
   })
 }
 
+test "an idempotency key is remembered for a day" {
+  with_server(() => {
+    add_products()
+    buyer = admin().with_header("idempotency-key", "k")
+    expect buyer.post("/contracts", office).int_at("id") == 1
+    scenarios.wait(23h)
+    expect buyer.post("/contracts", office).int_at("id") == 1
+    scenarios.wait(2h)
+    expect buyer.post("/contracts", office).int_at("id") == 2
+  })
+}
+
 test "a contract may have the calendar's first and last dates" {
   with_server(() => {
     add_products()
