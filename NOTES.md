@@ -1,10 +1,12 @@
 # Notes
 
 ## Open questions about the spec
-- **Which order?** The spec asks for "a stated order" and doesn't give one. README.md states ours. It never takes a license from someone who still needs it, and never looks ahead, so a shortage is what that order leaves. A planner who knew the future could sometimes do with fewer licenses.
+- **Which order?** The spec asks for "a stated order" and doesn't give one. README.md states ours. It never looks ahead, and never moves one person to make room for another, so a shortage is what that order leaves and can overstate what was needed. Say that Ann uses Write and Bo uses Draw, and there's one Write+Draw suite and one Write+Plan. Ann takes the first, so Bo is short every day while the other is reported as surplus. The same happens if Ann keeps a suite after she's down to one of its products, while a separate license for that sits idle. The alternative is to move people whenever that would cover someone, at the price of more waiting periods.
+- **Should extending a contract change the past?** It can, since contracts that end last are preferred on every day, including those before the extension. In one trial, extending a suite by a year removed 150 past days of shortage. The alternative is to prefer the contract that began first.
 - **May one person hold two suites that overlap?** We allow it only while each covers a product in use that the other doesn't. Refusing would report a shortage beside an idle license that could have met it.
 - **May a resting license go back to the person who released it?** We say yes, since it then doesn't pass to someone else.
 - **Does a waiting period carry over into a renewal?** We say no. A renewal is a new contract with new licenses. To keep the same licenses, move the old contract's last day.
+- **Are staff numbers that differ only by an invisible character the same?** We say no, so `E1` pasted with a byte order mark or a zero-width space becomes a second person, whose use is counted separately. Product names are alike, and a name may consist of such characters alone. The alternative is to ignore them, which means merging any people who are already doubled.
 
 ## Rules that must always hold
 1. One license never covers two people on the same day.
@@ -24,4 +26,4 @@
 - Product names and staff numbers are unique, ignoring case and spaces at either end. A clash gets 409. Contract names may repeat.
 - Products, people and accounts can't be deleted, and an account's role can't be changed.
 - The first admin's only token is `ADMIN_TOKEN`, which is revoked by changing the setting. The token routes refuse that account with 409.
-- A name has up to 200 characters, and a contract up to 200 products, a billion licenses and 36,500 waiting days. Dates run from the year 1 to 9999.
+- A name has up to 200 characters, and a contract up to 200 products, a billion licenses and 36,500 waiting days. Records' dates run from the year 1 to 9999. A date in the year 0 gets a 400 that names no field, except as the first day of a report.

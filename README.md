@@ -50,7 +50,7 @@ The first three take `?first_day=…&last_day=…`, for up to ten years, or 366 
 | `/reports/contracts/:id` | Each day's owned, assigned, resting and idle licenses, and who held each one when |
 | `/reports/days/:day` | Each person's products on that day, their licenses, and what they were short of |
 
-A report replays all the history before it, and is stopped after two minutes. With ten years of records and constant shortages, one took about 7 seconds for 10,000 people with 200,000 assignments and 600 contracts, and up to 17 with 6,000 contracts. It took 27 for 1,000 people who each use 200 separately licensed products.
+A report replays all the history before it, and is stopped after two minutes. With ten years of records and constant shortages, one took about 7 seconds for 10,000 people with 200,000 assignments and 600 contracts, up to 17 with 6,000 contracts, and 43 for five times as many people. It took 27 for 1,000 people who each use 200 separately licensed products.
 
 ## How licenses are applied
 
@@ -71,9 +71,9 @@ The proofs cover src/core/, from records in memory to each report's figures, for
 Proved of every day of a replay, including the days that it skips:
 - A license never covers two people on the same day, or passes to someone else during its waiting period. No later step changes who had it on an earlier day.
 - A replay ends on the day asked for, and people then use just what the dated records say.
-- Each license that a person holds is their only one for some product that they use. So a person covered by a suite has no separate license for its products.
+- Each license that a person holds is their only one for some product that they use. So a person covered by a suite has no separate license for its products, though they may hold two suites that overlap.
 - A contract covers nobody outside its dates.
-- Nobody is short of a product while a license for it is idle, or resting after their own use.
+- Nobody is short of a product while a license for it is idle, or resting after their own use. This doesn't make shortages as few as they could be, since moving someone else to an idle license might have freed one.
 
 In each step from one day to a later one, it's also proved that nobody loses cover for a product that they use, unless its contract has ended.
 
@@ -87,7 +87,7 @@ Of the server, the checks on who may write are proved. The one for a buyer passe
 
 Only tested, against a plain day-by-day model on generated records:
 - That licenses go out in the order above. The proofs allow any order that keeps the rules, so they don't say that two reports agree on who had a license.
-- How a contract's licenses divide into assigned, resting and idle in the reports, its peak, that its holdings show nothing extra, and the order of rows.
+- How a contract's licenses divide into assigned, resting and idle in the reports, its peak and so its `surplus`, that its holdings show nothing extra, and the order of rows.
 - The way from the API to the database and back to each report's JSON, after corrections and deletions.
 - That a replay finishes, and doesn't panic. The proofs are about the calls that return. A script checks that its time doesn't grow much with the number of contracts, or of products for each person.
 
