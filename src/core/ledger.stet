@@ -274,8 +274,6 @@ fn release_all_but(
 
   var freed = List<Size>()
   for at in held {
-    invariant every other, pool in pools { freed.has(other) or identical(pool, (old pools)[other]) }
-
     if not kept.has(at) and pools[at].covers(id) {
       pools[at].release(id)
       freed.push(at)

@@ -57,6 +57,7 @@ pub fn Allocator.open_day(edit self, day: Day, changes: [Change]) {
   // This ends, since each license that's given leaves its holder short of fewer products.
   var offers = Offers(@ledger.pools)
   loop {
+    // Licenses that are freed on the way get listed too.
     invariant offers.miss_none(@ledger.pools)
 
     if not @serve_round(edit offers) { return }

@@ -15,6 +15,8 @@ pub fn shortages(records: Records, period: Period) -> List<Shortage> {
   for day in period.first..period.last + 1 {
     invariant records.are_behind(replay)
       and (day == period.first or replay.timeline.today == day - 1)
+
+    // The rows so far are those of the days before this one.
     invariant lists_shortages(found, replay, period.first, day)
 
     replay.run_to(day)
