@@ -462,6 +462,132 @@ test "reports reach both ends of the calendar, with the largest contract" {
   })
 }
 
+// ## Who gets which license
+// Dates are in 2027, and contracts and use run for that whole year, unless a test says otherwise.
+
+const year: Str = "first_day=2027-01-01&last_day=2027-12-31"
+
+fn new_product(name: Str) -> Int {
+  admin().post("/products", json.object().text("name", name).finish()).int_at("id")
+}
+
+fn buy(
+  products: [Int],
+  licenses: Int = 1,
+  waiting_days: Int = 0,
+  first: Str = "2027-01-01",
+  last: Str = "2027-12-31",
+) -> Int {
+  body = json.object()
+    .text("name", "contract")
+    .ints("product_ids", products)
+    .int("licenses", licenses)
+    .int("waiting_days", waiting_days)
+    .text("first_day", first)
+    .text("last_day", last)
+  admin().post("/contracts", body.finish()).int_at("id")
+}
+
+fn new_user(
+  name: Str,
+  products: [Int],
+  first: Str = "2027-01-01",
+  last: Str = "2027-12-31",
+) -> Int {
+  id = add_person(admin(), name, name).int_at("id")
+  for product in products {
+    expect assign(admin(), id, product, first, last).status() == 201
+  }
+
+  id
+}
+
+// Who held the contract's licenses in 2027, each from one month and day to another.
+fn holdings(contract: Int) -> List<(Int, Text, Text)> {
+  report = admin().get("/reports/contracts/{contract}?{year}")
+  List.filled_by(report.int_at("holdings.size"), at => {
+    (
+      report.int_at("holdings.{at}.person_id"),
+      copy report.text_at("holdings.{at}.first_day").trim_prefix("2027-"),
+      copy report.text_at("holdings.{at}.last_day").trim_prefix("2027-"),
+    )
+  })
+}
+
+fn year_shortages() -> Reply { admin().get("/reports/shortages?{year}") }
+fn year_summary() -> Reply { admin().get("/reports/summary?{year}") }
+
+test "someone moves to another suite to make room, and a license that they never used doesn't rest" {
+  with_server(() => {
+    (write, draw, plan) = (new_product("Write"), new_product("Draw"), new_product("Plan"))
+    (with_draw, with_plan) = (buy([write, draw], 1, 30), buy([write, plan], 1, 30))
+    (ann, bo) = (new_user("Ann", [write]), new_user("Bo", [draw]))
+
+    expect year_shortages().int_at("shortages.size") == 0
+    expect holdings(with_plan) == [(ann, "01-01", "12-31")]
+    expect holdings(with_draw) == [(bo, "01-01", "12-31")]
+    for at in 0..2 {
+      expect year_summary().int_at("contracts.{at}.surplus") == 0
+      expect year_summary().int_at("contracts.{at}.resting_license_days") == 0
+    }
+  })
+}
+
+fn expect_short_from_march_1_to_30(product: Int) {
+  report = year_shortages()
+  expect report.int_at("shortages.size") == 30
+  for at in 0..30 {
+    expect report.text_at("shortages.{at}.day") == "2027-03-{(at + 1).zero_pad(2)}"
+    expect report.int_at("shortages.{at}.product_id") == product
+    expect report.int_at("shortages.{at}.short") == 1
+  }
+}
+
+test "a suite that's given up to make room rests before it's passed on" {
+  with_server(() => {
+    (write, draw) = (new_product("Write"), new_product("Draw"))
+    (suite, separate) = (buy([write, draw], 1, 30), buy([write], first: "2027-02-01"))
+    (ann, bo) = (new_user("Ann", [write]), new_user("Bo", [draw], first: "2027-03-01"))
+
+    expect_short_from_march_1_to_30(draw)
+    expect holdings(suite) == [(ann, "01-01", "02-28"), (bo, "03-31", "12-31")]
+    expect holdings(separate) == [(ann, "03-01", "12-31")]
+    expect year_summary().int_at("contracts.0.resting_license_days") == 30
+  })
+}
+
+test "only as many people move as are short" {
+  with_server(() => {
+    (write, draw) = (new_product("Write"), new_product("Draw"))
+    (suite, separate) = (buy([write, draw], 3, 30), buy([write], 3, first: "2027-02-01"))
+    (ann, cy, di) = (new_user("Ann", [write]), new_user("Cy", [write]), new_user("Di", [write]))
+    bo = new_user("Bo", [draw], first: "2027-03-01")
+
+    expect_short_from_march_1_to_30(draw)
+    expect holdings(suite) == [
+      (ann, "01-01", "02-28"),
+      (bo, "03-31", "12-31"),
+      (cy, "01-01", "12-31"),
+      (di, "01-01", "12-31"),
+    ]
+    expect holdings(separate) == [(ann, "03-01", "12-31")]
+    expect year_summary().int_at("contracts.1.surplus") == 2
+  })
+}
+
+test "nobody swaps one license for two" {
+  with_server(() => {
+    (write, plan, draw) = (new_product("Write"), new_product("Plan"), new_product("Draw"))
+    suite = buy([write, plan, draw])
+    for product in [write, plan] { _ = buy([product]) }
+    (ann, _) = (new_user("Ann", [write, plan]), new_user("Bo", [draw], first: "2027-03-01"))
+
+    expect holdings(suite) == [(ann, "01-01", "12-31")]
+    expect year_shortages().int_at("shortages.size") == 306
+    expect year_summary().int_at("products.2.short_person_days") == 306
+  })
+}
+
 // ## Drawn records
 
 fn with_dates(take body: json.Writer, first: Int, last: Int) -> Text {
