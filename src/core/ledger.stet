@@ -100,6 +100,26 @@ pub spec fn Ledger.is_licensed(self, id: PersonId, product: ProductId, until: In
   }
 }
 
+// Says that the person would be short of the product without their license from this contract.
+pub spec fn Ledger.would_lose(self, id: PersonId, at: Int, product: ProductId) -> Bool {
+  @is_using(id, product) and every other, pool in @pools {
+    (pool.terms.products.has(product) and pool.covers(id)) == (other == at)
+  }
+}
+
+// Says that the person holds a license from one contract, and that another has an idle license and
+// covers all that they would lose by giving it up.
+pub spec fn Ledger.can_move(self, id: PersonId, from: Size, to: Size) -> Bool {
+  from < @pools.size
+    and to < @pools.size
+    and from != to
+    and @pools[from].covers(id)
+    and @pools[to].has_idle()
+    and every product: ProductId {
+      if @would_lose(id, from, product) { @pools[to].terms.products.has(product) }
+    }
+}
+
 pub spec fn Ledger.has_same_use(self, other: Ledger) -> Bool {
   every id: PersonId, product: ProductId { @is_using(id, product) == other.is_using(id, product) }
 }

@@ -38,6 +38,34 @@ pub fn random_records(seed: u64) -> (List<Terms>, List<Usage>) {
   (contracts, usages)
 }
 
+// A company with a few small suites, and larger contracts that begin later, so that people often
+// have to move to make room.
+pub fn crowded_records(seed: u64) -> (List<Terms>, List<Usage>) {
+  var rng = random.new(seed), contracts = List<Terms>(), usages = List<Usage>()
+  for id in 0..3 + rng.below(6) {
+    is_small = id < 2 or rng.below(4) == 0
+    var included = List<ProductId>()
+    if is_small { included.push(products[2 + rng.below(2)]) }
+    for _ in 0..=rng.below(2) { included.push_unique(products[rng.below(if is_small { 4 } else { 3 })]) }
+    first = if is_small { 0 } else { rng.below(2) * rng.below(20) }
+    contracts.push(Terms {
+      id: ContractId(id),
+      products: included,
+      quantity: 1 + rng.below(if is_small { 2 } else { 4 }),
+      first,
+      last: [first + rng.below(30), 35, terms.end_of_time][rng.below(3)],
+      rest_days: [0, 0, 2, 5][rng.below(4)],
+    })
+  }
+
+  for _ in 0..10 + rng.below(25) {
+    (person, product, first) = (people[rng.below(5)], products[rng.below(4)], 3 * rng.below(11))
+    usages.push(Usage { person, product, first, last: first + 2 + 3 * rng.below(5) })
+  }
+
+  (contracts, usages)
+}
+
 pub fn Model.new(contracts: [Terms], usages: [Usage]) -> Model {
   var model = Model { usages: copy usages, seats: [] }
   for terms in contracts.sorted_by(each => (each.products.size, -each.last, Int(each.id))) {
@@ -65,8 +93,46 @@ fn Model.add_day(edit self, day: Int) {
       }
     }
 
-    if not has_given { return }
+    if not has_given and not @make_room(day) { return }
   }
+}
+
+// Makes the first move that can be made, if there is one.
+fn Model.make_room(edit self, day: Int) -> Bool {
+  var moves = List<(Int, PersonId, Int, Int)>()
+  for from, seat in @seats {
+    person = seat.diary[day] else continue
+    if not @is_wanted(seat.terms, day) { continue }
+    to = @seat_in_place_of(from, person, day) else continue
+    moves.push((from - seat.number, person, from, to))
+  }
+
+  (_, person, from, to) = moves.min() else return false
+  @seats[to].diary[day] = person
+  @seats[from].diary[day] = none
+  @release_spares(person, day)
+  true
+}
+
+fn Model.is_wanted(self, terms: Terms, day: Int) -> Bool {
+  people.count(person => @lacks(person, day).any(product => terms.products.has(product)))
+    > @counts(terms.id, day).1
+}
+
+fn Model.seat_in_place_of(self, from: Int, person: PersonId, day: Int) -> Int? {
+  var without = copy self
+  without.seats[from].diary[day] = none
+  lost = without.lacks(person, day).filter(product => not @lacks(person, day).has(product))
+  idle = try @seats.find_where(seat => {
+    seat.terms.id != @seats[from].terms.id
+      and seat.is_owned(day)
+      and seat.diary[day] is none
+      and seat.resting_for(day) is none
+      and lost.all(product => seat.terms.products.has(product))
+  })
+
+  @seats.find_where(seat => seat.terms.id == @seats[idle].terms.id and seat.resting_for(day) == person)
+    else idle
 }
 
 fn Model.release_spares(edit self, person: PersonId, day: Int) {

@@ -50,6 +50,9 @@ pub fn Allocator.open_day(edit self, day: Day, changes: [Change]) {
   // Nobody is left short of a product while a license for it could be theirs.
   claim every person: PersonId { not @could_help(person) }
 
+  // No day ends with a wanted contract whose holder can move.
+  claim not @could_make_room()
+
   @apply(day, changes)
   if @short.is_empty() { return }
 
@@ -95,6 +98,18 @@ pub spec fn Allocator.could_help(self, person: PersonId) -> Bool {
     pool.can_assign(person)
       and any product in pool.terms.products { @ledger.is_short(person, product) }
   }
+}
+
+pub spec fn Allocator.could_make_room(self) -> Bool {
+  any person: PersonId, from: Size, to: Size {
+    @ledger.can_move(person, from, to) and @is_wanted(@ledger.pools[from])
+  }
+}
+
+// Says that the people who lack any of the contract's products outnumber its resting licenses.
+pub spec fn Allocator.is_wanted(self, pool: Pool) -> Bool {
+  @short.entry_list().count(entry => any product in entry.value { pool.terms.products.has(product) })
+    > pool.licenses.count(license => license.state(pool.today) is :resting(_))
 }
 
 fn Allocator.apply(edit self, day: Day, changes: [Change]) {

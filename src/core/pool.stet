@@ -170,7 +170,11 @@ pub fn Pool.resting(self) -> List<PersonId> {
   })
 }
 
-pub fn Pool.has_idle(self) -> Bool { @terms.is_in_force(@today) and @first_idle < @terms.quantity }
+pub fn Pool.has_idle(self) -> Bool {
+  claim result == (@tally().idle > 0)
+
+  @terms.is_in_force(@today) and @first_idle < @terms.quantity
+}
 
 pub fn Pool.can_assign(self, person: PersonId) -> Bool {
   claim result == (@tally().idle > 0 or (@tally().owned > 0 and @is_resting_for(person)))

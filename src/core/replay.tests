@@ -48,8 +48,7 @@ fn expect_same(replay: Replay, plain: Model, day: Day) {
   }
 }
 
-test "each license goes where the plain model puts it, however many days are skipped" (seed: u64) {
-  (contracts, usages) = model.random_records(seed)
+fn expect_plain_replay(contracts: [Terms], usages: [Usage]) {
   plain = Model(contracts, usages)
   var replay = Replay(contracts, usages)
   for day in 0..=model.last_day {
@@ -59,4 +58,14 @@ test "each license goes where the plain model puts it, however many days are ski
 
   skipping = replayed(contracts.reversed(), usages.reversed(), model.last_day)
   expect_same(skipping, plain, model.last_day)
+}
+
+test "each license goes where the plain model puts it, however many days are skipped" (seed: u64) {
+  (contracts, usages) = model.random_records(seed)
+  expect_plain_replay(contracts, usages)
+}
+
+test "people move to make room just as they do in the plain model" (seed: u64) {
+  (contracts, usages) = model.crowded_records(seed)
+  expect_plain_replay(contracts, usages)
 }
