@@ -1,7 +1,6 @@
 # Notes
 
 ## Open questions about the spec
-- **Which order?** The spec asks for "a stated order" and doesn't give one. README.md states ours. It never looks ahead, and never moves one person to make room for another, so a shortage is what that order leaves and can overstate what was needed. Say that Ann uses Write and Bo uses Draw, and there's one Write+Draw suite and one Write+Plan. Ann takes the first, so Bo is short every day while the other is reported as surplus. The same happens if Ann keeps a suite after she's down to one of its products, while a separate license for that sits idle. The alternative is to move people whenever that would cover someone, at the price of more waiting periods.
 - **Should extending a contract change the past?** It can, since contracts that end last are preferred on every day, including those before the extension. In one trial, extending a suite by a year removed 150 past days of shortage. The alternative is to prefer the contract that began first.
 - **Are staff numbers that differ only by an invisible character the same?** We say no, so `E1` pasted with a byte order mark or a zero-width space becomes a second person, whose use is counted separately. Product names are alike, and a name may consist of such characters alone. The alternative is to ignore them, which means merging any people who are already doubled.
 
@@ -15,12 +14,15 @@
 7. A license is never taken from someone who would then be short, and replaying a later day never changes who had it on an earlier one.
 8. A report counts each person once, on just the days that their records include.
 9. Once a token has been revoked or replaced, nothing more is saved with it, even by a request that had already begun.
+10. A move leaves nobody short of something that they had cover for, and cuts no waiting period short.
+11. No day ends with a wanted contract whose holder can move.
 
 ## Other rules
 - The service is for one company. Teams aren't modeled, so any manager may record use by any person, and correct any person's name or staff number.
 - An assignment is accepted whether or not a license exists for it. Overlapping assignments of one person to one product count as one use.
 - A person may hold two suites that overlap, while each covers a product in use that the other doesn't.
 - A resting license may go back to the person who released it.
+- Someone who moves back to a license on the day that they released it has one unbroken holding.
 - A waiting period doesn't carry into a renewal, which is a new contract with new licenses. To keep the same licenses, move the old contract's last day.
 - A period may lie in the future. Assignments and contracts with no last day are then taken to go on.
 - Product names and staff numbers are unique, ignoring case and spaces at either end. A clash gets 409. Contract names may repeat.

@@ -60,7 +60,14 @@ Contracts are *preferred* in this order: the one with the fewest products, then 
 2. They release their spare licenses, starting with the least preferred. A license is spare if giving it up would uncover nothing that they use.
 3. Everyone who lacks a license lines up: those who lack the most products first, and then by `person_id`.
 4. In their turn, each takes a license from the contract that covers the most of what they lack. In a tie, a license that's resting after their own use wins, and then the preferred contract. Within a contract they take their own resting license, or else the lowest-numbered idle one. They then release any spare, as in step 2, and take another for as long as one would help.
-5. Steps 3 and 4 repeat until nobody takes a license. Whatever is still uncovered is a shortage.
+5. Steps 3 and 4 repeat until a round gives out nothing.
+6. Then one person moves to make room, if anyone can:
+   - A contract in force is *wanted* if the people who lack any of its products outnumber its resting licenses.
+   - One of its holders *can move* if one other contract has an idle license and covers all that they would lose by giving this one up.
+   - The move is from the most preferred wanted contract that has such a holder, and of those holders the lowest `person_id` moves. They go to the most preferred contract that will do, and take their own resting license there, or else its lowest-numbered idle one. They release the old license, and then any spare.
+7. After each move, it's back to step 3. The day ends when nobody takes a license and nobody moves. Whatever is still uncovered is a shortage.
+
+Nobody swaps one license for two, or moves only so that another holder can move, so a shortage can still appear beside a surplus. Nothing looks ahead, so a move can cost more later.
 
 A released license rests for `waiting_days` after the last day that it covered someone, and in that time only that person may have it back. One that's taken and released within a day's steps was never used, and doesn't rest.
 

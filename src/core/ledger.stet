@@ -187,6 +187,34 @@ pub fn Ledger.uncovered(self, id: PersonId) -> List<ProductId> {
   @needs(id).filter(product => not held.any(at => @contracts[at].products.has(product)))
 }
 
+// One of the products that the person would lose by giving up their license from this contract.
+// It's none if they have no such license.
+pub fn Ledger.first_loss(self, id: PersonId, at: Size) -> ProductId? {
+  proved require at < @pools.size
+  claim (result is not none) == @pools[at].covers(id)
+  claim if result is some(product) { @would_lose(id, at, product) }
+
+  person = try @people.get(id)
+  person.needs.first_where(product => @is_sole_cover(at, person.held, product))
+}
+
+// Whether a license from one contract will do in place of the person's license from another.
+pub fn Ledger.will_do(self, id: PersonId, from: Size, to: Size) -> Bool {
+  proved require from < @pools.size, to < @pools.size, @pools[from].covers(id)
+  claim result == @can_move(id, from, to)
+
+  person = @people[id]
+  to != from and @pools[to].has_idle() and person.needs.all(product => {
+    @contracts[to].products.has(product) or not @is_sole_cover(from, person.held, product)
+  })
+}
+
+fn Ledger.is_sole_cover(self, at: Size, held: [Size], product: ProductId) -> Bool {
+  @contracts[at].covers(product, @today)
+    and held.has(at)
+    and not held.any(other => other != at and @contracts[other].covers(product, @today))
+}
+
 // Says what the person uses from today, and releases the licenses that they no longer need.
 pub fn Ledger.set_needs(edit self, id: PersonId, take needs: List<ProductId>) {
   proved require needs.all_distinct(product => product)
@@ -245,6 +273,25 @@ pub fn Ledger.grant(edit self, id: PersonId, at: Size) -> ignorable List<Size> {
   freed = exchange(edit @pools, id, at, held, kept)
   @people[id] = Person { needs, held: kept }
   proof gains_products(self, old self, id, at)
+  freed
+}
+
+// Gives the person a license from one contract in place of their license from another, and releases
+// any that's then spare. Returns the contracts of all that it released.
+pub fn Ledger.move(edit self, id: PersonId, from: Size, to: Size) -> List<Size> {
+  proved require @can_move(id, from, to)
+  claim @today == old @today and @has_same_use(old self)
+
+  // A move leaves nobody short of something that they had cover for.
+  claim every other: PersonId, product: ProductId {
+    if @is_short(other, product) { (old self).is_short(other, product) }
+  }
+
+  needs = @needs(id)
+  held = @held(id)
+  kept = coverage.with_license(to, held.filter(at => at != from), needs, @contracts)
+  freed = exchange(edit @pools, id, to, held, kept)
+  @people[id] = Person { needs, held: kept }
   freed
 }
 

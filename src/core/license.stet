@@ -12,8 +12,9 @@ pub type License { pub readonly rest_days: RestDays, pub readonly spells: List<S
     every earlier in 0..later { may_follow(@spells[earlier], @spells[later], @rest_days) }
   }
 
+// One person's spells have a day between them, or they'd be a single spell.
 spec fn may_follow(earlier: Spell, later: Spell, rest_days: Int) -> Bool {
-  later.first > earlier.last + if later.person == earlier.person { 0 } else { rest_days }
+  later.first > earlier.last + if later.person == earlier.person { 1 } else { rest_days }
 }
 
 pub spec fn License.covers(self, person: PersonId, day: Int) -> Bool {
@@ -62,13 +63,27 @@ pub fn License.idle_from(self) -> Int {
   latest.last + @rest_days + 1
 }
 
-// A resting license may go back to the person who released it.
+// A resting license may go back to the person who released it. If they had it yesterday, as when
+// they move back to a spare that they've just released, their spell goes on.
 pub fn License.assign(edit self, spell: Spell) {
   proved require @state(spell.first) is :idle or @state(spell.first) == :resting(spell.person)
-  claim @spells == old @spells + [spell]
+  claim @spells
+    == if (old self).covers(spell.person, spell.first - 1) {
+      (old @spells)[..old @spells.size - 1]
+        + [Spell { ..spell, first: (old @spells)[old @spells.size - 1].first }]
+    } else {
+      old @spells + [spell]
+    }
+
   claim @has_same_past(old self, spell.first)
 
-  @spells.push(spell)
+  if edit @spells.last() is some(latest)
+      and latest.person == spell.person
+      and latest.last + 1 == spell.first {
+    latest.last = spell.last
+  } else {
+    @spells.push(spell)
+  }
 }
 
 // Ends the latest spell with yesterday. If it only began today, it never covered a day, so it's

@@ -28,3 +28,10 @@ test "a license that's released on the day that it was given doesn't rest" {
   license.release(10)
   expect license.state(10) == :idle and license.spells.is_empty()
 }
+
+test "a license that's taken back on the day that it was released has one unbroken spell" {
+  var license = held_by_ann(each(0, 3))
+  license.release(20)
+  license.assign(Spell { person: ann, first: 20, last: 99 })
+  expect license.spells == [Spell { person: ann, first: 10, last: 99 }]
+}

@@ -46,7 +46,10 @@ pub fn crowded_records(seed: u64) -> (List<Terms>, List<Usage>) {
     is_small = id < 2 or rng.below(4) == 0
     var included = List<ProductId>()
     if is_small { included.push(products[2 + rng.below(2)]) }
-    for _ in 0..=rng.below(2) { included.push_unique(products[rng.below(if is_small { 4 } else { 3 })]) }
+    for _ in 0..=rng.below(2) {
+      included.push_unique(products[rng.below(if is_small { 4 } else { 3 })])
+    }
+
     first = if is_small { 0 } else { rng.below(2) * rng.below(20) }
     contracts.push(Terms {
       id: ContractId(id),
@@ -131,8 +134,9 @@ fn Model.seat_in_place_of(self, from: Int, person: PersonId, day: Int) -> Int? {
       and lost.all(product => seat.terms.products.has(product))
   })
 
-  @seats.find_where(seat => seat.terms.id == @seats[idle].terms.id and seat.resting_for(day) == person)
-    else idle
+  @seats.find_where(
+    seat => seat.terms.id == @seats[idle].terms.id and seat.resting_for(day) == person
+  ) else idle
 }
 
 fn Model.release_spares(edit self, person: PersonId, day: Int) {

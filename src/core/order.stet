@@ -1,4 +1,6 @@
 // The order in which licenses are applied, as README.md states it.
+part moves
+
 import ./ledger { Ledger }
 import ./offers { Offers }
 import ./pool { Pool }
@@ -57,13 +59,14 @@ pub fn Allocator.open_day(edit self, day: Day, changes: [Change]) {
   if @short.is_empty() { return }
 
   // A suite can free a separate license for someone who has had their turn, so go round again.
-  // This ends, since each license that's given leaves its holder short of fewer products.
+  // This ends, since each license that's given leaves its holder short of fewer products, and each
+  // move is from a contract whose products someone lacks to one whose products nobody does.
   var offers = Offers(@ledger.pools)
   loop {
     // Licenses that are freed on the way get listed too.
     invariant offers.miss_none(@ledger.pools)
 
-    if not @serve_round(edit offers) { return }
+    if not @serve_round(edit offers) and not @make_room(edit offers) { return }
   }
 }
 
@@ -98,18 +101,6 @@ pub spec fn Allocator.could_help(self, person: PersonId) -> Bool {
     pool.can_assign(person)
       and any product in pool.terms.products { @ledger.is_short(person, product) }
   }
-}
-
-pub spec fn Allocator.could_make_room(self) -> Bool {
-  any person: PersonId, from: Size, to: Size {
-    @ledger.can_move(person, from, to) and @is_wanted(@ledger.pools[from])
-  }
-}
-
-// Says that the people who lack any of the contract's products outnumber its resting licenses.
-pub spec fn Allocator.is_wanted(self, pool: Pool) -> Bool {
-  @short.entry_list().count(entry => any product in entry.value { pool.terms.products.has(product) })
-    > pool.licenses.count(license => license.state(pool.today) is :resting(_))
 }
 
 fn Allocator.apply(edit self, day: Day, changes: [Change]) {

@@ -1,4 +1,4 @@
-import ./samples { ann, bo, contract, draw, plan, write }
+import ./samples { ann, bo, contract, cy, draw, plan, write }
 
 fn change(person: PersonId, needs: [ProductId]) -> Change { Change { person, needs: copy needs } }
 
@@ -56,4 +56,25 @@ test "when a contract ends, its people move to another or go short" {
   var allocator = opened(contracts, [change(ann, [write]), change(bo, [write])])
   allocator.open_day(10, [])
   expect allocator.contracts_of(ann) == [2] and allocator.short.keys() == [bo]
+}
+
+test "someone who moves takes their own resting license, but only where another is idle" {
+  licenses = each(1, 2)
+  contracts = [contract(1, [write], licenses, rest_days: 9), contract(2, [write, draw])]
+  var allocator = opened(contracts, [change(ann, [write])])
+  allocator.open_day(1, [change(ann, [write, draw])])
+  allocator.open_day(2, [change(ann, [write]), change(bo, [draw])])
+  expect allocator.ledger.pools[0].license_of(ann) == if licenses == 2 { some(0) } else { none }
+  expect allocator.short.has(bo) == (licenses == 1)
+}
+
+test "nobody moves only so that another holder can move" {
+  contracts = [
+    contract(1, [write, draw]),
+    contract(2, [write, plan]),
+    contract(3, [plan], first: 1),
+  ]
+  var allocator = opened(contracts, [change(ann, [write]), change(bo, [plan])])
+  allocator.open_day(1, [change(cy, [draw])])
+  expect allocator.contracts_of(bo) == [2] and allocator.short.keys() == [cy]
 }

@@ -28,6 +28,10 @@ pub data Terms {
 
 pub fn Terms.is_in_force(self, day: Day) -> Bool { @first <= day <= @last }
 
+pub fn Terms.covers(self, product: ProductId, day: Day) -> Bool {
+  @is_in_force(day) and @products.has(product)
+}
+
 // A record that a person used a product. Records may overlap.
 pub data Usage { person: PersonId, product: ProductId, first: Day, last: Day } where first <= last
 
