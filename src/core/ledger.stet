@@ -149,6 +149,16 @@ pub fn Ledger.advance(edit self, day: Day) -> ignorable List<PersonId> {
   lapsed
 }
 
+// The contracts whose pools pass a test.
+pub fn Ledger.positions(self, passes: fn(Pool) -> Bool) -> List<Size> {
+  var found = List<Size>()
+  for at, pool in @pools {
+    if passes(pool) { found.push(at) }
+  }
+
+  found
+}
+
 // The people who use any product today.
 pub fn Ledger.users(self) -> List<PersonId> {
   claim result.all_distinct(id => id)

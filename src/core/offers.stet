@@ -80,3 +80,7 @@ pub fn Offers.to_ask(self, person: PersonId, products: [ProductId]) -> List<Size
   found.dedup()
   found
 }
+
+pub fn Offers.has_idle(self, product: ProductId, pools: [Pool]) -> Bool {
+  @by_product.get(product) is some(listed) and listed.any(at => pools[at].has_idle())
+}

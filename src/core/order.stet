@@ -1,7 +1,9 @@
 // The order in which licenses are applied, as README.md states it.
 part moves
 
+import sorted { SortedSet }
 import ./ledger { Ledger }
+import ./lines { Lines, Place }
 import ./offers { Offers }
 import ./pool { Pool }
 import ./terms { Day, PersonId, ProductId, Terms }
@@ -14,9 +16,11 @@ pub data Change { person: PersonId, needs: List<ProductId> }
 pub type Allocator {
   pub readonly ledger: Ledger,
   pub readonly short: Map<PersonId, List<ProductId>> = Map(),
+  lines: Lines = Lines(),
 }
   claim every person: PersonId { is_noted(@short, @ledger, person) }
   claim has_no_repeats(@short)
+  claim @lines.show(@short)
   claim every method { @ledger.keeps_past(old @ledger, @ledger.today) }
 
 spec fn is_noted(short: Map<PersonId, List<ProductId>>, ledger: Ledger, person: PersonId) -> Bool {
@@ -58,15 +62,13 @@ pub fn Allocator.open_day(edit self, day: Day, changes: [Change]) {
   @apply(day, changes)
   if @short.is_empty() { return }
 
-  // A suite can free a separate license for someone who has had their turn, so go round again.
-  // This ends, since each license that's given leaves its holder short of fewer products, and each
-  // move is from a contract whose products someone lacks to one whose products nobody does.
+  // This ends, since each move is from a contract whose products someone lacks to one whose
+  // products nobody does.
   var offers = Offers(@ledger.pools)
   loop {
-    // Licenses that are freed on the way get listed too.
-    invariant offers.miss_none(@ledger.pools)
-
-    if not @serve_round(edit offers) and not @make_room(edit offers) { return }
+    var to_give = Set.of(@ledger.positions(pool => pool.terms.is_in_force(day)))
+    @give_out(edit to_give, edit offers)
+    if not @make_room(edit offers) { return }
   }
 }
 
@@ -90,16 +92,28 @@ pub spec fn keeps_cover(after: Ledger, before: Ledger) -> Bool {
   }
 }
 
-spec fn adds_no_shortage(after: Ledger, before: Ledger) -> Bool {
-  every person: PersonId, product: ProductId {
-    if after.is_short(person, product) { before.is_short(person, product) }
-  }
+// Says that it's the same day, with the same use, and that nobody is short who wasn't before.
+spec fn only_helps(after: Ledger, before: Ledger) -> Bool {
+  after.today == before.today
+    and after.has_same_use(before)
+    and every person: PersonId, product: ProductId {
+      if after.is_short(person, product) { before.is_short(person, product) }
+    }
 }
 
 pub spec fn Allocator.could_help(self, person: PersonId) -> Bool {
-  any pool in @ledger.pools {
-    pool.can_assign(person)
-      and any product in pool.terms.products { @ledger.is_short(person, product) }
+  any pool in @ledger.pools { helps(pool, @ledger, person) }
+}
+
+spec fn helps(pool: Pool, ledger: Ledger, person: PersonId) -> Bool {
+  pool.can_assign(person)
+    and any product in pool.terms.products { ledger.is_short(person, product) }
+}
+
+// Says that no other contract has a license for anyone who's short of one of its products.
+spec fn has_all_that_help(contracts: Set<Size>, ledger: Ledger) -> Bool {
+  every at, pool in ledger.pools {
+    contracts.has(at) or every person: PersonId { not helps(pool, ledger, person) }
   }
 }
 
@@ -116,7 +130,7 @@ fn Allocator.apply(edit self, day: Day, changes: [Change]) {
       lapsed[done..].has(other) or is_noted(@short, @ledger, other)
     }
 
-    note_shortage(edit @short, @ledger, person)
+    note_shortage(edit @short, edit @lines, @ledger, person)
   }
 
   for done, change in changes {
@@ -131,93 +145,138 @@ fn Allocator.apply(edit self, day: Day, changes: [Change]) {
     invariant every other: PersonId { is_noted(@short, @ledger, other) }
 
     @ledger.set_needs(change.person, change.needs)
-    note_shortage(edit @short, @ledger, change.person)
+    note_shortage(edit @short, edit @lines, @ledger, change.person)
   }
 }
 
-fn note_shortage(edit short: Map<PersonId, List<ProductId>>, ledger: Ledger, person: PersonId) {
-  claim is_noted(short, ledger, person)
+fn note_shortage(
+  edit short: Map<PersonId, List<ProductId>>,
+  edit waiting: Lines,
+  ledger: Ledger,
+  person: PersonId,
+) {
+  proved require waiting.show(short)
+  claim waiting.show(short) and is_noted(short, ledger, person)
   claim if has_no_repeats(old short) { has_no_repeats(short) }
   claim every other: PersonId {
     other == person or short.get(other) == (old short).get(other)
   }
 
   missing = ledger.uncovered(person)
+  if short.get(person) is some(before) {
+    if before == missing { return }
+    waiting.leave(person, before)
+  }
+
+  waiting.join(person, missing)
   if missing.is_empty() { _ = short.swap_remove(person) } else { short[person] = missing }
 }
 
-fn cross_off(edit short: Map<PersonId, List<ProductId>>, person: PersonId, covered: [ProductId]) {
-  claim if has_no_repeats(old short) { has_no_repeats(short) }
-  claim every other: PersonId, product: ProductId {
-    (short.get(other) is some(missing) and missing.has(product))
-      == ((old short).get(other) is some(missing)
-        and missing.has(product)
-        and not (other == person and covered.has(product)))
-  }
+// Gives out these contracts' licenses, until nobody can take one. It adds the contracts of any that
+// are freed on the way.
+fn Allocator.give_out(edit self, edit to_give: Set<Size>, edit offers: Offers) {
+  proved require offers.miss_none(@ledger.pools) and has_all_that_help(to_give, @ledger)
+  claim offers.miss_none(@ledger.pools) and only_helps(@ledger, old @ledger)
+  claim every person: PersonId { not @could_help(person) }
 
-  missing = short[person].filter(product => not covered.has(product))
-  if missing.is_empty() { _ = short.swap_remove(person) } else { short[person] = missing }
+  // A suite can free a separate license for someone who has had their turn, so go round again.
+  // This ends, since each license that's given leaves its holder short of fewer products.
+  loop {
+    var turns = List<Place>()
+    for at in to_give { turns.append(@first_takers(@ledger.pools[at])) }
+    if turns.is_empty() { return }
+    @serve_round(SortedSet.of(turns), edit to_give, edit offers)
+  }
 }
 
-// Gives a turn to everyone who's short, starting with those who lack the most. Returns whether
-// anyone was given a license.
-fn Allocator.serve_round(edit self, edit offers: Offers) -> Bool {
-  proved require offers.miss_none(@ledger.pools)
-  claim offers.miss_none(@ledger.pools)
-  claim @ledger.today == old @ledger.today and @ledger.has_same_use(old @ledger)
-  claim adds_no_shortage(@ledger, old @ledger)
-  claim result or every person: PersonId { not @could_help(person) }
+// The first in line for an idle license, and those who could use their own resting one.
+fn Allocator.first_takers(self, pool: Pool) -> List<Place> {
+  claim not result.is_empty() or every person: PersonId { not helps(pool, @ledger, person) }
 
-  queue = @short.keys().sorted_by(person => (-@short[person].size, Int(person)))
-  var has_given = false
-  for done, person in queue {
-    invariant has_given
-      or (identical(self, old self) and every served in queue[..done] { not @could_help(served) })
+  firsts = pool.terms.products.filter_map(product => @lines.first(product))
+  if firsts.is_empty() or not pool.terms.is_in_force(pool.today) { return [] }
 
-    if @serve(person, edit offers) { has_given = true }
-  }
+  owners = pool.resting().filter_map(person => {
+    missing = try @short.get(person)
+    if not missing.any(product => pool.terms.products.has(product)) { return none }
+    lines.place_of(person, missing)
+  })
 
-  has_given
+  if pool.has_idle() { firsts + owners } else { owners }
 }
 
-// Gives the person licenses for as long as one would help. Returns whether any did.
-fn Allocator.serve(edit self, person: PersonId, edit offers: Offers) -> Bool {
-  proved require offers.miss_none(@ledger.pools)
-  claim offers.miss_none(@ledger.pools)
-  claim @ledger.today == old @ledger.today and @ledger.has_same_use(old @ledger)
-  claim adds_no_shortage(@ledger, old @ledger)
-  claim result or (identical(self, old self) and not @could_help(person))
+// Gives a turn to each of these people, and to whoever's next in line while a product has an idle
+// license. Anyone else's turn would give them nothing.
+fn Allocator.serve_round(
+  edit self,
+  take turns: SortedSet<Place>,
+  edit to_give: Set<Size>,
+  edit offers: Offers,
+) {
+  proved require offers.miss_none(@ledger.pools) and has_all_that_help(to_give, @ledger)
+  claim offers.miss_none(@ledger.pools) and has_all_that_help(to_give, @ledger)
+  claim only_helps(@ledger, old @ledger)
 
-  var has_given = false
-  while @best_offer(person, offers) is some(at) {
-    for freed in @ledger.grant(person, at) { offers.add(freed, @ledger.contracts[freed].products) }
-    cross_off(edit @short, person, @ledger.contracts[at].products)
-    has_given = true
+  var served = Set<PersonId>()
+  while turns.pop_first() is some(place) {
+    (_, person) = place
+    served.add(person)
+    var products = copy @short[person]
+    for freed in @serve(person, edit offers) {
+      to_give.add(freed)
+      products.extend(@ledger.contracts[freed].products)
+    }
+
+    for product in products {
+      if offers.has_idle(product, @ledger.pools)
+          and @lines.next(product, place, served) is some(next) {
+        _ = turns.add(next)
+      }
+    }
+  }
+}
+
+// Gives the person licenses for as long as one would help. Returns the contracts of those that this
+// frees.
+fn Allocator.serve(edit self, person: PersonId, edit offers: Offers) -> List<Size> {
+  proved require offers.miss_none(@ledger.pools)
+  claim offers.miss_none(@ledger.pools) and only_helps(@ledger, old @ledger)
+  claim not @could_help(person)
+  claim every at, pool in @ledger.pools {
+    result.has(at) or pool.offers_no_more((old @ledger.pools)[at])
   }
 
-  has_given
+  var missing = copy @short[person], all_freed = List<Size>()
+  while best_offer(@ledger, person, missing, offers) is some(at) {
+    for freed in @ledger.grant(person, at) {
+      offers.add(freed, @ledger.contracts[freed].products)
+      all_freed.push(freed)
+    }
+
+    missing.retain(product => not @ledger.contracts[at].products.has(product))
+  }
+
+  note_shortage(edit @short, edit @lines, @ledger, person)
+  all_freed
 }
 
 // The contract that covers the most of what the person lacks. In a tie, their own resting license
 // wins, since nobody else could use it, and then the preferred contract.
-fn Allocator.best_offer(self, person: PersonId, offers: Offers) -> Size? {
-  proved require offers.miss_none(@ledger.pools)
-  claim result is not none or not @could_help(person)
-  claim if result is some(at) {
-    at < @ledger.pools.size
-      and @ledger.pools[at].can_assign(person)
-      and not @ledger.pools[at].covers(person)
+fn best_offer(ledger: Ledger, person: PersonId, missing: [ProductId], offers: Offers) -> Size? {
+  proved require offers.miss_none(ledger.pools)
+  proved require every product: ProductId {
+    missing.has(product) == ledger.is_short(person, product)
   }
 
-  missing = try @short.get(person)
-  prove every pool in @ledger.pools {
-    if pool.covers(person) {
-      every product in pool.terms.products { not missing.has(product) }
-    }
+  claim result is not none or every pool in ledger.pools { not helps(pool, ledger, person) }
+  claim if result is some(at) {
+    at < ledger.pools.size
+      and ledger.pools[at].can_assign(person)
+      and not ledger.pools[at].covers(person)
   }
 
   ranks =
-    offers.to_ask(person, missing).filter_map(at => rank(@ledger.pools[at], at, person, missing))
+    offers.to_ask(person, missing).filter_map(at => rank(ledger.pools[at], at, person, missing))
   (try ranks.min()).2
 }
 

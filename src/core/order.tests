@@ -1,4 +1,4 @@
-import ./samples { ann, bo, contract, cy, draw, plan, write }
+import ./samples { ann, bo, chart, contract, cy, draw, plan, write }
 
 fn change(person: PersonId, needs: [ProductId]) -> Change { Change { person, needs: copy needs } }
 
@@ -77,4 +77,15 @@ test "nobody moves only so that another holder can move" {
   var allocator = opened(contracts, [change(ann, [write]), change(bo, [plan])])
   allocator.open_day(1, [change(cy, [draw])])
   expect allocator.contracts_of(bo) == [2] and allocator.short.keys() == [cy]
+}
+
+test "a license that's freed in a round goes to the next in line, before someone who has had a turn" {
+  contracts = [
+    contract(1, [write, plan]),
+    contract(2, [write, draw], first: 1),
+    contract(3, [chart]),
+  ]
+  var allocator = opened(contracts, [change(bo, [write])])
+  allocator.open_day(1, [change(ann, [plan, chart]), change(bo, [write, draw]), change(cy, [plan])])
+  expect allocator.contracts_of(cy) == [1] and allocator.short.keys() == [ann]
 }

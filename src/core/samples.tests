@@ -8,6 +8,7 @@ pub const cy = PersonId(3)
 pub const write = ProductId(1)
 pub const draw = ProductId(2)
 pub const plan = ProductId(3)
+pub const chart = ProductId(4)
 
 pub fn contract(
   id: Int,

@@ -1,0 +1,65 @@
+// Who is waiting for each product, in the order of their turns. A round then only looks at people
+// who can take a license, which matters since there's one after every move.
+import sorted { SortedMap }
+import ./terms { PersonId, ProductId }
+
+// The least place is the first. Those who lack the most products come first, and then the lowest
+// id.
+pub type Place = (Int, PersonId)
+
+pub fn place_of(person: PersonId, missing: [ProductId]) -> Place { (-missing.size, person) }
+
+pub type Lines { by_product: Map<ProductId, SortedMap<Place, ()>> = Map() }
+  claim every _, line in @by_product { line.is_valid() }
+
+pub spec fn Lines.has(self, product: ProductId, place: Place) -> Bool {
+  @by_product.get(product) is some(line) and line.has(place)
+}
+
+// Says that each person is in line for just the products that they lack.
+pub spec fn Lines.show(self, short: Map<PersonId, List<ProductId>>) -> Bool {
+  every product: ProductId, place: Place {
+    @has(product, place)
+      == (short.get(place.1) is some(missing) and missing.has(product) and place.0 == -missing.size)
+  }
+}
+
+pub fn Lines.new() -> Lines {
+  claim every product: ProductId, place: Place { not result.has(product, place) }
+
+  Lines {}
+}
+
+pub fn Lines.join(edit self, person: PersonId, missing: [ProductId]) {
+  claim every product: ProductId, place: Place {
+    @has(product, place)
+      == ((old self).has(product, place)
+        or (missing.has(product) and place == place_of(person, missing)))
+  }
+
+  for product in missing {
+    _ = @by_product.get_or_insert(product, SortedMap.new()).put(place_of(person, missing), ())
+  }
+}
+
+pub fn Lines.leave(edit self, person: PersonId, missing: [ProductId]) {
+  claim every product: ProductId, place: Place {
+    @has(product, place)
+      == ((old self).has(product, place)
+        and not (missing.has(product) and place == place_of(person, missing)))
+  }
+
+  for product in missing { _ = @by_product[product].remove(place_of(person, missing)) }
+}
+
+pub fn Lines.first(self, product: ProductId) -> Place? {
+  claim result is not none or every place: Place { not @has(product, place) }
+
+  (try @by_product.get(product)).first()?.key
+}
+
+// The next place in the product's line, apart from those of people who have had their turn.
+pub fn Lines.next(self, product: ProductId, after: Place, served: Set<PersonId>) -> Place? {
+  line = try @by_product.get(product)
+  line.iter().greater_than(after).first_where(entry => not served.has(entry.key.1))?.key
+}
