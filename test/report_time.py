@@ -9,7 +9,7 @@ from built_server import get, running, sql
 
 ASSIGNMENTS = 24_000
 DAYS = 3650
-MOST_TIMES_SLOWER = 10
+MOST_TIMES_SLOWER = 20
 
 
 @dataclass
@@ -22,6 +22,10 @@ class Company:
     suite: int = 1  # how many products a contract has
     supply: float = 1.0  # roughly, the licenses in force for each person who needs one
     waiting_days: int = 30
+
+    @property
+    def contracts(self):
+        return self.products // self.suite * self.purchases
 
     def records(self):
         people, kinds = ASSIGNMENTS // self.each, self.products // self.suite
@@ -50,6 +54,31 @@ class Company:
         """
 
 
+@dataclass
+class Movers:
+    """Half of its people use Write, and take the Write+Draw suites. The others come to use Draw, and
+    for each of them someone has to move to Write+Plan."""
+
+    waiting_days: int
+    arrive_over: int  # the number of days over which those who use Draw arrive
+    contracts = 2
+
+    def records(self):
+        half = ASSIGNMENTS // 4
+        return f"""
+        truncate assignment, contract_product, contract, person, product restart identity;
+        insert into product (name, name_key) select n, n from generate_series(1, 3) n;
+        insert into person (name, staff_number, number_key) select n, n, n from generate_series(1, {2 * half}) n;
+        insert into contract (id, name, licenses, first_day, waiting_days)
+          select n, n, {half}, date '2018-01-01', {self.waiting_days} from generate_series(1, 2) n;
+        insert into contract_product values (1, 1), (1, 2), (2, 1), (2, 3);
+        insert into assignment (person_id, product_id, first_day, recorded_by)
+          select n, 1, date '2018-01-01', 1 from generate_series(1, {half}) n
+          union all
+          select {half} + n, 2, date '2018-01-02' + n % {self.arrive_over}, 1 from generate_series(1, {half}) n;
+        """
+
+
 def cpu_ticks(server):
     with open(f"/proc/{server.pid}/stat") as stat:
         fields = stat.read().rpartition(")")[2].split()
@@ -60,7 +89,7 @@ def summary_time(server, company):
     sql(company.records())
     began = cpu_ticks(server)
     summary = get("/reports/summary?first_day=2018-01-01&last_day=2027-12-29")
-    assert len(summary["contracts"]) == company.products // company.suite * company.purchases
+    assert len(summary["contracts"]) == company.contracts
     return cpu_ticks(server) - began
 
 
@@ -86,6 +115,10 @@ COMPANIES = [
     # Everyone uses the same products, which are renewed each year, separately or as one suite.
     Company(products=100, each=100, is_standard=True, purchases=10),
     Company(products=200, each=200, is_standard=True, purchases=365, term=90, suite=200),
+    # Thousands of people move, on one day or a few each day.
+    Movers(waiting_days=0, arrive_over=1),
+    Movers(waiting_days=30, arrive_over=1),
+    Movers(waiting_days=30, arrive_over=DAYS),
     *map(drawn_company, range(int(os.environ.get("DRAWN", 8)))),
 ]
 

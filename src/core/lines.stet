@@ -63,3 +63,18 @@ pub fn Lines.next(self, product: ProductId, after: Place, served: Set<PersonId>)
   line = try @by_product.get(product)
   line.iter().greater_than(after).first_where(entry => not served.has(entry.key.1))?.key
 }
+
+// Whether more than this many people are in line for any of the products.
+pub fn Lines.outnumber(self, products: [ProductId], count: Size) -> Bool {
+  if products.any(product => @by_product.get(product) is some(line) and line.size > count) {
+    return true
+  }
+
+  var people = Set<PersonId>()
+  for product in products {
+    line = @by_product.get(product) else continue
+    for entry in line.iter() { people.add(entry.key.1) }
+  }
+
+  people.size > count
+}

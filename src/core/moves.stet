@@ -14,31 +14,62 @@ pub spec fn Allocator.is_wanted(self, pool: Pool) -> Bool {
     > pool.licenses.count(license => license.state(pool.today) is :resting(_))
 }
 
-// Makes the first move that can be made. Returns whether there was one.
+// Makes moves in order, and gives out what each one frees. It goes through the holders once, and
+// stops early if one that it has passed may now be able to move. Returns whether anyone moved.
 fn Allocator.make_room(edit self, edit offers: Offers) -> Bool {
+  var has_moved = false
   for from in 0..@ledger.pools.size {
-    pool = @ledger.pools[from]
-    if not pool.terms.is_in_force(pool.today) or not @needs_room(pool) { continue }
-    for person in pool.holders().sorted() {
+    if not @is_worth_asking(from, offers) { continue }
+    for person in @ledger.pools[from].holders().sorted() {
       to = @destination(person, from, offers) else continue
-      for freed in @ledger.move(person, from, to) {
-        offers.add(freed, @ledger.contracts[freed].products)
-      }
-
-      return true
+      if not @needs_room(from) { break }
+      if @move(person, from, to, edit offers) is :look_back { return true }
+      has_moved = true
     }
   }
 
-  false
+  has_moved
 }
 
-fn Allocator.needs_room(self, pool: Pool) -> Bool {
-  @short.count((_, missing) => missing.any(product => pool.terms.products.has(product)))
-    > pool.resting().size
+// Nobody can move from a contract unless one of its products has an idle license.
+fn Allocator.is_worth_asking(self, at: Size, offers: Offers) -> Bool {
+  terms = @ledger.contracts[at]
+  terms.is_in_force(@ledger.today)
+    and terms.products.any(product => offers.has_idle(product, @ledger.pools))
+    and @needs_room(at)
+}
+
+fn Allocator.needs_room(self, at: Size) -> Bool {
+  pool = @ledger.pools[at]
+  pool.terms.products.any(product => @lines.first(product) is not none)
+    and @lines.outnumber(pool.terms.products, pool.tally().resting)
 }
 
 // The most preferred contract that the person can move to from this one.
 fn Allocator.destination(self, person: PersonId, from: Size, offers: Offers) -> Size? {
   product = try @ledger.first_loss(person, from)
-  offers.to_ask(person, [product]).first_where(to => @ledger.will_do(person, from, to))
+  offers.listed(product).filter(to => @ledger.will_do(person, from, to)).min()
+}
+
+// Where to look for the next move.
+type Next = go_on | look_back
+
+// Within a day, no contract comes to be wanted. So an earlier holder can only come to have a move
+// if their own licenses change, or a contract that had no idle license is left with one.
+fn Allocator.move(edit self, person: PersonId, from: Size, to: Size, edit offers: Offers) -> Next {
+  had_idle = @ledger.positions(pool => pool.has_idle())
+  var freed = Set.of(@ledger.move(person, from, to))
+  for at in freed { offers.add(at, @ledger.contracts[at].products) }
+  changed = [person] + @give_out(edit freed, edit offers)
+
+  if freed.any(at => @ledger.pools[at].has_idle() and not had_idle.has(at)) { return :look_back }
+  for each in changed {
+    for at in @ledger.held(each) {
+      if at <= from and @destination(each, at, offers) is not none and @needs_room(at) {
+        return :look_back
+      }
+    }
+  }
+
+  :go_on
 }

@@ -81,6 +81,9 @@ pub fn Offers.to_ask(self, person: PersonId, products: [ProductId]) -> List<Size
   found
 }
 
+// The contracts that may have an idle license for the product.
+pub fn Offers.listed(self, product: ProductId) -> [Size] { @by_product.get(product) else [] }
+
 pub fn Offers.has_idle(self, product: ProductId, pools: [Pool]) -> Bool {
-  @by_product.get(product) is some(listed) and listed.any(at => pools[at].has_idle())
+  @listed(product).any(at => pools[at].has_idle())
 }

@@ -62,14 +62,13 @@ pub fn Allocator.open_day(edit self, day: Day, changes: [Change]) {
   @apply(day, changes)
   if @short.is_empty() { return }
 
+  var offers = Offers(@ledger.pools)
+  var in_force = Set.of(@ledger.positions(pool => pool.terms.is_in_force(day)))
+  _ = @give_out(edit in_force, edit offers)
+
   // This ends, since each move is from a contract whose products someone lacks to one whose
   // products nobody does.
-  var offers = Offers(@ledger.pools)
-  loop {
-    var to_give = Set.of(@ledger.positions(pool => pool.terms.is_in_force(day)))
-    @give_out(edit to_give, edit offers)
-    if not @make_room(edit offers) { return }
-  }
+  while @make_room(edit offers) {}
 }
 
 // Says that each person uses just what their last change lists, or with none, what they used
@@ -173,19 +172,21 @@ fn note_shortage(
 }
 
 // Gives out these contracts' licenses, until nobody can take one. It adds the contracts of any that
-// are freed on the way.
-fn Allocator.give_out(edit self, edit to_give: Set<Size>, edit offers: Offers) {
+// are freed on the way, and returns the people who had a turn.
+fn Allocator.give_out(edit self, edit to_give: Set<Size>, edit offers: Offers) -> List<PersonId> {
   proved require offers.miss_none(@ledger.pools) and has_all_that_help(to_give, @ledger)
   claim offers.miss_none(@ledger.pools) and only_helps(@ledger, old @ledger)
   claim every person: PersonId { not @could_help(person) }
+
+  var served = List<PersonId>()
 
   // A suite can free a separate license for someone who has had their turn, so go round again.
   // This ends, since each license that's given leaves its holder short of fewer products.
   loop {
     var turns = List<Place>()
     for at in to_give { turns.append(@first_takers(@ledger.pools[at])) }
-    if turns.is_empty() { return }
-    @serve_round(SortedSet.of(turns), edit to_give, edit offers)
+    if turns.is_empty() { return served }
+    served.append(@serve_round(SortedSet.of(turns), edit to_give, edit offers))
   }
 }
 
@@ -206,13 +207,13 @@ fn Allocator.first_takers(self, pool: Pool) -> List<Place> {
 }
 
 // Gives a turn to each of these people, and to whoever's next in line while a product has an idle
-// license. Anyone else's turn would give them nothing.
+// license. Anyone else's turn would give them nothing. Returns those who had one.
 fn Allocator.serve_round(
   edit self,
   take turns: SortedSet<Place>,
   edit to_give: Set<Size>,
   edit offers: Offers,
-) {
+) -> List<PersonId> {
   proved require offers.miss_none(@ledger.pools) and has_all_that_help(to_give, @ledger)
   claim offers.miss_none(@ledger.pools) and has_all_that_help(to_give, @ledger)
   claim only_helps(@ledger, old @ledger)
@@ -234,6 +235,8 @@ fn Allocator.serve_round(
       }
     }
   }
+
+  served.into_list()
 }
 
 // Gives the person licenses for as long as one would help. Returns the contracts of those that this

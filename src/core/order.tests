@@ -1,4 +1,4 @@
-import ./samples { ann, bo, chart, contract, cy, draw, plan, write }
+import ./samples { ann, bo, chart, contract, cy, di, draw, ed, plan, print, write }
 
 fn change(person: PersonId, needs: [ProductId]) -> Change { Change { person, needs: copy needs } }
 
@@ -88,4 +88,35 @@ test "a license that's freed in a round goes to the next in line, before someone
   var allocator = opened(contracts, [change(bo, [write])])
   allocator.open_day(1, [change(ann, [plan, chart]), change(bo, [write, draw]), change(cy, [plan])])
   expect allocator.contracts_of(cy) == [1] and allocator.short.keys() == [ann]
+}
+
+// Bo moves, and Cy takes his suite and frees the Write license. Ann or Di could then move to that.
+test "a license that a move frees is first offered to the holders of a more preferred contract" {
+  contracts = [
+    contract(1, [write, draw]),
+    contract(2, [write, plan, chart]),
+    contract(3, [write, draw, chart]),
+    contract(4, [write], first: 1),
+    contract(5, [chart], first: 2),
+  ]
+  var allocator =
+    opened(contracts, [change(ann, [write]), change(bo, [plan, chart]), change(di, [write])])
+  allocator.open_day(1, [change(bo, [chart]), change(cy, [write])])
+  allocator.open_day(2, [change(cy, [write, plan]), change(ed, [draw])])
+  expect allocator.contracts_of(bo) == [5] and allocator.contracts_of(cy) == [2]
+  expect allocator.contracts_of(ann) == [4] and allocator.contracts_of(di) == [3]
+  expect allocator.contracts_of(ed) == [1]
+}
+
+test "someone whose move leaves them needing less of a more preferred contract moves from it next" {
+  contracts = [
+    contract(1, [write, draw, chart]),
+    contract(2, [plan, chart, print], 2),
+    contract(3, [draw, plan], 2, first: 1),
+    contract(4, [write], first: 1),
+  ]
+  var allocator = opened(contracts, [change(ann, [write, draw, plan]), change(bo, [plan])])
+  allocator.open_day(1, [change(cy, [print]), change(di, [chart])])
+  expect allocator.contracts_of(ann) == [4, 3] and allocator.contracts_of(bo) == [2]
+  expect allocator.contracts_of(cy) == [2] and allocator.contracts_of(di) == [1]
 }

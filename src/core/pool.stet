@@ -151,7 +151,10 @@ pub fn Pool.covers(self, person: PersonId) -> Bool {
 pub fn Pool.holders(self) -> List<PersonId> {
   claim every person: PersonId { result.has(person) == @covers(person) }
 
-  @latest.keys().filter(person => @covers(person))
+  @licenses.filter_map(license => {
+    :assigned(person) = license.state(@today) else return none
+    person
+  })
 }
 
 pub fn Pool.is_resting_for(self, person: PersonId) -> Bool {

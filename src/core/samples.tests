@@ -4,11 +4,14 @@ import ./terms { ContractId, Day, PersonId, ProductId, Quantity, RestDays, Terms
 pub const ann = PersonId(1)
 pub const bo = PersonId(2)
 pub const cy = PersonId(3)
+pub const di = PersonId(4)
+pub const ed = PersonId(5)
 
 pub const write = ProductId(1)
 pub const draw = ProductId(2)
 pub const plan = ProductId(3)
 pub const chart = ProductId(4)
+pub const print = ProductId(5)
 
 pub fn contract(
   id: Int,
