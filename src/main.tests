@@ -588,6 +588,39 @@ test "nobody swaps one license for two" {
   })
 }
 
+test "extending a contract leaves last year's reports as they were" {
+  with_server(() => {
+    write = new_product("Write")
+    (a, b) = (buy([write]), buy([write], waiting_days: 90))
+    _ = new_user("Ann", [write], last: "2027-01-10")
+    for name in ["Bo", "Cy"] { _ = new_user(name, [write], first: "2027-01-11") }
+    expect year_shortages().int_at("shortages.size") == 0
+
+    reports: List<Text> = [
+      "shortages",
+      "summary",
+      "contracts/{a}",
+      "contracts/{b}",
+      "days/2027-01-11",
+    ]
+    before = reports.map(report => copy admin().get("/reports/{report}?{year}").body)
+    expect admin().patch("/contracts/{b}", `{"last_day":"2028-12-31"}`).status() == 200
+    expect year_shortages().int_at("shortages.size") == 0
+    expect reports.map(report => copy admin().get("/reports/{report}?{year}").body) == before
+  })
+}
+
+test "the contract that began last is preferred, even if it ends first" {
+  with_server(() => {
+    write = new_product("Write")
+    (a, b) = (buy([write], first: "2026-07-01", last: "2028-06-30"), buy([write]))
+    ann = new_user("Ann", [write], first: "2027-02-01")
+
+    expect holdings(b) == [(ann, "02-01", "12-31")] and holdings(a).is_empty()
+    expect year_summary().int_at("contracts.0.surplus") == 1
+  })
+}
+
 // ## Drawn records
 
 fn with_dates(take body: json.Writer, first: Int, last: Int) -> Text {
