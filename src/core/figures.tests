@@ -1,3 +1,4 @@
+import random
 import ./model { Model }
 
 // This starts late and ends early, so that the days outside it have to be handled too.
@@ -106,4 +107,30 @@ test "each person's day is the plain model's" (seed: u64, offset: u8) {
   })
 
   expect people_on(records, day) == expected.filter(person => not person.product_ids.is_empty())
+}
+
+test "changing a contract's last day changes no report up to the earlier date" (seed: u64) {
+  (contracts, usages) = if each(false, true) {
+    model.crowded_records(seed)
+  } else {
+    model.random_records(seed)
+  }
+
+  before = Records { contracts, usages }
+  var rng = random.new(~seed)
+  for at, bought in contracts {
+    var after = copy before
+    after.contracts[at].last = [bought.first + rng.below(40), terms.end_of_time][rng.below(2)]
+    past = Period {
+      first: 0,
+      last: min(min(bought.last, after.contracts[at].last), model.last_day),
+    }
+
+    expect shortages(after, past) == shortages(before, past)
+    expect summary(after, past) == summary(before, past)
+    expect people_on(after, past.last) == people_on(before, past.last)
+    for other in contracts {
+      expect contract_history(after, other.id, past) == contract_history(before, other.id, past)
+    }
+  }
 }
