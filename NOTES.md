@@ -1,7 +1,6 @@
 # Notes
 
 ## Open questions about the spec
-- **Should extending a contract change the past?** It can, since contracts that end last are preferred on every day, including those before the extension. In one trial, extending a suite by a year removed 150 past days of shortage. The alternative is to prefer the contract that began first.
 - **Are staff numbers that differ only by an invisible character the same?** We say no, so `E1` pasted with a byte order mark or a zero-width space becomes a second person, whose use is counted separately. Product names are alike, and a name may consist of such characters alone. The alternative is to ignore them, which means merging any people who are already doubled.
 
 ## Rules that must always hold
@@ -16,6 +15,7 @@
 9. Once a token has been revoked or replaced, nothing more is saved with it, even by a request that had already begun.
 10. A move leaves nobody short of something that they had cover for, and cuts no waiting period short.
 11. No day ends with a wanted contract whose holder can move.
+12. Changing a contract's last day changes nobody's licenses or shortages up to the earlier of the two dates.
 
 ## Other rules
 - The service is for one company. Teams aren't modeled, so any manager may record use by any person, and correct any person's name or staff number.

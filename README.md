@@ -54,7 +54,7 @@ A report replays all the history before it, and is stopped after two minutes. Wi
 
 ## How licenses are applied
 
-Contracts are *preferred* in this order: the one with the fewest products, then the one that ends last, then the one that was recorded first. On each day:
+Contracts are *preferred* in this order: the one with the fewest products, then the one with the latest first day, then the one that was recorded first. Last days play no part, so changing one changes nobody's licenses or shortages up to the earlier of the two dates. On each day:
 
 1. People keep yesterday's licenses, if those contracts are still in force.
 2. They release their spare licenses, starting with the least preferred. A license is spare if giving it up would uncover nothing that they use.

@@ -71,7 +71,7 @@ pub fn crowded_records(seed: u64) -> (List<Terms>, List<Usage>) {
 
 pub fn Model.new(contracts: [Terms], usages: [Usage]) -> Model {
   var model = Model { usages: copy usages, seats: [] }
-  for terms in contracts.sorted_by(each => (each.products.size, -each.last, Int(each.id))) {
+  for terms in contracts.sorted_by(each => (each.products.size, -each.first, Int(each.id))) {
     for number in 0..terms.quantity { model.seats.push(Seat { terms, number, diary: [] }) }
   }
 

@@ -35,12 +35,12 @@ spec fn has_no_repeats(short: Map<PersonId, List<ProductId>>) -> Bool {
 }
 
 // Narrow contracts come first, which saves suites for those who need them. Then come those that
-// last longest, so that what's left idle is in the contracts that are next up for renewal.
+// began last. Last days play no part, or extending a contract would change the past.
 pub fn Allocator.new(contracts: [Terms], today: Day) -> Allocator {
   claim result.ledger.today == today and is_permutation(result.ledger.contracts, contracts)
   claim every person: PersonId, product: ProductId { not result.ledger.is_using(person, product) }
 
-  preferred = contracts.sorted_by(terms => (terms.products.size, -terms.last, Int(terms.id)))
+  preferred = contracts.sorted_by(terms => (terms.products.size, -terms.first, Int(terms.id)))
   Allocator { ledger: Ledger(preferred, today) }
 }
 

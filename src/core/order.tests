@@ -19,8 +19,12 @@ test "a suite is for someone who uses several of its products, unless it's all t
   expect opened(contracts, [change(ann, [draw])]).contracts_of(ann) == [1]
 }
 
-test "of like contracts, the one that lasts longest is used first, and then the first recorded" {
-  contracts = [contract(3, [write]), contract(2, [write]), contract(1, [write], last: 50)]
+test "of like contracts, the one that began last is used first, and then the first recorded" {
+  contracts = [
+    contract(3, [write]),
+    contract(2, [write], last: 50),
+    contract(1, [write], first: -1),
+  ]
   expect opened(contracts, [change(ann, [write])]).contracts_of(ann) == [2]
 }
 
