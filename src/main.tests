@@ -285,6 +285,24 @@ test "when two managers add one person at once, the person is only added once" {
   })
 }
 
+test "a pasted staff number doesn't make a second person, nor a hidden name a product" {
+  with_server(() => {
+    expect add_person(admin(), "Ann", "E1").status() == 201
+    expect_invisible(add_person(admin(), "Ann", "\u{feff}E1"), "staff_number")
+    expect_invisible(admin().post("/products", named("\u{200b}")), "name")
+    expect admin().get("/people").int_at("items.size") == 1
+    expect admin().get("/products").int_at("items.size") == 0
+    expect add_person(admin(), "B\u{200c}o", "E2").status() == 201
+  })
+}
+
+fn named(name: Str) -> Text { json.object().text("name", name).finish() }
+
+fn expect_invisible(reply: Reply, field: Str) {
+  expect reply.status() == 400 and reply.text_at("field") == field
+  expect reply.contains("has an invisible character")
+}
+
 test "an assignment is changed only by the manager who recorded it, or by an admin" {
   with_server(() => {
     (max, mia) = (add_account("max", :manager), add_account("mia", :manager))
@@ -467,9 +485,7 @@ test "reports reach both ends of the calendar, with the largest contract" {
 
 const year: Str = "first_day=2027-01-01&last_day=2027-12-31"
 
-fn new_product(name: Str) -> Int {
-  admin().post("/products", json.object().text("name", name).finish()).int_at("id")
-}
+fn new_product(name: Str) -> Int { admin().post("/products", named(name)).int_at("id") }
 
 fn buy(
   products: [Int],
