@@ -4,7 +4,7 @@ import keys { FakeKeys }
 import random
 import tasks
 import server/access_test { Customer }
-import server/db { Schema }
+import server/db { Db, Schema }
 import server/scenarios { Reply, TestClient, anonymous, as_user, kill, start }
 import server/test_db
 import server/two_worlds
@@ -301,6 +301,81 @@ fn named(name: Str) -> Text { json.object().text("name", name).finish() }
 fn expect_invisible(reply: Reply, field: Str) {
   expect reply.status() == 400 and reply.text_at("field") == field
   expect reply.contains("has an invisible character")
+}
+
+// Each run of invisible characters, by its first and last.
+const invisible: List<(u32, u32)> = [
+  (0xad, 0xad),
+  (0x200b, 0x200f),
+  (0x202a, 0x202e),
+  (0x2060, 0x2069),
+  (0xfeff, 0xfeff),
+]
+
+// Every route that saves something that has to be unique, with its field.
+const unique_fields: List<(Str, Str, Str)> = [
+  ("POST", "/products", "name"),
+  ("PUT", "/products/1", "name"),
+  ("POST", "/people", "staff_number"),
+  ("PUT", "/people/1", "staff_number"),
+]
+
+fn save_unique(method: Str, path: Str, field: Str, text: Str) -> Reply {
+  var body = json.object().text(field, text)
+  if field != "name" { body = body.text("name", "Ann") }
+  admin().call(method, path, body.finish())
+}
+
+test "no route saves a product name or a staff number with an invisible character anywhere in it" {
+  (method, path, field) = unique_fields[each(0..unique_fields.size)]
+  with_server(() => {
+    _ = (new_product("E1"), add_person(admin(), "Ann", "E1"))
+    for (first, last) in invisible {
+      before = saved_rows()
+      for code in first..=last {
+        hidden = Char.of(code) else panic("it's a character")
+        for text in ["{hidden}E1", "E{hidden}1", "E1{hidden}"] {
+          expect_invisible(save_unique(method, path, field, text), field)
+        }
+      }
+
+      expect saved_rows() == before
+      for code in [first - 1, last + 1] {
+        neighbor = Char.of(code) else panic("it's a character")
+        expect save_unique(method, path, field, "E{neighbor}{code}").status() < 300
+      }
+    }
+  })
+}
+
+test "other names may have invisible characters" {
+  with_server(() => {
+    add_products()
+    expect admin().post("/contracts", office.replace("Office", "Of\u{ad}fice")).status() == 201
+    expect admin().post("/accounts", `{"name":"b\u200cea","role":"buyer"}`).status() == 201
+  })
+}
+
+test "a record that already has an invisible character can be found, reported on and corrected" {
+  with_server(() => {
+    _ = (new_product("Write"), new_user("E1", [1]))
+    with Db = test_db.of_scene() {
+      _ = db.execute("update product set name = chr(8203), name_key = chr(8203)")
+      _ = db.execute(
+        "update person set staff_number = chr(65279) || 'E1', number_key = chr(65279) || 'e1'"
+      )
+    }
+
+    expect admin().get("/products").text_at("items.0.name") == "\u{200b}"
+    expect admin().get("/people?staff_number=%EF%BB%BFE1").int_at("items.0.id") == 1
+    expect year_summary().text_at("products.0.name") == "\u{200b}"
+    expect year_summary().int_at("products.0.short_days") == 365
+
+    // A person's name can be corrected while their number stays as it is.
+    expect admin().put("/people/1", `{"name":"Ann","staff_number":"\ufeffE1"}`).status() == 200
+    expect admin().put("/people/1", `{"name":"Ann","staff_number":"E1"}`).status() == 200
+    expect admin().put("/products/1", named("Write")).status() == 200
+  })
 }
 
 test "an assignment is changed only by the manager who recorded it, or by an admin" {
