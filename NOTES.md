@@ -1,7 +1,7 @@
 # Notes
 
 ## Open questions about the spec
-- **Are staff numbers that differ only by an invisible character the same?** We say no, so `E1` pasted with a byte order mark or a zero-width space becomes a second person, whose use is counted separately. Product names are alike, and a name may consist of such characters alone. The alternative is to ignore them, which means merging any people who are already doubled.
+- **May a correction keep a saved staff number that has an invisible character?** We say yes, so that the person's name can be corrected by itself. Any other number is checked. People who are already doubled aren't merged.
 
 ## Rules that must always hold
 1. One license never covers two people on the same day.
@@ -26,6 +26,7 @@
 - A waiting period doesn't carry into a renewal, which is a new contract with new licenses. To keep the same licenses, move the old contract's last day.
 - A period may lie in the future. Assignments and contracts with no last day are then taken to go on.
 - Product names and staff numbers are unique, ignoring case and spaces at either end. A clash gets 409. Contract names may repeat.
+- A new or changed product name or staff number gets 400 if it has an invisible character: U+00AD, U+200B to U+200F, U+202A to U+202E, U+2060 to U+2069 or U+FEFF. Other names, and searches, may have them.
 - Products, people and accounts can't be deleted, and an account's role can't be changed.
 - The first admin's only token is `ADMIN_TOKEN`, which is revoked by changing the setting. The token routes refuse that account with 409.
 - A name has up to 200 characters, and a contract up to 200 products, a billion licenses and 36,500 waiting days. Records' dates run from the year 1 to 9999. A date in the year 0 gets a 400 that names no field, except as the first day of a report.

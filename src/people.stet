@@ -9,7 +9,7 @@ import server/owned
 import server/row_ids { Id }
 import server/verbs { Verbs }
 import ./access { Login, Manager, People }
-import ./names { Name }
+import ./names { Name, UniqueName }
 
 pub fn add_routes(edit router: http.Router<Login>) {
   router.read("GET /people", list_people)
@@ -18,7 +18,8 @@ pub fn add_routes(edit router: http.Router<Login>) {
 }
 
 // Names repeat, so it's the staff number that stops one person from being counted as two.
-data NewPerson is Json { name: Name, staff_number: Name }
+data NewPerson is Json { name: Name, staff_number: UniqueName }
+data Correction is Json { name: Name, staff_number: Name }
 data Person is Json, Row { id: Id<People>, name: Text, staff_number: Text }
 data Filter is http.Query { staff_number: Name? = none }
 
@@ -40,7 +41,12 @@ fn add_person(manager: Manager, edit tx: Tx, new: NewPerson) -> Created<Person> 
   Created(added else fail error.conflict("someone has that staff number", code: "number_taken"))
 }
 
-fn change_person(manager: Manager, edit tx: Tx, id: Int, new: NewPerson) -> Person {
+fn change_person(manager: Manager, edit tx: Tx, id: Int, new: Correction) -> Person {
+  // A saved number may have an invisible character, and can stay while the name is corrected.
+  if tx.find<Person>(access.people(), id)?.staff_number != new.staff_number {
+    names.check_unique_name("staff_number", new.staff_number)
+  }
+
   error.found(tx.execute_one<Person>("""
     update {access.editable_people(manager)}
     set name = {new.name}, staff_number = {new.staff_number},

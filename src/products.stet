@@ -9,7 +9,7 @@ import server/owned
 import server/row_ids { Id }
 import server/verbs { Verbs }
 import ./access { Login, Buyer, Products }
-import ./names { Name }
+import ./names { UniqueName }
 
 pub fn add_routes(edit router: http.Router<Login>) {
   router.read("GET /products", list_products)
@@ -17,7 +17,7 @@ pub fn add_routes(edit router: http.Router<Login>) {
   router.change("PUT /products/:id", rename_product)
 }
 
-data NewProduct is Json { name: Name }
+data NewProduct is Json { name: UniqueName }
 data Product is Json, Row { id: Id<Products>, name: Text }
 
 fn list_products(_: SignedIn<Login>, paging: owned.Wanted<500>) -> Page<Product> {
