@@ -555,6 +555,18 @@ test "reports reach both ends of the calendar, with the largest contract" {
   })
 }
 
+test "a date in the year 0 is refused by its field's name" {
+  with_server(() => {
+    set_up_company()
+    for reply in [
+      assign(admin(), 1, 1, "0000-01-01"),
+      admin().get("/reports/shortages?first_day=0000-12-31&last_day=0001-01-05"),
+    ] {
+      expect reply.status() == 400 and reply.contains(`"field":"first_day"`)
+    }
+  })
+}
+
 // ## Who gets which license
 // Dates are in 2027, and contracts and use run for that whole year, unless a test says otherwise.
 
