@@ -567,6 +567,56 @@ test "a date in the year 0 is refused by its field's name" {
   })
 }
 
+// Every date in a body or a query, with DATE in its place.
+const dated_requests: List<(Str, Str, Str)> = [
+  ("POST", "/contracts", `{"name":"A","product_ids":[1],"licenses":1,"first_day":"DATE"}`),
+  (
+    "POST",
+    "/contracts",
+    `{"name":"A","product_ids":[1],"licenses":1,"first_day":"0001-01-01","last_day":"DATE"}`,
+  ),
+  ("PATCH", "/contracts/1", `{"first_day":"DATE"}`),
+  ("PATCH", "/contracts/1", `{"first_day":"0001-01-01","last_day":"DATE"}`),
+  ("POST", "/assignments", `{"person_id":1,"product_id":1,"first_day":"DATE"}`),
+  (
+    "POST",
+    "/assignments",
+    `{"person_id":1,"product_id":1,"first_day":"0001-01-01","last_day":"DATE"}`,
+  ),
+  ("PATCH", "/assignments/1", `{"first_day":"DATE"}`),
+  ("PATCH", "/assignments/1", `{"first_day":"0001-01-01","last_day":"DATE"}`),
+  ("GET", "/reports/shortages?first_day=DATE&last_day=0001-01-01", ""),
+  ("GET", "/reports/shortages?first_day=0001-01-01&last_day=DATE", ""),
+  ("GET", "/reports/summary?first_day=DATE&last_day=0001-01-01", ""),
+  ("GET", "/reports/summary?first_day=0001-01-01&last_day=DATE", ""),
+  ("GET", "/reports/contracts/1?first_day=DATE&last_day=0001-01-01", ""),
+  ("GET", "/reports/contracts/1?first_day=0001-01-01&last_day=DATE", ""),
+]
+
+fn send_date(request: (Str, Str, Str), date: Str) -> Reply {
+  (method, path, body) = request
+  admin().call(method, path.replace("DATE", date), body.replace("DATE", date))
+}
+
+test "wherever a date is given, one in the year 0 is refused just as February 30 is" {
+  with_server(() => {
+    set_up_company()
+    for request in dated_requests {
+      impossible = send_date(request, "2027-02-30")
+      for date in ["0000-01-01", "0000-02-29", "0000-12-31"] {
+        reply = send_date(request, date)
+        expect reply.status() == 400 and reply.body == impossible.body
+      }
+
+      expect send_date(request, "0001-01-01").status() < 300
+    }
+
+    // In a path, it's February 30 that differs, by getting 404.
+    reply = admin().get("/reports/days/0000-12-31")
+    expect reply.status() == 400 and reply.text_at("field") == "day"
+  })
+}
+
 // ## Who gets which license
 // Dates are in 2027, and contracts and use run for that whole year, unless a test says otherwise.
 
