@@ -2,6 +2,7 @@
 
 ## Open questions about the spec
 - **May a correction keep a saved staff number that has an invisible character?** We say yes, so that the person's name can be corrected by itself. Any other number is checked. People who are already doubled aren't merged.
+- **What should the year 0 get in `/reports/days/:day`?** It's to get 400 everywhere, as February 30 does, but in that path February 30 gets 404. We give the year 0 a 400 that names `day`, and leave February 30 at 404.
 
 ## Rules that must always hold
 1. One license never covers two people on the same day.
@@ -29,4 +30,4 @@
 - A new or changed product name or staff number gets 400 if it has an invisible character: U+00AD, U+200B to U+200F, U+202A to U+202E, U+2060 to U+2069 or U+FEFF. Other names, and searches, may have them.
 - Products, people and accounts can't be deleted, and an account's role can't be changed.
 - The first admin's only token is `ADMIN_TOKEN`, which is revoked by changing the setting. The token routes refuse that account with 409.
-- A name has up to 200 characters, and a contract up to 200 products, a billion licenses and 36,500 waiting days. Records' dates run from the year 1 to 9999. A date in the year 0 gets a 400 that names no field, except as the first day of a report.
+- A name has up to 200 characters, and a contract up to 200 products, a billion licenses and 36,500 waiting days. Dates run from the year 1 to 9999. One in the year 0 gets a 400 that names its field.

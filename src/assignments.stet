@@ -4,13 +4,13 @@ import error
 import format { Flat }
 import json { Json }
 import sql { Row }
-import time { Date }
 import server/db { Page, Tx }
 import server/http { Created, SignedIn }
 import server/owned
 import server/row
 import server/verbs { Verbs }
 import ./access { Login, Manager }
+import ./calendar { CalendarDate }
 
 pub fn add_routes(edit router: http.Router<Login>) {
   router.read("GET /assignments", list_assignments)
@@ -21,8 +21,12 @@ pub fn add_routes(edit router: http.Router<Login>) {
 }
 
 // With no last day, the person still uses the product.
-pub data Details { person_id: Int, product_id: Int, first_day: Date, last_day: Date? = none }
-  where first_day <= (last_day else first_day), "last_day can't be before first_day"
+pub data Details {
+  person_id: Int,
+  product_id: Int,
+  first_day: CalendarDate,
+  last_day: CalendarDate? = none,
+} where first_day <= (last_day else first_day), "last_day can't be before first_day"
 
 pub Details is Json { writes_null = true }
 pub Details is Row

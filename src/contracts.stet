@@ -3,7 +3,6 @@ import error
 import format { Flat }
 import json { Json }
 import sql { Row }
-import time { Date }
 import server/db { Page, Tx }
 import server/http { Created, SignedIn }
 import server/owned
@@ -11,6 +10,7 @@ import server/row
 import server/row_ids { Id }
 import server/verbs { Verbs }
 import ./access { Login, Buyer, Contracts }
+import ./calendar { CalendarDate }
 import ./core/terms { Quantity, RestDays }
 import ./names { Name }
 
@@ -29,8 +29,8 @@ pub data Details {
   name: Name,
   product_ids: ProductIds,
   licenses: Quantity,
-  first_day: Date,
-  last_day: Date? = none,
+  first_day: CalendarDate,
+  last_day: CalendarDate? = none,
   waiting_days: RestDays = 0,
 } where first_day <= (last_day else first_day), "last_day can't be before first_day"
 

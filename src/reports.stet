@@ -9,6 +9,7 @@ import server/http { SignedIn }
 import server/verbs { Verbs }
 import ./access { Login }
 import ./assignments
+import ./calendar { CalendarDate }
 import ./contracts { Contract }
 import ./core/figures {
   ContractFigures, ContractHistory, Period, PersonDay, ProductFigures, Records, Shortage,
@@ -27,7 +28,7 @@ pub fn add_routes(edit router: http.Router<Login>) {
 
 // ## Inputs
 
-data Dates is http.Query { first_day: Date, last_day: Date }
+data Dates is http.Query { first_day: CalendarDate, last_day: CalendarDate }
 
 // A report with a row for each day and product is kept to a year, to limit the size of its reply.
 const days_in_a_year = 366
@@ -132,6 +133,7 @@ fn show_contract(
 data People is Json { people: List<PersonDay> }
 
 fn show_day(_: SignedIn<Login>, request: http.Request, day: Date) -> People {
+  calendar.check_date("day", day)
   records = db.snapshot(tx => read_records(edit tx, day.day_number()))
   People { people: request.compute(() => figures.people_on(records, day.day_number())) }
 }
