@@ -348,6 +348,16 @@ test "no route saves a product name or a staff number with an invisible characte
   })
 }
 
+test "a rename to a name or a staff number that's taken says which" {
+  with_server(() => {
+    set_up_company()
+    renamed = admin().put("/products/1", named("Draw"))
+    expect renamed.status() == 409 and renamed.contains(`"code":"name_taken"`)
+    renumbered = admin().put("/people/1", `{"name":"Ann","staff_number":"Bo"}`)
+    expect renumbered.status() == 409 and renumbered.contains(`"code":"number_taken"`)
+  })
+}
+
 test "other names may have invisible characters" {
   with_server(() => {
     add_products()
