@@ -358,6 +358,21 @@ test "a rename to a name or a staff number that's taken says which" {
   })
 }
 
+test "of several who claim one name or number at once, all but one get the reply that adding gets" {
+  (path, field) = each(("/products", "name"), ("/people", "staff_number"))
+  with_server(() => {
+    set_up_company()
+    saves = [("PUT", "{path}/1", "X1"), ("PUT", "{path}/2", "x1 "), ("POST", "{path}", " X1")]
+    seen = simulate(only: [], () => tasks.map_index(3, i => {
+      save_unique(saves[i].0, saves[i].1, field, saves[i].2)
+    }))
+
+    taken = save_unique("POST", path, field, "x1")
+    expect taken.status() == 409 and seen.count(reply => reply.status() < 300) == 1
+    expect seen.count(reply => reply.status() == 409 and reply.body == taken.body) == 2
+  })
+}
+
 test "other names may have invisible characters" {
   with_server(() => {
     add_products()
