@@ -26,7 +26,7 @@
 - Someone who moves back to a license on the day that they released it has one unbroken holding.
 - A waiting period doesn't carry into a renewal, which is a new contract with new licenses. To keep the same licenses, move the old contract's last day.
 - A period may lie in the future. Assignments and contracts with no last day are then taken to go on.
-- Product names and staff numbers are unique, ignoring case and spaces at either end. A clash gets 409. Contract names may repeat.
+- Product names and staff numbers are unique, ignoring case and spaces at either end. A clash gets 409, with the code `name_taken` or `number_taken`, whether on adding or renaming. Contract names may repeat.
 - A new or changed product name or staff number gets 400 if it has an invisible character: U+00AD, U+200B to U+200F, U+202A to U+202E, U+2060 to U+2069 or U+FEFF. Other names, and searches, may have them.
 - Products, people and accounts can't be deleted, and an account's role can't be changed.
 - The first admin's only token is `ADMIN_TOKEN`, which is revoked by changing the setting. The token routes refuse that account with 409.

@@ -38,7 +38,7 @@ fn add_person(manager: Manager, edit tx: Tx, new: NewPerson) -> Created<Person> 
     values ({new.name}, {new.staff_number}, {unicode.name_key(new.staff_number)})
     on conflict (number_key) do nothing returning *
     """)
-  Created(added else fail error.conflict("someone has that staff number", code: "number_taken"))
+  Created(added else fail number_taken())
 }
 
 fn change_person(manager: Manager, edit tx: Tx, id: Int, new: Correction) -> Person {
@@ -47,10 +47,18 @@ fn change_person(manager: Manager, edit tx: Tx, id: Int, new: Correction) -> Per
     names.check_unique_name("staff_number", new.staff_number)
   }
 
-  error.found(tx.execute_one<Person>("""
+  changed = tx.execute_one<Person>("""
     update {access.editable_people(manager)}
     set name = {new.name}, staff_number = {new.staff_number},
       number_key = {unicode.name_key(new.staff_number)}
     where id = {id} returning *
-    """))
+    """) catch error.Error { cause: :duplicate(_), .. } {
+    fail number_taken()
+  }
+
+  error.found(changed)
+}
+
+fn number_taken() -> error.Error {
+  error.conflict("someone has that staff number", code: "number_taken")
 }

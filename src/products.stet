@@ -30,12 +30,20 @@ fn add_product(buyer: Buyer, edit tx: Tx, new: NewProduct) -> Created<Product> {
     values ({new.name}, {unicode.name_key(new.name)})
     on conflict (name_key) do nothing returning *
     """)
-  Created(added else fail error.conflict("another product has that name", code: "name_taken"))
+  Created(added else fail name_taken())
 }
 
 fn rename_product(buyer: Buyer, edit tx: Tx, id: Int, new: NewProduct) -> Product {
-  error.found(tx.execute_one<Product>("""
+  renamed = tx.execute_one<Product>("""
     update {access.editable_products(buyer)}
     set name = {new.name}, name_key = {unicode.name_key(new.name)} where id = {id} returning *
-    """))
+    """) catch error.Error { cause: :duplicate(_), .. } {
+    fail name_taken()
+  }
+
+  error.found(renamed)
+}
+
+fn name_taken() -> error.Error {
+  error.conflict("another product has that name", code: "name_taken")
 }
