@@ -151,6 +151,9 @@ pub fn Ledger.advance(edit self, day: Day) -> ignorable List<PersonId> {
 
 // The contracts whose pools pass a test.
 pub fn Ledger.positions(self, passes: fn(Pool) -> Bool) -> List<Size> {
+  claim every at in result { at < @pools.size }
+  claim every at, pool in @pools { result.has(at) == passes(pool) }
+
   var found = List<Size>()
   for at, pool in @pools {
     if passes(pool) { found.push(at) }
@@ -210,7 +213,7 @@ pub fn Ledger.first_loss(self, id: PersonId, at: Size) -> ProductId? {
 
 // Whether a license from one contract will do in place of the person's license from another.
 pub fn Ledger.will_do(self, id: PersonId, from: Size, to: Size) -> Bool {
-  proved require from < @pools.size, to < @pools.size, @pools[from].covers(id)
+  proved require from < @pools.size, @pools[from].covers(id)
   claim result == @can_move(id, from, to)
 
   person = @people[id]
@@ -294,14 +297,30 @@ pub fn Ledger.move(edit self, id: PersonId, from: Size, to: Size) -> List<Size> 
 
   // A move leaves nobody short of something that they had cover for.
   claim every other: PersonId, product: ProductId {
-    if @is_short(other, product) { (old self).is_short(other, product) }
+    @is_short(other, product)
+      == ((old self).is_short(other, product)
+        and not (other == id and @contracts[to].products.has(product)))
+  }
+
+  // No other contract has a license for anyone that it hadn't before.
+  claim every freed in result { freed < @contracts.size }
+  claim every other, pool in @pools {
+    result.has(other) or pool.offers_no_more((old @pools)[other])
   }
 
   needs = @needs(id)
   held = @held(id)
   kept = coverage.with_license(to, held.filter(at => at != from), needs, @contracts)
+  prove every product in needs {
+    is_covered(product, kept, @contracts)
+      == (is_covered(product, held, @contracts) or @contracts[to].products.has(product))
+  } by {
+    if is_covered(product, held, @contracts) { stays_covered(self, id, from, to, held, product) }
+  }
+
   freed = exchange(edit @pools, id, to, held, kept)
   @people[id] = Person { needs, held: kept }
+  proof gains_products(self, old self, id, to)
   freed
 }
 

@@ -1,5 +1,7 @@
 // Who is waiting for each product, in the order of their turns. A round then only looks at people
 // who can take a license, which matters since there's one after every move.
+part proofs/lines
+
 import sorted { SortedMap }
 import ./terms { PersonId, ProductId }
 
@@ -37,7 +39,14 @@ pub fn Lines.join(edit self, person: PersonId, missing: [ProductId]) {
         or (missing.has(product) and place == place_of(person, missing)))
   }
 
-  for product in missing {
+  for done, product in missing {
+    invariant every _, line in @by_product { line.is_valid() }
+    invariant every each: ProductId, place: Place {
+      @has(each, place)
+        == ((old self).has(each, place)
+          or (missing[..done].has(each) and place == place_of(person, missing)))
+    }
+
     _ = @by_product.get_or_insert(product, SortedMap.new()).put(place_of(person, missing), ())
   }
 }
@@ -49,7 +58,16 @@ pub fn Lines.leave(edit self, person: PersonId, missing: [ProductId]) {
         and not (missing.has(product) and place == place_of(person, missing)))
   }
 
-  for product in missing { _ = @by_product[product].remove(place_of(person, missing)) }
+  for done, product in missing {
+    invariant every _, line in @by_product { line.is_valid() }
+    invariant every each: ProductId, place: Place {
+      @has(each, place)
+        == ((old self).has(each, place)
+          and not (missing[..done].has(each) and place == place_of(person, missing)))
+    }
+
+    _ = @by_product[product].remove(place_of(person, missing))
+  }
 }
 
 pub fn Lines.first(self, product: ProductId) -> Place? {
@@ -64,17 +82,39 @@ pub fn Lines.next(self, product: ProductId, after: Place, served: Set<PersonId>)
   line.iter().greater_than(after).first_where(entry => not served.has(entry.key.1))?.key
 }
 
+// How many people lack any of the products.
+pub spec fn lacking(short: Map<PersonId, List<ProductId>>, products: [ProductId]) -> Int {
+  short.entry_list().count(entry => any product in entry.value { products.has(product) })
+}
+
 // Whether more than this many people are in line for any of the products.
-pub fn Lines.outnumber(self, products: [ProductId], count: Size) -> Bool {
-  if products.any(product => @by_product.get(product) is some(line) and line.size > count) {
-    return true
-  }
+pub fn Lines.outnumber(
+  self,
+  products: [ProductId],
+  count: Size,
+  short: ProofOnly<Map<PersonId, List<ProductId>>>,
+) -> Bool {
+  proved require @show(short)
+  claim result == (lacking(short, products) > count)
 
-  var people = Set<PersonId>()
   for product in products {
-    line = @by_product.get(product) else continue
-    for entry in line.iter() { people.add(entry.key.1) }
+    if @by_product.get(product) is some(line) and line.size > count {
+      proof one_line_is_no_more(self, short, products, product)
+      return true
+    }
   }
 
+  people = Set.of(products.flat_map(product => @places(product)).map(place => place.1))
+  prove every person, missing in short {
+    every product in missing { @has(product, place_of(person, missing)) }
+  }
+
+  proof all_lines_count_people(short, products, people)
   people.size > count
+}
+
+fn Lines.places(self, product: ProductId) -> List<Place> {
+  claim every place: Place { result.has(place) == @has(product, place) }
+
+  if @by_product.get(product) is some(line) { line.keys() } else { [] }
 }

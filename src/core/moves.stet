@@ -2,25 +2,47 @@
 part of order
 
 pub spec fn Allocator.could_make_room(self) -> Bool {
-  any person: PersonId, from: Size, to: Size {
+  any person: PersonId, from: Size { @could_move(person, from) }
+}
+
+spec fn Allocator.could_move(self, person: PersonId, from: Size) -> Bool {
+  any to: Size {
     @ledger.can_move(person, from, to) and @is_wanted(@ledger.pools[from])
   }
 }
 
+spec fn Allocator.cannot_move_before(self, until: Int) -> Bool {
+  every person: PersonId, from: Size { from >= until or not @could_move(person, from) }
+}
+
+spec fn Allocator.has_given_all(self) -> Bool {
+  every person: PersonId { not @could_help(person) }
+}
+
 // Says that the people who lack any of the contract's products outnumber its resting licenses.
 pub spec fn Allocator.is_wanted(self, pool: Pool) -> Bool {
-  @short.entry_list()
-      .count(entry => any product in entry.value { pool.terms.products.has(product) })
+  lines.lacking(@short, pool.terms.products)
     > pool.licenses.count(license => license.state(pool.today) is :resting(_))
 }
 
 // Makes moves in order, and gives out what each one frees. It goes through the holders once, and
 // stops early if one that it has passed may now be able to move. Returns whether anyone moved.
 fn Allocator.make_room(edit self, edit offers: Offers) -> Bool {
+  proved require offers.miss_none(@ledger.pools) and @has_given_all()
+  claim offers.miss_none(@ledger.pools) and @has_given_all() and only_helps(@ledger, old @ledger)
+  claim result or not @could_make_room()
+
   var has_moved = false
   for from in 0..@ledger.pools.size {
+    invariant has_moved or @cannot_move_before(from)
+
     if not @is_worth_asking(from, offers) { continue }
-    for person in @ledger.pools[from].holders().sorted() {
+    holders = @ledger.pools[from].holders().sorted()
+    for done, person in holders {
+      invariant has_moved or @cannot_move_before(from)
+      invariant has_moved
+        or every each: PersonId { holders[done..].has(each) or not @could_move(each, from) }
+
       to = @destination(person, from, offers) else continue
       if not @needs_room(from) { break }
       if @move(person, from, to, edit offers) is :look_back { return true }
@@ -33,6 +55,9 @@ fn Allocator.make_room(edit self, edit offers: Offers) -> Bool {
 
 // Nobody can move from a contract unless one of its products has an idle license.
 fn Allocator.is_worth_asking(self, at: Size, offers: Offers) -> Bool {
+  proved require at < @ledger.pools.size and offers.miss_none(@ledger.pools)
+  claim result or every person: PersonId { not @could_move(person, at) }
+
   terms = @ledger.contracts[at]
   terms.is_in_force(@ledger.today)
     and terms.products.any(product => offers.has_idle(product, @ledger.pools))
@@ -40,15 +65,36 @@ fn Allocator.is_worth_asking(self, at: Size, offers: Offers) -> Bool {
 }
 
 fn Allocator.needs_room(self, at: Size) -> Bool {
+  proved require at < @ledger.pools.size and @ledger.pools[at].terms.is_in_force(@ledger.today)
+  claim result == @is_wanted(@ledger.pools[at])
+
+  prove every person, missing in @short {
+    every product in missing { @lines.has(product, lines.place_of(person, missing)) }
+  }
+
   pool = @ledger.pools[at]
   pool.terms.products.any(product => @lines.first(product) is not none)
-    and @lines.outnumber(pool.terms.products, pool.tally().resting)
+    and @lines.outnumber(pool.terms.products, pool.tally().resting, proof_only(@short))
 }
 
 // The most preferred contract that the person can move to from this one.
 fn Allocator.destination(self, person: PersonId, from: Size, offers: Offers) -> Size? {
+  proved require from < @ledger.pools.size and offers.miss_none(@ledger.pools)
+  claim if result is some(to) { @ledger.can_move(person, from, to) }
+  claim every to: Size {
+    if @ledger.can_move(person, from, to) { result is some(best) and best <= to }
+  }
+
   product = try @ledger.first_loss(person, from)
-  offers.listed(product).filter(to => @ledger.will_do(person, from, to)).min()
+  options = offers.listed(product).filter(to => @ledger.will_do(person, from, to))
+  prove every to: Size {
+    if @ledger.can_move(person, from, to) { options.has(to) }
+  } by {
+    prove @ledger.pools[to].terms.products.has(product)
+    prove offers.listed(product).has(to)
+  }
+
+  options.min()
 }
 
 // Where to look for the next move.
@@ -57,9 +103,14 @@ type Next = go_on | look_back
 // Within a day, no contract comes to be wanted. So an earlier holder can only come to have a move
 // if their own licenses change, or a contract that had no idle license is left with one.
 fn Allocator.move(edit self, person: PersonId, from: Size, to: Size, edit offers: Offers) -> Next {
+  proved require offers.miss_none(@ledger.pools) and @has_given_all()
+  proved require @ledger.can_move(person, from, to)
+  claim offers.miss_none(@ledger.pools) and @has_given_all() and only_helps(@ledger, old @ledger)
+
   had_idle = @ledger.positions(pool => pool.has_idle())
-  var freed = Set.of(@ledger.move(person, from, to))
-  for at in freed { offers.add(at, @ledger.contracts[at].products) }
+  released = @ledger.move(person, from, to)
+  for at in released { offers.add(at, @ledger.contracts[at].products) }
+  var freed = Set.of(released)
   changed = [person] + @give_out(edit freed, edit offers)
 
   if freed.any(at => @ledger.pools[at].has_idle() and not had_idle.has(at)) { return :look_back }

@@ -11,18 +11,25 @@ pub type Offers {
 }
 
 spec fn Offers.lists(self, at: Size, person: PersonId, product: ProductId) -> Bool {
-  (@by_product.get(product) is some(listed) and listed.has(at))
-    or (@by_person.get(person) is some(listed) and listed.has(at))
+  @lists_for_all(at, product) or (@by_person.get(person) is some(listed) and listed.has(at))
 }
 
-// Says that every contract that has a license for someone is listed.
+spec fn Offers.lists_for_all(self, at: Size, product: ProductId) -> Bool {
+  @by_product.get(product) is some(listed) and listed.has(at)
+}
+
+// Says that every contract that has a license for someone is listed, and by its products if that
+// license is idle.
 pub spec fn Offers.miss_none(self, pools: [Pool]) -> Bool {
   every at, pool in pools {
-    every person: PersonId, product: ProductId {
+    (every person: PersonId, product: ProductId {
       if pool.can_assign(person) and pool.terms.products.has(product) {
         @lists(at, person, product)
       }
-    }
+    })
+      and every product: ProductId {
+        if pool.has_idle() and pool.terms.products.has(product) { @lists_for_all(at, product) }
+      }
   }
 }
 
@@ -51,11 +58,17 @@ pub fn Offers.add(edit self, at: Size, products: [ProductId]) {
       == ((old self).lists(other, person, product) or (other == at and products.has(product)))
   }
 
+  claim every other: Size, product: ProductId {
+    @lists_for_all(other, product)
+      == ((old self).lists_for_all(other, product) or (other == at and products.has(product)))
+  }
+
   for product in products { @by_product.get_or_insert(product, []).push_unique(at) }
 }
 
 // Lists a contract for just these people.
 fn Offers.add_for(edit self, at: Size, people: [PersonId]) {
+  claim identical(@by_product, old @by_product)
   claim every other: Size, person: PersonId, product: ProductId {
     @lists(other, person, product)
       == ((old self).lists(other, person, product) or (other == at and people.has(person)))
@@ -82,8 +95,16 @@ pub fn Offers.to_ask(self, person: PersonId, products: [ProductId]) -> List<Size
 }
 
 // The contracts that may have an idle license for the product.
-pub fn Offers.listed(self, product: ProductId) -> [Size] { @by_product.get(product) else [] }
+pub fn Offers.listed(self, product: ProductId) -> [Size] {
+  claim every at: Size { result.has(at) == @lists_for_all(at, product) }
+
+  @by_product.get(product) else []
+}
 
 pub fn Offers.has_idle(self, product: ProductId, pools: [Pool]) -> Bool {
+  claim if @miss_none(pools) {
+    result or every pool in pools { not (pool.has_idle() and pool.terms.products.has(product)) }
+  }
+
   @listed(product).any(at => pools[at].has_idle())
 }

@@ -183,8 +183,10 @@ fn Allocator.give_out(edit self, edit to_give: Set<Size>, edit offers: Offers) -
   // A suite can free a separate license for someone who has had their turn, so go round again.
   // This ends, since each license that's given leaves its holder short of fewer products.
   loop {
-    var turns = List<Place>()
-    for at in to_give { turns.append(@first_takers(@ledger.pools[at])) }
+    invariant offers.miss_none(@ledger.pools) and has_all_that_help(to_give, @ledger)
+    invariant only_helps(@ledger, old @ledger)
+
+    turns = to_give.keys().flat_map(at => @first_takers(@ledger.pools[at]))
     if turns.is_empty() { return served }
     served.append(@serve_round(SortedSet.of(turns), edit to_give, edit offers))
   }
@@ -193,6 +195,12 @@ fn Allocator.give_out(edit self, edit to_give: Set<Size>, edit offers: Offers) -
 // The first in line for an idle license, and those who could use their own resting one.
 fn Allocator.first_takers(self, pool: Pool) -> List<Place> {
   claim not result.is_empty() or every person: PersonId { not helps(pool, @ledger, person) }
+
+  prove every person: PersonId, product: ProductId {
+    if @ledger.is_short(person, product) {
+      @lines.has(product, lines.place_of(person, @short[person]))
+    }
+  }
 
   firsts = pool.terms.products.filter_map(product => @lines.first(product))
   if firsts.is_empty() or not pool.terms.is_in_force(pool.today) { return [] }
@@ -276,6 +284,12 @@ fn best_offer(ledger: Ledger, person: PersonId, missing: [ProductId], offers: Of
     at < ledger.pools.size
       and ledger.pools[at].can_assign(person)
       and not ledger.pools[at].covers(person)
+  }
+
+  prove every pool in ledger.pools {
+    if pool.covers(person) {
+      every product in pool.terms.products { not missing.has(product) }
+    }
   }
 
   ranks =

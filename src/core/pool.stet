@@ -187,7 +187,7 @@ pub fn Pool.can_assign(self, person: PersonId) -> Bool {
 
 // Says that it has a license for nobody that it hadn't one for before.
 pub spec fn Pool.offers_no_more(self, before: Pool) -> Bool {
-  every person: PersonId {
+  (not @has_idle() or before.has_idle()) and every person: PersonId {
     if @can_assign(person) { before.can_assign(person) }
   }
 }

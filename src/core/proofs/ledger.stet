@@ -1,4 +1,4 @@
-// A lemma that ties the licenses that people hold to what they're short of.
+// Lemmas that tie the licenses that people hold to what they're short of.
 part of ledger
 
 // If one person's licenses now also cover a contract's products, only their shortages change.
@@ -27,5 +27,25 @@ proof fn gains_products(now: Ledger, then: Ledger, id: PersonId, at: Size) {
   claim every product: ProductId {
     now.is_short(id, product)
       == (then.is_short(id, product) and not now.contracts[at].products.has(product))
+  }
+}
+
+// Whatever a person who can move has cover for, the new license or one of their others covers.
+proof fn stays_covered(
+  ledger: Ledger,
+  id: PersonId,
+  from: Size,
+  to: Size,
+  held: [Size],
+  product: ProductId,
+) {
+  require ledger.can_move(id, from, to), ledger.is_using(id, product)
+  require every at, pool in ledger.pools { held.has(at) == pool.covers(id) }
+  require is_covered(product, held, ledger.contracts)
+  claim ledger.contracts[to].products.has(product)
+    or is_covered(product, held.filter(at => at != from), ledger.contracts)
+
+  prove ledger.would_lose(id, from, product) or any at in held {
+    at != from and at < ledger.contracts.size and ledger.contracts[at].products.has(product)
   }
 }
