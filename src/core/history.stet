@@ -1,7 +1,12 @@
 // The rules, as they apply to any one day of a ledger's history. They read only the dated records
 // and each license's spells, so they don't depend on which days a replay stopped at.
+part proofs/history
+
+import ./headcount { staff }
 import ./ledger { Ledger }
+import ./lines
 import ./order { Allocator }
+import ./pool { Pool }
 import ./terms { Day, PersonId, ProductId, Usage, is_in_use }
 
 // Says that the person used the product on that day, and that no license covered them for it.
@@ -52,11 +57,65 @@ spec fn is_only_cover(
   }
 }
 
+// Says that no wanted contract had a holder who could have moved.
+pub spec fn leaves_no_move(ledger: Ledger, usages: [Usage], day: Int) -> Bool {
+  opaque
+
+  every person: PersonId, from: Size, to: Size {
+    if could_have_moved(ledger, usages, person, from, to, day) {
+      lacking_on(ledger, usages, ledger.pools[from].terms.products, day)
+        <= ledger.pools[from].resting_on(day)
+    }
+  }
+}
+
+// How many people were short of any of the products.
+spec fn lacking_on(ledger: Ledger, usages: [Usage], products: [ProductId], day: Int) -> Int {
+  staff(usages).count(person => lacked_any(ledger, usages, person, products, day))
+}
+
+spec fn lacked_any(
+  ledger: Ledger,
+  usages: [Usage],
+  person: PersonId,
+  products: [ProductId],
+  day: Int,
+) -> Bool {
+  any product in products { was_short(ledger, usages, person, product, day) }
+}
+
+// Says that the person held one contract's license, and that another had an idle one and covered
+// all that they would have lost by giving it up.
+spec fn could_have_moved(
+  ledger: Ledger,
+  usages: [Usage],
+  person: PersonId,
+  from: Size,
+  to: Size,
+  day: Int,
+) -> Bool {
+  from < ledger.pools.size
+    and to < ledger.pools.size
+    and from != to
+    and ledger.pools[from].covered(person, day)
+    and ledger.pools[to].had_idle(day)
+    and every product in ledger.pools[from].terms.products {
+      if is_in_use(usages, person, product, day)
+          and is_only_cover(ledger, from, person, product, day) {
+        ledger.pools[to].terms.products.has(product)
+      }
+    }
+}
+
+pub spec fn keeps_rules_on(ledger: Ledger, usages: [Usage], day: Int) -> Bool {
+  wastes_no_license(ledger, usages, day)
+    and has_no_spares(ledger, usages, day)
+    and leaves_no_move(ledger, usages, day)
+}
+
 pub spec fn keeps_rules_before(ledger: Ledger, usages: [Usage], until: Int) -> Bool {
   every day: Day {
-    if day < until {
-      wastes_no_license(ledger, usages, day) and has_no_spares(ledger, usages, day)
-    }
+    if day < until { keeps_rules_on(ledger, usages, day) }
   }
 }
 
@@ -70,11 +129,14 @@ pub spec fn follows_records(ledger: Ledger, usages: [Usage], day: Int) -> Bool {
 // Once today's licenses are given out, the rules hold on each day on which nothing has changed.
 pub proof fn quiet_day_keeps_rules(allocator: Allocator, usages: [Usage], day: Day) {
   require every person: PersonId { not allocator.could_help(person) }
+  require not allocator.could_make_room()
   require follows_records(allocator.ledger, usages, day)
   require every pool in allocator.ledger.pools { pool.is_same_on(day) }
   claim wastes_no_license(allocator.ledger, usages, day)
   claim has_no_spares(allocator.ledger, usages, day)
+  claim leaves_no_move(allocator.ledger, usages, day)
 
+  quiet_day_leaves_no_move(allocator, usages, day)
   ledger = allocator.ledger
   prove every person: PersonId, at: Size {
     if at < ledger.pools.size and ledger.pools[at].covered(person, day) {
@@ -89,6 +151,7 @@ pub proof fn quiet_day_keeps_rules(allocator: Allocator, usages: [Usage], day: D
 
 pub proof fn today_keeps_rules(allocator: Allocator, usages: [Usage]) {
   require every person: PersonId { not allocator.could_help(person) }
+  require not allocator.could_make_room()
   require follows_records(allocator.ledger, usages, allocator.ledger.today)
   require keeps_rules_before(allocator.ledger, usages, allocator.ledger.today)
   claim keeps_rules_before(allocator.ledger, usages, allocator.ledger.today + 1)
@@ -105,6 +168,7 @@ pub proof fn past_day_keeps_rules(then: Ledger, now: Ledger, usages: [Usage], da
   require now.keeps_past(then, day + 1)
   claim if wastes_no_license(then, usages, day) { wastes_no_license(now, usages, day) }
   claim if has_no_spares(then, usages, day) { has_no_spares(now, usages, day) }
+  claim if leaves_no_move(then, usages, day) { leaves_no_move(now, usages, day) }
   claim every person: PersonId, product: ProductId {
     was_short(now, usages, person, product, day) == was_short(then, usages, person, product, day)
   }
@@ -117,4 +181,6 @@ pub proof fn past_day_keeps_rules(then: Ledger, now: Ledger, usages: [Usage], da
   } by {
     pool.past_day_is_same(then.pools[at], day)
   }
+
+  if leaves_no_move(then, usages, day) { past_day_leaves_no_move(then, now, usages, day) }
 }

@@ -60,11 +60,38 @@ pub spec fn Pool.was_free(self, at: Int, person: PersonId, day: Int) -> Bool {
   }
 }
 
+// Says that nobody had this license that day, or in the waiting period before it.
+pub spec fn Pool.was_idle(self, at: Int, day: Int) -> Bool {
+  every holder: PersonId, held_on: Day {
+    not @gave(at, holder, held_on) or held_on > day or held_on + @terms.rest_days < day
+  }
+}
+
+pub spec fn Pool.had_idle(self, day: Int) -> Bool {
+  @terms.first <= day <= @terms.last and any at in 0..@terms.quantity { @was_idle(at, day) }
+}
+
+pub spec fn Pool.was_resting(self, at: Int, day: Int) -> Bool {
+  not @was_idle(at, day) and every holder: PersonId { not @gave(at, holder, day) }
+}
+
+pub spec fn Pool.resting_on(self, day: Int) -> Int {
+  range_list(0, @terms.quantity).count(at => @was_resting(at, day))
+}
+
 // Says that on that day the pool covers the same people as today, and has licenses for the same.
 pub spec fn Pool.is_same_on(self, day: Int) -> Bool {
-  every person: PersonId {
+  @rests_same_on(day) and every person: PersonId {
     @covered(person, day) == @covers(person) and @had_one_for(person, day) == @can_assign(person)
   }
+}
+
+// Says that on that day it has an idle license just if it has today, and if not, as many resting.
+pub spec fn Pool.rests_same_on(self, day: Int) -> Bool {
+  @had_idle(day) == @has_idle()
+    and (@has_idle()
+      or not @terms.is_in_force(@today)
+      or @resting_on(day) == @licenses.count(license => license.state(@today) is :resting(_)))
 }
 
 // Says that the two agree on who had each license on every day before `until`.

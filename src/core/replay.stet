@@ -1,9 +1,7 @@
 // Runs through the records from their very beginning, since who holds a license today, and which
 // ones are resting, depends on every day before. Days on which nothing can change are skipped.
 import ./headcount { listed, staff }
-import ./history {
-  follows_records, has_no_spares, keeps_rules_before, was_short, wastes_no_license,
-}
+import ./history { follows_records, keeps_rules_before, keeps_rules_on, was_short }
 import ./order { Allocator }
 import ./terms { Day, PersonId, ProductId, Terms, Usage, is_in_use }
 import ./timeline { Timeline }
@@ -24,6 +22,7 @@ pub type Replay { pub readonly allocator: Allocator, pub readonly timeline: Time
 spec fn is_in_step(allocator: Allocator, timeline: Timeline) -> Bool {
   allocator.ledger.today == timeline.today
     and follows_records(allocator.ledger, timeline.usages, timeline.today)
+    and not allocator.could_make_room()
     and every person: PersonId { not allocator.could_help(person) }
 }
 
@@ -89,9 +88,7 @@ fn Replay.step_toward(edit self, last: Day) {
   spec usages = @timeline.usages
   spec then = @allocator.ledger
   prove every skipped: Day {
-    if @timeline.today <= skipped < day {
-      wastes_no_license(then, usages, skipped) and has_no_spares(then, usages, skipped)
-    }
+    if @timeline.today <= skipped < day { keeps_rules_on(then, usages, skipped) }
   } by {
     history.quiet_day_keeps_rules(@allocator, usages, skipped)
   }
@@ -99,10 +96,7 @@ fn Replay.step_toward(edit self, last: Day) {
   changes = @timeline.advance(day)
   @allocator.open_day(day, changes)
   prove every past: Day {
-    if past < day {
-      wastes_no_license(@allocator.ledger, usages, past)
-        and has_no_spares(@allocator.ledger, usages, past)
-    }
+    if past < day { keeps_rules_on(@allocator.ledger, usages, past) }
   } by {
     history.past_day_keeps_rules(then, @allocator.ledger, usages, past)
   }

@@ -16,6 +16,40 @@ proof fn nothing_changes(pool: Pool, day: Day) {
   } by {
     is_free_once_rested(pool, at, person, day)
   }
+
+  as_many_rest(pool, day)
+}
+
+proof fn as_many_rest(pool: Pool, day: Day) {
+  require pool.terms.first <= pool.today <= day <= pool.terms.last
+  require pool.first_idle < pool.terms.quantity
+    or every license in pool.licenses { day < license.idle_from() }
+  claim pool.rests_same_on(day)
+
+  prove every at, license in pool.licenses {
+    pool.was_idle(at, day) == (day >= license.idle_from())
+      and pool.was_resting(at, day)
+        == (day < license.idle_from() and license.state(pool.today) is :resting(_))
+  } by {
+    is_idle_once_rested(pool, at, day)
+  }
+
+  if pool.has_idle() {
+    prove pool.was_idle(pool.first_idle, day)
+  } else {
+    positions = range_list(0, pool.terms.quantity)
+    prove positions.map(at => pool.was_resting(at, day))
+      == pool.licenses.map(license => license.state(pool.today) is :resting(_))
+    prove pool.resting_on(day)
+      == positions.map(at => pool.was_resting(at, day)).count(rests => rests)
+  }
+}
+
+proof fn is_idle_once_rested(pool: Pool, at: Size, day: Day) {
+  require pool.today <= day <= pool.terms.last, at < pool.licenses.size
+  claim pool.was_idle(at, day) == (day >= pool.licenses[at].idle_from())
+  claim pool.was_resting(at, day)
+    == (day < pool.licenses[at].idle_from() and pool.licenses[at].state(pool.today) is :resting(_))
 }
 
 proof fn is_free_once_rested(pool: Pool, at: Size, person: PersonId, day: Day) {
@@ -29,6 +63,12 @@ pub proof fn Pool.past_day_is_same(self, then: Pool, day: Day) {
   require @keeps_past(then, day + 1)
   claim every person: PersonId { @covered(person, day) == then.covered(person, day) }
   claim every person: PersonId { @had_one_for(person, day) == then.had_one_for(person, day) }
+  claim @had_idle(day) == then.had_idle(day) and @resting_on(day) == then.resting_on(day)
+
+  prove every at in 0..@terms.quantity {
+    @was_idle(at, day) == then.was_idle(at, day)
+      and @was_resting(at, day) == then.was_resting(at, day)
+  }
 }
 
 pub proof fn Pool.history_shows_today(self) {
