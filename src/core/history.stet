@@ -178,8 +178,6 @@ pub proof fn past_day_keeps_rules(then: Ledger, now: Ledger, usages: [Usage], da
       pool.covered(person, day) == then.pools[at].covered(person, day)
         and pool.had_one_for(person, day) == then.pools[at].had_one_for(person, day)
     }
-  } by {
-    pool.past_day_is_same(then.pools[at], day)
   }
 
   if leaves_no_move(then, usages, day) { past_day_leaves_no_move(then, now, usages, day) }

@@ -34,6 +34,7 @@ fn Allocator.make_room(edit self, edit offers: Offers) -> Bool {
 
   var has_moved = false
   for from in 0..@ledger.pools.size {
+    // A pass in which nobody moves has shown that nobody can.
     invariant has_moved or @cannot_move_before(from)
 
     if not @is_worth_asking(from, offers) { continue }
@@ -89,9 +90,6 @@ fn Allocator.destination(self, person: PersonId, from: Size, offers: Offers) -> 
   options = offers.listed(product).filter(to => @ledger.will_do(person, from, to))
   prove every to: Size {
     if @ledger.can_move(person, from, to) { options.has(to) }
-  } by {
-    prove @ledger.pools[to].terms.products.has(product)
-    prove offers.listed(product).has(to)
   }
 
   options.min()

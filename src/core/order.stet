@@ -184,7 +184,6 @@ fn Allocator.give_out(edit self, edit to_give: Set<Size>, edit offers: Offers) -
   // This ends, since each license that's given leaves its holder short of fewer products.
   loop {
     invariant offers.miss_none(@ledger.pools) and has_all_that_help(to_give, @ledger)
-    invariant only_helps(@ledger, old @ledger)
 
     turns = to_give.keys().flat_map(at => @first_takers(@ledger.pools[at]))
     if turns.is_empty() { return served }

@@ -8,7 +8,6 @@ proof fn quiet_day_leaves_no_move(allocator: Allocator, usages: [Usage], day: Da
   require every pool in allocator.ledger.pools { pool.is_same_on(day) }
   claim leaves_no_move(allocator.ledger, usages, day)
 
-  unfold leaves_no_move(allocator.ledger, usages, day)
   ledger = allocator.ledger
   prove every person: PersonId, product: ProductId {
     was_short(ledger, usages, person, product, day) == ledger.is_short(person, product)
@@ -22,7 +21,6 @@ proof fn quiet_day_leaves_no_move(allocator: Allocator, usages: [Usage], day: Da
   } by {
     pool = ledger.pools[from]
     prove ledger.can_move(person, from, to)
-    prove not allocator.is_wanted(pool)
     as_many_lack(allocator, usages, pool.terms.products, day)
 
     // Licenses only wake on a quiet day if one is idle, and then nobody lacks their products.

@@ -12,16 +12,12 @@ proof fn one_line_is_no_more(
 
   line = lines.by_product[product]
   entries = short.entry_list().filter(entry => any each in entry.value { products.has(each) })
-  prove every entry in line.entries() { lines.has(product, entry.key) }
   prove every entry in line.entries() {
     short.get(entry.key.1) is some(missing)
       and missing.has(product)
       and entry.key.0 == -missing.size
   }
 
-  prove line.entries().all_distinct(entry => entry.key)
-  prove line.entries().all_distinct(entry => entry.key.1)
-  prove every entry in line.entries() { entries.map(each => each.key).has(entry.key.1) }
   pigeonhole(line.entries(), entry => entry.key.1, entries.map(entry => entry.key))
 }
 

@@ -13,8 +13,6 @@ proof fn nothing_changes(pool: Pool, day: Day) {
         == (day >= pool.licenses[at].idle_from()
           or pool.licenses[at].state(pool.today) == :resting(person))
     }
-  } by {
-    is_free_once_rested(pool, at, person, day)
   }
 
   as_many_rest(pool, day)
@@ -30,33 +28,7 @@ proof fn as_many_rest(pool: Pool, day: Day) {
     pool.was_idle(at, day) == (day >= license.idle_from())
       and pool.was_resting(at, day)
         == (day < license.idle_from() and license.state(pool.today) is :resting(_))
-  } by {
-    is_idle_once_rested(pool, at, day)
   }
-
-  if pool.has_idle() {
-    prove pool.was_idle(pool.first_idle, day)
-  } else {
-    positions = range_list(0, pool.terms.quantity)
-    prove positions.map(at => pool.was_resting(at, day))
-      == pool.licenses.map(license => license.state(pool.today) is :resting(_))
-    prove pool.resting_on(day)
-      == positions.map(at => pool.was_resting(at, day)).count(rests => rests)
-  }
-}
-
-proof fn is_idle_once_rested(pool: Pool, at: Size, day: Day) {
-  require pool.today <= day <= pool.terms.last, at < pool.licenses.size
-  claim pool.was_idle(at, day) == (day >= pool.licenses[at].idle_from())
-  claim pool.was_resting(at, day)
-    == (day < pool.licenses[at].idle_from() and pool.licenses[at].state(pool.today) is :resting(_))
-}
-
-proof fn is_free_once_rested(pool: Pool, at: Size, person: PersonId, day: Day) {
-  require pool.today <= day <= pool.terms.last, at < pool.licenses.size
-  claim pool.was_free(at, person, day)
-    == (day >= pool.licenses[at].idle_from()
-      or pool.licenses[at].state(pool.today) == :resting(person))
 }
 
 pub proof fn Pool.past_day_is_same(self, then: Pool, day: Day) {
