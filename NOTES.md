@@ -1,6 +1,7 @@
 # Notes
 
 ## Open questions about the spec
+- **Should people move when it costs more than it saves?** They do, as README.md's step says. Each move can start a waiting period, and in one trial with 10,000 people and monthly purchases, moves raised the person-days of shortage by 2.7%. With yearly purchases they lowered them by 0.2%.
 - **May a correction keep a saved staff number that has an invisible character?** We say yes, so that the person's name can be corrected by itself. Any other number is checked. People who are already doubled aren't merged.
 - **What should the year 0 get in `/reports/days/:day`?** It's to get 400 everywhere, as February 30 does, but in that path February 30 gets 404. We give the year 0 a 400 that names `day`, and leave February 30 at 404.
 

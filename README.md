@@ -50,7 +50,7 @@ The first three take `?first_day=…&last_day=…`, for up to ten years, or 366 
 | `/reports/contracts/:id` | Each day's owned, assigned, resting and idle licenses, and who held each one when |
 | `/reports/days/:day` | Each person's products on that day, their licenses, and what they were short of |
 
-A report replays all the history before it, and is stopped after two minutes. With ten years of records and constant shortages, one took about 7 seconds for 10,000 people with 200,000 assignments and 600 contracts, up to 17 with 6,000 contracts, and 43 for five times as many people. It took 27 for 1,000 people who each use 200 separately licensed products.
+A report replays all the history before it, and is stopped after two minutes. With ten years of records and constant shortages, one took about 4 seconds for 10,000 people with 200,000 assignments and 600 contracts, up to 8 with 6,000 contracts, and 23 for five times as many people. It took 26 for 1,000 people who each use 200 separately licensed products. A day on which 5,000 people move from one contract adds a tenth of a second, and one on which 25,000 do adds 4.
 
 ## How licenses are applied
 
@@ -80,9 +80,10 @@ Proved of every day of a replay, including the days that it skips:
 - A replay ends on the day asked for, and people then use just what the dated records say.
 - Each license that a person holds is their only one for some product that they use. So a person covered by a suite has no separate license for its products, though they may hold two suites that overlap.
 - A contract covers nobody outside its dates.
-- Nobody is short of a product while a license for it is idle, or resting after their own use. This doesn't make shortages as few as they could be, since moving someone else to an idle license might have freed one.
+- Nobody is short of a product while a license for it is idle, or resting after their own use.
+- No day ends with a wanted contract whose holder can move. This doesn't make shortages as few as they could be, since a swap for two licenses or a chain of moves might have freed one.
 
-In each step from one day to a later one, it's also proved that nobody loses cover for a product that they use, unless its contract has ended.
+In each step from one day to a later one, it's also proved that nobody loses cover for a product that they use, unless its contract has ended. Each move leaves nobody short of something that they had cover for, and the first rule above means that it cuts no waiting period short.
 
 Proved of each report, whose figures are those of a replay that keeps those rules:
 - **Shortages** has one row for each day and product that anyone was short of, and no other. `demand` counts the people whose records include that day, once each, and `short` those of them who had no license.
@@ -93,11 +94,13 @@ Proved of each report, whose figures are those of a replay that keeps those rule
 Of the server, the checks on who may write are proved. The one for a buyer passes just buyers and admins, and the one for a manager just managers and admins. They and the one for an admin pass only once the caller's token has been looked up again. The compiler makes a handler pass the right one before it can take a table for writing from src/access.stet.
 
 Only tested, against a plain day-by-day model on generated records:
-- That licenses go out in the order above. The proofs allow any order that keeps the rules, so they don't say that two reports agree on who had a license.
+- That licenses go out, and people move, in the order above, and that nobody moves from a contract that isn't wanted. The proofs allow any order that keeps the rules, so they don't say that two reports agree on who had a license.
 - How a contract's licenses divide into assigned, resting and idle in the reports, its peak and so its `surplus`, that its holdings show nothing extra, and the order of rows.
 - The way from the API to the database and back to each report's JSON, after corrections and deletions.
-- That a replay finishes, and doesn't panic. The proofs are about the calls that return. A script checks that its time doesn't grow much with the number of contracts, or of products for each person.
+- That a replay finishes, and doesn't panic. The proofs are about the calls that return. A script checks that its time doesn't grow much with the number of contracts, of products for each person, or of moves.
 
-Only tested, on the running server: signing in, that the second look refuses a token that has ended, who may change which rows, that accounts are hidden from all but admins, retries, simultaneous writes, and that a summary made during a change sees all of it or none.
+Only tested, by comparing reports on generated records: that changing a contract's last day changes nothing up to the earlier date.
+
+Only tested, on the running server: signing in, that the second look refuses a token that has ended, who may change which rows, that accounts are hidden from all but admins, the replies to invisible characters, impossible dates and names that are taken, retries, simultaneous writes, and that a summary made during a change sees all of it or none.
 
 Checked at run time: the limits on each field as a request is read, and by the database, that dates are in order, references exist and keys are unique.
