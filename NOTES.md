@@ -1,9 +1,7 @@
 # Notes
 
 ## Open questions about the spec
-- **Should people move when it costs more than it saves?** They do, as README.md's step says. Each move can start a waiting period, and in one trial with 10,000 people and monthly purchases, moves raised the person-days of shortage by 2.7%. With yearly purchases they lowered them by 0.2%.
-- **May a correction keep a saved staff number that has an invisible character?** We say yes, so that the person's name can be corrected by itself. Any other number is checked. People who are already doubled aren't merged.
-- **What should the year 0 get in `/reports/days/:day`?** It's to get 400 everywhere, as February 30 does, but in that path February 30 gets 404. We give the year 0 a 400 that names `day`, and leave February 30 at 404.
+- **What does "every other open quote fixed at 0" mean, in the limit on a plan's cost?** We take it as every open quote that isn't a suite, and guarantee that. The search also tries each quote alone, with no guarantee.
 
 ## Rules that must always hold
 1. One license never covers two people on the same day.
@@ -18,17 +16,23 @@
 10. A move leaves nobody short of something that they had cover for, and cuts no waiting period short.
 11. No day ends with a wanted contract whose holder can move.
 12. Changing a contract's last day changes nobody's licenses or shortages up to the earlier of the two dates.
+13. If the contracts that a plan left out are deleted, and its purchases are recorded in order, the summary shows just the figures that the plan did.
+14. A plan leaves nobody short of a coverable product in its period, and no open quote could do with one license fewer.
+15. Asking for a plan changes no record and no later report.
 
 ## Other rules
 - The service is for one company. Teams aren't modeled, so any manager may record use by any person, and correct any person's name or staff number.
 - An assignment is accepted whether or not a license exists for it. Overlapping assignments of one person to one product count as one use.
 - A person may hold two suites that overlap, while each covers a product in use that the other doesn't.
 - A resting license may go back to the person who released it.
+- People move to make room even when it costs more later, as it can when the move starts a waiting period.
 - Someone who moves back to a license on the day that they released it has one unbroken holding.
 - A waiting period doesn't carry into a renewal, which is a new contract with new licenses. To keep the same licenses, move the old contract's last day.
 - A period may lie in the future. Assignments and contracts with no last day are then taken to go on.
 - Product names and staff numbers are unique, ignoring case and spaces at either end. A clash gets 409, with the code `name_taken` or `number_taken`, whether on adding or renaming. Contract names may repeat.
 - A new or changed product name or staff number gets 400 if it has an invisible character: U+00AD, U+200B to U+200F, U+202A to U+202E, U+2060 to U+2069 or U+FEFF. Other names, and searches, may have them.
+- A correction may keep a saved staff number, even one with an invisible character. People who are already doubled aren't merged.
 - Products, people and accounts can't be deleted, and an account's role can't be changed.
 - The first admin's only token is `ADMIN_TOKEN`, which is revoked by changing the setting. The token routes refuse that account with 409.
-- A name has up to 200 characters, and a contract up to 200 products, a billion licenses and 36,500 waiting days. Dates run from the year 1 to 9999. One in the year 0 gets a 400 that names its field.
+- A name has up to 200 characters, and a contract up to 200 products, a billion licenses and 36,500 waiting days. Dates run from the year 1 to 9999. One in the year 0 gets a 400 that names its field. Any other impossible date in a day's path, such as February 30, gets 404.
+- Quotes' names may repeat, and a quote whose `licenses` is null is open. A plan may leave out any saved contract, even one that isn't in force in its period.
