@@ -22,7 +22,7 @@ pub fn add_routes(edit router: http.Router<Login>) {
   router.change("DELETE /contracts/:id", delete_contract)
 }
 
-type ProductIds = List<Int> where 1 <= it.size <= 200, "must list 1 to 200 products"
+pub type ProductIds = List<Int> where 1 <= it.size <= 200, "must list 1 to 200 products"
 
 // With no last day, the licenses are perpetual.
 pub data Details {
@@ -86,11 +86,13 @@ data Link is Row { contract_id: Int, product_id: Int }
 
 fn set_products(buyer: Buyer, edit tx: Tx, contract_id: Int, product_ids: [Int]) {
   known = tx.all<Int>("select id from {access.products()} where id = any({product_ids})")
-  if known.size != product_ids.size {
-    fail error.with_field(error.bad_request("must list known products, once each"), "product_ids")
-  }
+  if known.size != product_ids.size { fail bad_products("product_ids") }
 
   links = access.editable_contract_products(buyer)
   tx.execute("delete from {links} where contract_id = {contract_id}")
   _ = tx.insert_all(links, known.map(product_id => Link { contract_id, product_id }))
+}
+
+pub fn bad_products(field: Str) -> error.Error {
+  error.with_field(error.bad_request("must list known products, once each"), field)
 }

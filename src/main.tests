@@ -116,6 +116,8 @@ test "nobody but an admin can tell what an account is called, or what its role i
   set_time_limit(5m)
   two_worlds.run(with_server, worlds => {
     (bea, max) = (add_account("bea", :buyer), add_account("max", :manager))
+    asked = plan_body([quote([new_product("Write")], licenses: 1)], last: "2027-01-01")
+    for outsider in [bea, max] { _ = outsider.post("/reports/plan", asked) }
     _ = worlds.secretly_either(
       owner: admin(),
       outsiders: [bea, max],
@@ -616,6 +618,16 @@ const dated_requests: List<(Str, Str, Str)> = [
   ("GET", "/reports/summary?first_day=0001-01-01&last_day=DATE", ""),
   ("GET", "/reports/contracts/1?first_day=DATE&last_day=0001-01-01", ""),
   ("GET", "/reports/contracts/1?first_day=0001-01-01&last_day=DATE", ""),
+  (
+    "POST",
+    "/reports/plan",
+    `{"first_day":"DATE","last_day":"0001-01-01","quotes":[{"name":"A","product_ids":[1],"price":1,"licenses":1}]}`,
+  ),
+  (
+    "POST",
+    "/reports/plan",
+    `{"first_day":"0001-01-01","last_day":"DATE","quotes":[{"name":"A","product_ids":[1],"price":1,"licenses":1}]}`,
+  ),
 ]
 
 fn send_date(request: (Str, Str, Str), date: Str) -> Reply {
@@ -799,6 +811,107 @@ test "the contract that began last is preferred, even if it ends first" {
   })
 }
 
+// ## Plans
+// These keep the last section's dates. A quote costs 100, unless a test says otherwise.
+
+fn quote(products: [Int], price: Int = 100, licenses: Int? = none, waiting_days: Int = 0) -> Text {
+  var body = json.object().text("name", "quote").ints("product_ids", products).int("price", price)
+  if licenses is some(count) { body = body.int("licenses", count) }
+  if waiting_days != 0 { body = body.int("waiting_days", waiting_days) }
+  body.finish()
+}
+
+fn plan_body(
+  quotes: [Text],
+  without: [Int] = [],
+  first: Str = "2027-01-01",
+  last: Str = "2027-12-31",
+) -> Text {
+  var body =
+    json.object().text("first_day", first).text("last_day", last).raw_list("quotes", quotes)
+  if not without.is_empty() { body = body.ints("without_contract_ids", without) }
+  body.finish()
+}
+
+fn year_plan(quotes: [Text], without: [Int] = []) -> Reply {
+  admin().post("/reports/plan", plan_body(quotes, without))
+}
+
+// Three people use Write from February, and a contract has two licenses. Returns those two ids.
+fn set_up_one_short() -> (Int, Int) {
+  write = new_product("Write")
+  for name in ["Ann", "Bo", "Cy"] { _ = new_user(name, [write], "2027-02-01") }
+  (write, buy([write], 2, first: "2026-07-01"))
+}
+
+test "a plan shows a fixed quote in place of a contract, and saves nothing" {
+  with_server(() => {
+    (write, saved) = set_up_one_short()
+    before = (saved_rows(), admin().get("/contracts").body, year_summary().body)
+
+    expect year_plan([quote([write], licenses: 2)], [saved]).body
+      == `{"quotes":[{"name":"quote","licenses":2,"cost":200,`
+        + `"peak_in_use":{"count":2,"day":"2027-02-01"},"surplus":0}],"total_cost":200,`
+        + `"products":[{"product_id":1,"name":"Write","peak_demand":{"count":3,"day":"2027-02-01"},`
+        + `"peak_shortage":{"count":1,"day":"2027-02-01"},"short_days":334,"short_person_days":334}],`
+        + `"contracts":[]}`
+
+    five = year_plan([quote([write], licenses: 5)], [saved])
+    expect five.int_at("total_cost") == 500 and five.int_at("quotes.0.surplus") == 2
+    expect (saved_rows(), admin().get("/contracts").body, year_summary().body) == before
+  })
+}
+
+test "a quote with no licenses has no peak, and leaves the summary as it is" {
+  with_server(() => {
+    (write, _) = set_up_one_short()
+    found = year_plan([quote([write], licenses: 0)])
+    expect found.json_at("quotes.0")
+      == `{"name":"quote","licenses":0,"cost":0,"peak_in_use":{"count":0,"day":null},"surplus":0}`
+    for list in ["products", "contracts"] {
+      expect found.json_at(list) == year_summary().json_at(list)
+    }
+  })
+}
+
+test "anyone who's signed in may ask for a plan, up to the limits" {
+  with_server(() => {
+    largest = quote([new_product("Write")], 100_000_000, 1_000_000, 36_500)
+    body = plan_body(List.filled(20, largest), last: "2036-12-31")
+    found = add_account("max", :manager).post("/reports/plan", body)
+    expect found.status() == 200 and found.int_at("total_cost") == 2_000_000_000_000_000
+    expect anonymous().post("/reports/plan", body).status() == 401
+  })
+}
+
+test "a plan's bad field is refused by its name, and by the quote that it's in" {
+  with_server(() => {
+    (write, saved) = set_up_one_short()
+    good = quote([write], licenses: 1)
+    for (field, body) in [
+      ("quotes", plan_body([])),
+      ("quotes", plan_body(List.filled(21, good))),
+      ("quotes[1].price", plan_body([good, quote([write], -1, 1)])),
+      ("quotes[1].price", plan_body([good, quote([write], 100_000_001, 1)])),
+      ("quotes[1].price", plan_body([good, good.replace(`,"price":100`, "")])),
+      ("quotes[1].name", plan_body([good, good.replace("quote", " ")])),
+      ("quotes[0].licenses", plan_body([quote([write], licenses: 1_000_001)])),
+      ("quotes[0].licenses", plan_body([quote([write], licenses: -1)])),
+      ("quotes[0].waiting_days", plan_body([quote([write], 100, 1, 36_501)])),
+      ("quotes[0].product_ids", plan_body([quote([], licenses: 1)])),
+      ("quotes[1].product_ids", plan_body([good, quote([write + 1], licenses: 1)])),
+      ("quotes[0].product_ids", plan_body([quote([write, write], licenses: 1)])),
+      ("without_contract_ids", plan_body([good], [saved + 1])),
+      ("without_contract_ids", plan_body([good], [saved, saved])),
+      ("last_day", plan_body([good], last: "2026-12-31")),
+      ("last_day", plan_body([good], last: "2037-01-01")),
+    ] {
+      reply = admin().post("/reports/plan", body)
+      expect reply.status() == 400 and reply.text_at("field") == field
+    }
+  })
+}
+
 // ## Drawn records
 
 fn with_dates(take body: json.Writer, first: Int, last: Int) -> Text {
@@ -962,6 +1075,7 @@ fn set_up_team(name: Str) -> Customer {
   }
 
   _ = buyer.get("/reports/days/2027-01-01")
+  _ = buyer.post("/reports/plan", plan_body([quote([product], licenses: 1)], last: "2027-01-02"))
 
   // A second row gives each list a second page.
   _ = buyer.post("/products", json.object().text("name", "{name} 2").finish())

@@ -1,4 +1,6 @@
 // The routes for reports. Each reads the records as they were at one moment, and replays them.
+part plans
+
 import error
 import format { Flat }
 import json { Json }
@@ -10,11 +12,14 @@ import server/verbs { Verbs }
 import ./access { Login }
 import ./assignments
 import ./calendar { CalendarDate }
-import ./contracts { Contract }
+import ./contracts { Contract, ProductIds }
 import ./core/figures {
   ContractFigures, ContractHistory, Period, PersonDay, ProductFigures, Records, Shortage,
 }
-import ./core/terms { ContractId, Day, PersonId, ProductId, Terms, Usage }
+import ./core/planning { QuoteFigures }
+import ./core/purchases { Price, Quote }
+import ./core/terms { ContractId, Day, PersonId, ProductId, RestDays, Terms, Usage }
+import ./names { Name }
 
 pub fn add_routes(edit router: http.Router<Login>) {
   // Reading a large company's whole history takes more than a request's usual share.
@@ -23,6 +28,12 @@ pub fn add_routes(edit router: http.Router<Login>) {
     group.read("GET /reports/summary", show_summary)
     group.read("GET /reports/contracts/:id", show_contract)
     group.read("GET /reports/days/:day", show_day)
+
+    // Twenty quotes of 200 products each may not fit in the usual body.
+    group.with(
+      http.Options { max_body: 1 << 18 },
+      roomy => roomy.read("POST /reports/plan", show_plan),
+    )
   })
 }
 
@@ -90,28 +101,32 @@ fn show_shortages(_: SignedIn<Login>, request: http.Request, dates: Dates) -> Sh
 }
 
 data Named is Row { id: Int, name: Text }
+data Names { products: List<Named>, contracts: List<Named> }
 data ProductLine is Json { product_id: Int, name: Text, figures: Flat<ProductFigures> }
 data ContractLine is Json { contract_id: Int, name: Text, figures: Flat<ContractFigures> }
 data Summary is Json { products: List<ProductLine>, contracts: List<ContractLine> }
 
 fn show_summary(_: SignedIn<Login>, request: http.Request, dates: Dates) -> Summary {
   period = dates.period(days_in_ten_years)
-  (records, product_names, contract_names) = db.snapshot(
-    tx => (
-      read_records(edit tx, period.last),
-      tx.all<Named>("select id, name from {access.products()} order by id"),
-      tx.all<Named>("select id, name from {access.contracts()} order by id"),
-    )
-  )
-  found = request.compute(() => figures.summary(records, period))
+  (records, named) = db.snapshot(tx => (read_records(edit tx, period.last), read_names(edit tx)))
+  with_names(request.compute(() => figures.summary(records, period)), named)
+}
 
+fn read_names(edit tx: db.Tx) -> Names {
+  Names {
+    products: tx.all<Named>("select id, name from {access.products()} order by id"),
+    contracts: tx.all<Named>("select id, name from {access.contracts()} order by id"),
+  }
+}
+
+fn with_names(found: figures.Summary, named: Names) -> Summary {
   Summary {
-    products: product_names.map(product => ProductLine {
+    products: named.products.map(product => ProductLine {
       product_id: product.id,
       name: product.name,
       figures: Flat(found.products.get(ProductId(product.id)) else ProductFigures {}),
     }),
-    contracts: contract_names.filter_map(contract => ContractLine {
+    contracts: named.contracts.filter_map(contract => ContractLine {
       contract_id: contract.id,
       name: contract.name,
       figures: Flat(try found.contracts.get(ContractId(contract.id))),
