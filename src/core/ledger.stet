@@ -84,6 +84,15 @@ pub fn Ledger.new(take contracts: List<Terms>, today: Day) -> Ledger {
   Ledger { today, contracts, pools }
 }
 
+// A copy in which contracts that haven't begun have other terms.
+pub fn Ledger.amended(self, contracts: [Terms]) -> Ledger {
+  pools = List.filled_by(contracts.size, at => {
+    if contracts[at].first > @today { Pool(contracts[at], @today) } else { copy @pools[at] }
+  })
+
+  Ledger { today: @today, contracts: copy contracts, pools, people: @people }
+}
+
 pub spec fn Ledger.is_using(self, id: PersonId, product: ProductId) -> Bool {
   @people.get(id) is some(person) and person.needs.has(product)
 }

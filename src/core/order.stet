@@ -44,6 +44,10 @@ pub fn Allocator.new(contracts: [Terms], today: Day) -> Allocator {
   Allocator { ledger: Ledger(preferred, today) }
 }
 
+pub fn Allocator.amended(self, contracts: [Terms]) -> Allocator {
+  Allocator { ledger: @ledger.amended(contracts), short: @short, lines: @lines }
+}
+
 // Moves on to a later day, and gives out that day's licenses.
 pub fn Allocator.open_day(edit self, day: Day, changes: [Change]) {
   require day >= @ledger.today

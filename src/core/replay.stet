@@ -42,6 +42,12 @@ pub fn Replay.new(contracts: [Terms], usages: [Usage]) -> Replay {
   Replay { allocator, timeline }
 }
 
+// A copy in which contracts that haven't begun have other terms, so that several futures can share
+// one past. Each contract keeps its place in the order of preference.
+pub fn Replay.amended(self, contracts: [Terms]) -> Replay {
+  Replay { allocator: @allocator.amended(contracts), timeline: @timeline }
+}
+
 pub fn Replay.run_to(edit self, last: Day) {
   require last >= @timeline.today
   claim @timeline.today == last
