@@ -844,11 +844,72 @@ fn set_up_one_short() -> (Int, Int) {
   (write, buy([write], 2, first: "2026-07-01"))
 }
 
-test "a plan shows a fixed quote in place of a contract, and saves nothing" {
+fn planned_counts(found: Reply) -> List<Int> {
+  List.filled_by(found.int_at("quotes.size"), at => found.int_at("quotes.{at}.licenses"))
+}
+
+fn short_person_days(found: Reply) -> List<Int> {
+  List.filled_by(
+    found.int_at("products.size"),
+    at => found.int_at("products.{at}.short_person_days"),
+  )
+}
+
+test "a waiting period can call for more licenses than the peak demand" {
+  with_server(() => {
+    write = new_product("Write")
+    _ = (new_user("Ann", [write], last: "2027-01-10"), new_user("Bo", [write], "2027-02-09"))
+    found = year_plan([quote([write], waiting_days: 30)])
+    expect planned_counts(found) == [2] and found.int_at("total_cost") == 200
+    expect found.int_at("products.0.peak_demand.count") == 1
+
+    _ = admin().patch("/assignments/2", `{"first_day":"2027-02-10"}`)
+    expect planned_counts(year_plan([quote([write], waiting_days: 30)])) == [1]
+  })
+}
+
+test "a plan buys only what the saved contracts leave short" {
+  with_server(() => {
+    (write, saved) = set_up_one_short()
+    found = year_plan([quote([write])])
+    expect planned_counts(found) == [1] and found.int_at("contracts.0.surplus") == 0
+
+    _ = admin().patch("/contracts/{saved}", `{"last_day":"2027-06-30"}`)
+    expect planned_counts(year_plan([quote([write])])) == [3]
+  })
+}
+
+test "a plan frees a suite for a product that has no quote, and leaves what it can't cover" {
+  with_server(() => {
+    (write, draw, plan) = (new_product("Write"), new_product("Draw"), new_product("Plan"))
+    _ = buy([write, draw])
+    _ = (new_user("Ann", [write]), new_user("Bo", [draw], "2027-03-01"), new_user("Cy", [plan]))
+    found = year_plan([quote([write])])
+    expect planned_counts(found) == [1] and short_person_days(found) == [0, 0, 365]
+  })
+}
+
+test "a plan allows for a license that's resting from before its period" {
+  with_server(() => {
+    write = new_product("Write")
+    _ = buy([write], 1, 90, "2026-01-01")
+    ann = new_user("Ann", [write], "2026-01-01", "2026-12-31")
+    _ = new_user("Bo", [write], "2027-02-01")
+    expect planned_counts(year_plan([quote([write])])) == [1]
+
+    _ = admin().patch("/assignments/2", json.object().int("person_id", ann).finish())
+    found = year_plan([quote([write])])
+    expect planned_counts(found) == [0] and found.int_at("total_cost") == 0
+  })
+}
+
+test "a plan shows a quote in place of a contract, and saves nothing" {
   with_server(() => {
     (write, saved) = set_up_one_short()
     before = (saved_rows(), admin().get("/contracts").body, year_summary().body)
 
+    open = year_plan([quote([write])], [saved])
+    expect planned_counts(open) == [3] and open.int_at("contracts.size") == 0
     expect year_plan([quote([write], licenses: 2)], [saved]).body
       == `{"quotes":[{"name":"quote","licenses":2,"cost":200,`
         + `"peak_in_use":{"count":2,"day":"2027-02-01"},"surplus":0}],"total_cost":200,`

@@ -8,7 +8,7 @@ data GivenQuote {
   product_ids: ProductIds,
   waiting_days: RestDays = 0,
   price: Price,
-  licenses: FixedCount,
+  licenses: FixedCount? = none,
 }
 
 type GivenQuotes = List<GivenQuote> where 1 <= it.size <= 20, "must list 1 to 20 quotes"

@@ -22,7 +22,7 @@ pub fn random_question(seed: u64) -> Question {
       products,
       rest_days: [0, 0, 2, 9][rng.below(4)],
       price: [0, 60, 100, 100, 150, 250][rng.below(6)],
-      fixed: rng.below(3),
+      fixed: if rng.below(5) == 0 { some(rng.below(3)) } else { none },
     })
   }
 
@@ -52,4 +52,11 @@ pub fn Question.short_products(self, counts: [Count]) -> Set<ProductId> {
   }
 
   found
+}
+
+// Nobody ties up two licenses of one contract, so one more than there are people is as good as a
+// billion.
+pub fn Question.uncoverable(self) -> Set<ProductId> {
+  plenty: List<Count> = @quotes.map(quote => quote.fixed else (model.people.size + 1))
+  @short_products(plenty)
 }

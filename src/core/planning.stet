@@ -2,7 +2,9 @@
 import json { Json }
 import ./figures { Peak, Period, Records, Summary }
 import ./purchases { Count, Quote }
+import ./search
 import ./terms { ContractId }
+import ./trials { Trials }
 
 pub data QuoteFigures { licenses: Count, cost: Int, peak_in_use: Peak, surplus: Int }
 pub QuoteFigures is Json
@@ -11,7 +13,7 @@ pub QuoteFigures is Json
 pub data Plan { quotes: List<QuoteFigures>, total_cost: Int, summary: Summary }
 
 pub fn plan(records: Records, period: Period, quotes: [Quote]) -> Plan {
-  counts = quotes.map(quote => quote.fixed)
+  counts = counts_for(records, period, quotes)
   contracts = purchases.added_to(records.contracts, period, quotes, counts)
   summary = figures.summary(Records { contracts, usages: records.usages }, period)
 
@@ -20,6 +22,11 @@ pub fn plan(records: Records, period: Period, quotes: [Quote]) -> Plan {
   })
 
   Plan { quotes: lines, total_cost: lines.sum(line => line.cost), summary }
+}
+
+fn counts_for(records: Records, period: Period, quotes: [Quote]) -> List<Count> {
+  if quotes.all(quote => quote.fixed is not none) { return search.with_open_at(quotes, 0) }
+  search.choose(Trials(records, period, quotes), quotes)
 }
 
 fn quote_figures(quote: Quote, licenses: Count, summary: Summary, id: ContractId) -> QuoteFigures {

@@ -5,9 +5,11 @@ import ./terms { ContractId, ProductId, Quantity, RestDays, Terms }
 // This is in cents, for one license for a plan's whole period.
 pub type Price = Int where 0 <= it <= 100_000_000
 
-pub type Count = Int where 0 <= it <= 1_000_000_000
+pub const max_count = 1_000_000_000
+pub type Count = Int where 0 <= it <= max_count
 
-pub data Quote { products: List<ProductId>, rest_days: RestDays, price: Price, fixed: Count }
+// With no fixed count, it's open.
+pub data Quote { products: List<ProductId>, rest_days: RestDays, price: Price, fixed: Count? }
 
 pub fn Quote.as_contract(self, id: ContractId, quantity: Quantity, period: Period) -> Terms {
   Terms {

@@ -1,0 +1,103 @@
+// Chooses the open quotes' counts. More licenses can leave someone short, since they change who
+// takes which. So nothing is inferred from one trial about another, and counts are only kept once a
+// trial has shown that they're enough.
+import ./purchases { Count, Quote, max_count }
+import ./terms { ProductId }
+import ./trials { Trials }
+
+// There's one for each quote, whether it's fixed or open.
+pub type Counts = List<Count>
+
+type Search { trials: read Trials, quotes: [Quote], uncoverable: Set<ProductId> }
+
+fn Search.new(trials: Trials, quotes: [Quote]) -> Search {
+  Search { trials, quotes, uncoverable: trials.short_products(with_open_at(quotes, max_count)) }
+}
+
+pub fn with_open_at(quotes: [Quote], count: Count) -> Counts {
+  quotes.map(quote => quote.fixed else count)
+}
+
+pub fn choose(trials: Trials, quotes: [Quote]) -> Counts {
+  search = Search(trials, quotes)
+  search.trimmed(search.first_counts())
+}
+
+fn Search.is_enough(self, counts: [Count]) -> Bool { @trials.covers_all_but(@uncoverable, counts) }
+
+// The positions of the open quotes, dearest first. A tie is settled in the earlier quote's favor.
+fn Search.open(self) -> List<Size> {
+  var open = List<Size>()
+  for at, quote in @quotes {
+    if quote.fixed is none { open.push(at) }
+  }
+
+  open.sorted_by(at => (-@quotes[at].price, -at))
+}
+
+// ## Cutting down
+
+// Starts with a billion of each, and cuts the dearest while the others can still take up its work.
+fn Search.first_counts(self) -> Counts {
+  var counts = with_open_at(@quotes, max_count)
+  for at in @open() { @cut(edit counts, at) }
+  counts
+}
+
+// Lowers a count that may be far too high. It works up from 0, since a trial with much too few
+// licenses soon stops.
+fn Search.cut(self, edit counts: Counts, at: Size) {
+  var low = 0
+  while low < counts[at] {
+    var fewer = copy counts
+    fewer[at] = min(4 * low, (low + counts[at]) / 2)
+    if @is_enough(fewer) { counts = fewer } else { low = fewer[at] + 1 }
+  }
+}
+
+// Takes off licenses until no open quote can spare one.
+fn Search.trimmed(self, take counts: Counts) -> Counts {
+  loop {
+    var has_changed = false
+    for at in @open() {
+      if @repeat(edit counts, one_fewer(counts.size, at)) { has_changed = true }
+    }
+
+    if not has_changed { return counts }
+  }
+}
+
+// ## Steps
+
+// What to add to each count.
+type Step = List<Int>
+
+fn one_fewer(size: Size, at: Size) -> Step { List.filled_by(size, each => -Int(each == at)) }
+
+// Takes a step as many times as it can, in strides that double and then halve. Returns false if it
+// can't even take it once.
+fn Search.repeat(self, edit counts: Counts, step: [Int]) -> Bool {
+  if not @try_step(edit counts, step, 1) { return false }
+
+  var stride = 1
+  while @try_step(edit counts, step, stride) { stride *= 2 }
+  while stride > 1 {
+    stride /= 2
+    _ = @try_step(edit counts, step, stride)
+  }
+
+  true
+}
+
+// Takes a step this many times, if the counts would then be in range, and enough.
+fn Search.try_step(self, edit counts: Counts, step: [Int], times: Int) -> Bool {
+  var moved = Counts()
+  for at, count in counts {
+    moved.push(Count.of(count + step[at] * times) else return false)
+  }
+
+  if not @is_enough(moved) { return false }
+
+  counts = moved
+  true
+}
