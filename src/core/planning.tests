@@ -25,3 +25,18 @@ test "a plan doesn't depend on the order in which the records are read" (seed: u
   backward = Records { contracts: contracts.reversed(), usages: usages.reversed() }
   expect plan(backward, asked.period, asked.quotes) == asked.answer()
 }
+
+test "a plan costs no more than the one with no suites, or with only suites" (seed: u64) {
+  asked = plan_model.random_question(seed)
+  (found, uncoverable) = (asked.answer(), asked.uncoverable())
+  for is_suite in [false, true] {
+    var narrower = copy asked
+    for edit quote in narrower.quotes {
+      if quote.fixed is none and (quote.products.size > 1) == is_suite { quote.fixed = 0 }
+    }
+
+    other = narrower.answer()
+    expect found.total_cost <= other.total_cost
+      or not uncoverable.has_all(asked.short_products(other.counts()))
+  }
+}

@@ -18,10 +18,50 @@ pub fn with_open_at(quotes: [Quote], count: Count) -> Counts {
   quotes.map(quote => quote.fixed else count)
 }
 
-pub fn choose(trials: Trials, quotes: [Quote]) -> Counts {
-  search = Search(trials, quotes)
-  search.trimmed(search.first_counts())
+pub fn cost(quotes: [Quote], counts: [Count]) -> Int {
+  var total = 0
+  for at, quote in quotes { total += counts[at] * quote.price }
+  total
 }
+
+// A mix is compared with the very answers that each kind of quote would get alone.
+pub fn choose(trials: Trials, quotes: [Quote]) -> Counts {
+  (separate, suites) = (without_suites(quotes), with_only_suites(quotes))
+  if separate == quotes or suites == quotes { return choose_one_kind(trials, quotes) }
+
+  search = Search(trials, quotes)
+  (all_separate, all_suites) = (choose_one_kind(trials, separate), choose_one_kind(trials, suites))
+  start = if search.is_enough(all_separate) { all_separate } else { search.first_counts() }
+  search.best_of(start, [with_open_at(quotes, 0), all_suites])
+}
+
+pub fn without_suites(quotes: [Quote]) -> List<Quote> {
+  quotes.map(quote => if quote.products.size > 1 { closed(quote) } else { quote })
+}
+
+pub fn with_only_suites(quotes: [Quote]) -> List<Quote> {
+  quotes.map(quote => if quote.products.size > 1 { quote } else { closed(quote) })
+}
+
+fn closed(quote: Quote) -> Quote { Quote { ..quote, fixed: quote.fixed else 0 } }
+
+// This is for when all of the open quotes are suites, or none is.
+fn choose_one_kind(trials: Trials, quotes: [Quote]) -> Counts {
+  search = Search(trials, quotes)
+  search.best_of(search.first_counts(), [with_open_at(quotes, 0)])
+}
+
+// Improves on counts that are enough, and starts again from any of the others that beats them.
+fn Search.best_of(self, take start: Counts, others: [Counts]) -> Counts {
+  var best = @trimmed(start)
+  for other in others {
+    if @is_cheaper(other, best) and @is_enough(other) { best = @trimmed(other) }
+  }
+
+  best
+}
+
+fn Search.is_cheaper(self, a: [Count], b: [Count]) -> Bool { cost(@quotes, a) < cost(@quotes, b) }
 
 fn Search.is_enough(self, counts: [Count]) -> Bool { @trials.covers_all_but(@uncoverable, counts) }
 
