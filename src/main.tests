@@ -923,6 +923,51 @@ test "a plan shows a quote in place of a contract, and saves nothing" {
   })
 }
 
+// Ten people use Write, ten use Write and Draw, and ten use all three. Returns the products' ids.
+fn set_up_three_teams() -> List<Int> {
+  all: List<Int> = [new_product("Write"), new_product("Draw"), new_product("Plan")]
+  for number in 0..30 { _ = new_user("e{number}", all[..number / 10 + 1]) }
+  all
+}
+
+fn suite_and_separate(all: [Int], suite_price: Int) -> List<Text> {
+  [quote(all, suite_price)] + all.map(product => quote([product]))
+}
+
+test "the suite's price decides the mix of suites and separate licenses" {
+  with_server(() => {
+    all = set_up_three_teams()
+    for (price, counts, total_cost) in [
+      (90, [30, 0, 0, 0], 2700),
+      (150, [20, 10, 0, 0], 4000),
+      (250, [10, 20, 10, 0], 5500),
+      (350, [0, 30, 20, 10], 6000),
+    ] {
+      found = year_plan(suite_and_separate(all, price))
+      expect planned_counts(found) == counts and found.int_at("total_cost") == total_cost
+      expect short_person_days(found) == [0, 0, 0]
+    }
+  })
+}
+
+test "once a plan is bought, the summary has its figures, and there's nothing more to buy" {
+  with_server(() => {
+    all = set_up_three_teams()
+    found = year_plan(suite_and_separate(all, 250))
+    _ = (buy(all, 10), buy([all[0]], 20), buy([all[1]], 10))
+
+    summary = year_summary()
+    expect summary.json_at("products") == found.json_at("products")
+    for at in 0..3 {
+      for field in ["peak_in_use", "surplus"] {
+        expect summary.json_at("contracts.{at}.{field}") == found.json_at("quotes.{at}.{field}")
+      }
+    }
+
+    expect planned_counts(year_plan(suite_and_separate(all, 250))) == [0, 0, 0, 0]
+  })
+}
+
 test "a quote with no licenses has no peak, and leaves the summary as it is" {
   with_server(() => {
     (write, _) = set_up_one_short()

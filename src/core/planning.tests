@@ -1,4 +1,7 @@
 import ./plan_model { Question }
+import ./purchases { Price }
+import ./samples { ann, bo, cy, chart, draw, usage, write }
+import ./terms { PersonId, ProductId, RestDays, Usage }
 
 fn Question.answer(self) -> Plan { plan(@records, @period, @quotes) }
 fn Plan.counts(self) -> List<Count> { @quotes.map(line => line.licenses) }
@@ -39,4 +42,48 @@ test "a plan costs no more than the one with no suites, or with only suites" (se
     expect found.total_cost <= other.total_cost
       or not uncoverable.has_all(asked.short_products(other.counts()))
   }
+}
+
+fn open_quote(products: [ProductId], price: Price, rest_days: RestDays = 0) -> Quote {
+  Quote { products: copy products, rest_days, price, fixed: none }
+}
+
+fn counts_from_nothing(usages: [Usage], quotes: [Quote]) -> List<Count> {
+  plan(Records { contracts: [], usages: copy usages }, Period { first: 0, last: 9 }, quotes)
+    .counts()
+}
+
+// Ten people use each of these lists of products.
+fn teams(lists: [List<ProductId>]) -> List<Usage> {
+  var usages = List<Usage>()
+  for id in 0..10 * lists.size {
+    for product in lists[id / 10] { usages.push(usage(PersonId(id), product, 0, 9)) }
+  }
+
+  usages
+}
+
+test "of two quotes for one product, the cheaper wins, and in a tie the first" {
+  for (price, counts) in [(99, [0, 10]), (100, [10, 0]), (101, [10, 0])] {
+    quotes = [open_quote([write], 100), open_quote([write], price)]
+    expect counts_from_nothing(teams([[write]]), quotes) == counts
+  }
+}
+
+test "a dearer license wins if a cheap one's waiting period would cost more" {
+  usages = [usage(ann, write, 0, 1), usage(bo, write, 2, 3), usage(cy, write, 4, 5)]
+  for (price, counts) in [(170, [0, 1]), (190, [3, 0])] {
+    quotes = [open_quote([write], 60, 30), open_quote([write], price)]
+    expect counts_from_nothing(usages, quotes) == counts
+  }
+}
+
+test "suites are bought for just the people on whom they save money" {
+  usages = teams([[write], [draw], [chart], [write, draw]])
+  separate = [write, draw, chart].map(product => open_quote([product], 100))
+  suite = open_quote([write, draw, chart], 150)
+  expect counts_from_nothing(usages, separate + [suite]) == [10, 10, 10, 10]
+
+  // With no separate quote for Chart, its users need suites too.
+  expect counts_from_nothing(usages, separate[..2] + [suite]) == [10, 10, 20]
 }

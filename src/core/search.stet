@@ -48,14 +48,15 @@ fn closed(quote: Quote) -> Quote { Quote { ..quote, fixed: quote.fixed else 0 } 
 // This is for when all of the open quotes are suites, or none is.
 fn choose_one_kind(trials: Trials, quotes: [Quote]) -> Counts {
   search = Search(trials, quotes)
-  search.best_of(search.first_counts(), [with_open_at(quotes, 0)])
+  alone = search.open().filter_map(at => search.alone(at))
+  search.best_of(search.first_counts(), [with_open_at(quotes, 0)] + alone)
 }
 
 // Improves on counts that are enough, and starts again from any of the others that beats them.
 fn Search.best_of(self, take start: Counts, others: [Counts]) -> Counts {
-  var best = @trimmed(start)
+  var best = @trimmed(@traded(start))
   for other in others {
-    if @is_cheaper(other, best) and @is_enough(other) { best = @trimmed(other) }
+    if @is_cheaper(other, best) and @is_enough(other) { best = @trimmed(@traded(other)) }
   }
 
   best
@@ -75,12 +76,28 @@ fn Search.open(self) -> List<Size> {
   open.sorted_by(at => (-@quotes[at].price, -at))
 }
 
+// The other open quotes that share a product with this one, dearest first.
+fn Search.rivals(self, at: Size) -> List<Size> {
+  products = Set.of(@quotes[at].products)
+  @open().filter(other => other != at and @quotes[other].products.any(each => products.has(each)))
+}
+
 // ## Cutting down
 
 // Starts with a billion of each, and cuts the dearest while the others can still take up its work.
 fn Search.first_counts(self) -> Counts {
   var counts = with_open_at(@quotes, max_count)
   for at in @open() { @cut(edit counts, at) }
+  counts
+}
+
+// What it takes for one quote to do its rivals' work, if it can do without every other open quote.
+fn Search.alone(self, at: Size) -> Counts? {
+  var counts = with_open_at(@quotes, 0)
+  counts[at] = max_count
+  if @rivals(at).is_empty() or not @is_enough(counts) { return none }
+
+  @cut(edit counts, at)
   counts
 }
 
@@ -105,6 +122,33 @@ fn Search.trimmed(self, take counts: Counts) -> Counts {
 
     if not has_changed { return counts }
   }
+}
+
+// ## Trading
+
+// Buys more on each quote, cheapest first, while that saves more on its rivals. A trade usually
+// goes on until it has used up one rival, so a quote gets as many trades as it has rivals.
+fn Search.traded(self, take counts: Counts) -> Counts {
+  for at in @open().reversed() {
+    for _ in @rivals(at) {
+      if not @trade(edit counts, at) { break }
+    }
+  }
+
+  counts
+}
+
+// Sees what one more license would replace. If that saves money, it repeats the same exchange.
+fn Search.trade(self, edit counts: Counts, at: Size) -> Bool {
+  var after = copy counts
+  after[at] = Count.of(counts[at] + 1) else return false
+  for rival in @rivals(at) { _ = @repeat(edit after, one_fewer(counts.size, rival)) }
+  if not @is_cheaper(after, counts) { return false }
+
+  exchange = List.filled_by(counts.size, each => after[each] - counts[each])
+  counts = after
+  _ = @repeat(edit counts, exchange)
+  true
 }
 
 // ## Steps
