@@ -182,3 +182,35 @@ pub proof fn past_day_keeps_rules(then: Ledger, now: Ledger, usages: [Usage], da
 
   if leaves_no_move(then, usages, day) { past_day_leaves_no_move(then, now, usages, day) }
 }
+
+// Nor can a change to contracts that haven't begun.
+pub proof fn amending_keeps_rules(then: Ledger, now: Ledger, usages: [Usage], day: Day) {
+  require now.amends(then), day <= then.today, keeps_rules_on(then, usages, day)
+  claim wastes_no_license(now, usages, day)
+  claim has_no_spares(now, usages, day)
+  claim leaves_no_move(now, usages, day)
+
+  prove every at, pool in now.pools {
+    identical(pool, then.pools[at]) or every person: PersonId {
+      not pool.covered(person, day) and not then.pools[at].covered(person, day)
+    }
+  }
+
+  prove every person: PersonId, product: ProductId {
+    was_short(now, usages, person, product, day) == was_short(then, usages, person, product, day)
+  }
+
+  unfold leaves_no_move(then, usages, day)
+  unfold leaves_no_move(now, usages, day)
+  prove every person: PersonId, from: Size, to: Size {
+    if could_have_moved(now, usages, person, from, to, day) {
+      lacking_on(now, usages, now.pools[from].terms.products, day)
+        <= now.pools[from].resting_on(day)
+    }
+  } by {
+    products = now.pools[from].terms.products
+    prove identical(now.pools[from], then.pools[from]) and identical(now.pools[to], then.pools[to])
+    prove could_have_moved(then, usages, person, from, to, day)
+    prove lacking_on(now, usages, products, day) == lacking_on(then, usages, products, day)
+  }
+}

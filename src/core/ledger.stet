@@ -84,8 +84,29 @@ pub fn Ledger.new(take contracts: List<Terms>, today: Day) -> Ledger {
   Ledger { today, contracts, pools }
 }
 
+// Says that these are the ledger's contracts, apart from the terms of some that haven't begun.
+pub spec fn Ledger.can_amend(self, contracts: [Terms]) -> Bool {
+  contracts.size == @contracts.size and every at, terms in contracts {
+    terms == @contracts[at] or (terms.first > @today and @contracts[at].first > @today)
+  }
+}
+
+// Says that the two differ only in contracts that haven't begun.
+pub spec fn Ledger.amends(self, before: Ledger) -> Bool {
+  @today == before.today
+    and @has_same_use(before)
+    and @pools.size == before.pools.size
+    and every at, pool in @pools {
+      identical(pool, before.pools[at])
+        or (pool.terms.first > @today and before.pools[at].terms.first > @today)
+    }
+}
+
 // A copy in which contracts that haven't begun have other terms.
 pub fn Ledger.amended(self, contracts: [Terms]) -> Ledger {
+  proved require @can_amend(contracts)
+  claim result.contracts == contracts and result.amends(self)
+
   pools = List.filled_by(contracts.size, at => {
     if contracts[at].first > @today { Pool(contracts[at], @today) } else { copy @pools[at] }
   })

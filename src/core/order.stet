@@ -45,7 +45,27 @@ pub fn Allocator.new(contracts: [Terms], today: Day) -> Allocator {
 }
 
 pub fn Allocator.amended(self, contracts: [Terms]) -> Allocator {
-  Allocator { ledger: @ledger.amended(contracts), short: @short, lines: @lines }
+  proved require @ledger.can_amend(contracts)
+  claim result.ledger.contracts == contracts and result.ledger.amends(@ledger)
+  claim every person: PersonId { @could_help(person) or not result.could_help(person) }
+  claim @could_make_room() or not result.could_make_room()
+
+  ledger = @ledger.amended(contracts)
+  prove every at, pool in ledger.pools {
+    every person: PersonId { pool.covers(person) == @ledger.pools[at].covers(person) }
+  }
+
+  prove every person: PersonId, product: ProductId {
+    ledger.is_short(person, product) == @ledger.is_short(person, product)
+  }
+
+  prove every person: PersonId, from: Size, to: Size {
+    if ledger.can_move(person, from, to) {
+      @ledger.can_move(person, from, to) and identical(ledger.pools[from], @ledger.pools[from])
+    }
+  }
+
+  Allocator { ledger, short: @short, lines: @lines }
 }
 
 // Moves on to a later day, and gives out that day's licenses.

@@ -45,7 +45,18 @@ pub fn Replay.new(contracts: [Terms], usages: [Usage]) -> Replay {
 // A copy in which contracts that haven't begun have other terms, so that several futures can share
 // one past. Each contract keeps its place in the order of preference.
 pub fn Replay.amended(self, contracts: [Terms]) -> Replay {
-  Replay { allocator: @allocator.amended(contracts), timeline: @timeline }
+  proved require @allocator.ledger.can_amend(contracts)
+  claim result.allocator.ledger.contracts == contracts
+  claim result.timeline.today == @timeline.today and result.timeline.usages == @timeline.usages
+
+  allocator = @allocator.amended(contracts)
+  prove every day: Day {
+    if day <= @timeline.today { keeps_rules_on(allocator.ledger, @timeline.usages, day) }
+  } by {
+    history.amending_keeps_rules(@allocator.ledger, allocator.ledger, @timeline.usages, day)
+  }
+
+  Replay { allocator, timeline: @timeline }
 }
 
 pub fn Replay.run_to(edit self, last: Day) {

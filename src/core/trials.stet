@@ -7,6 +7,10 @@ import ./terms { ProductId }
 
 // `eve` stands on the day before the period. It has a contract for each quote, at these positions.
 pub type Trials { eve: Replay, positions: List<Size>, period: Period }
+  claim every at in @positions {
+    at < @eve.allocator.ledger.contracts.size
+      and @eve.allocator.ledger.contracts[at].first > @eve.timeline.today
+  }
 
 pub fn Trials.new(records: Records, period: Period, quotes: [Quote]) -> Trials {
   require period.first > terms.start_of_time
@@ -17,8 +21,9 @@ pub fn Trials.new(records: Records, period: Period, quotes: [Quote]) -> Trials {
 
   positions: List<Size> = List.filled_by(quotes.size, at => {
     id = purchases.new_id(records.contracts, at)
-    eve.allocator.ledger.contracts.find_where(contract => contract.id == id)
-      else panic("each quote has a contract")
+    eve.allocator.ledger.contracts.find_where(
+      contract => contract.id == id and contract.first == period.first
+    ) else panic("each quote has a contract")
   })
 
   Trials { eve, positions, period }
@@ -49,6 +54,8 @@ pub fn Trials.covers_all_but(self, excused: Set<ProductId>, counts: [Count]) -> 
 fn Trials.start(self, counts: [Count]) -> Replay {
   var contracts = copy @eve.allocator.ledger.contracts
   for at, count in counts {
+    invariant @eve.allocator.ledger.can_amend(contracts)
+
     edit contract = contracts[@positions[at]]
 
     // A quote with no licenses keeps its position, but is never in force.
