@@ -15,7 +15,16 @@ def sql(statements):
 
 
 def get(path):
-    request = urllib.request.Request(os.environ["URL"] + path, headers={"Authorization": f"Bearer {TOKEN}"})
+    return send(path, None)
+
+
+def post(path, body):
+    return send(path, json.dumps(body).encode())
+
+
+def send(path, data):
+    headers = {"Authorization": f"Bearer {TOKEN}", "Content-Type": "application/json"}
+    request = urllib.request.Request(os.environ["URL"] + path, data, headers)
     began = time.monotonic()
     with urllib.request.urlopen(request, timeout=150) as reply:
         body = reply.read()

@@ -1,9 +1,10 @@
 #!/usr/bin/env python3
 """Runs each report of the built server on ten years of a large company's records, over the longest
-period that it allows, and checks the answers against each other and against plain SQL."""
+period that it allows, and checks the answers against each other and against plain SQL. Then it
+plans the tenth year, and buys that plan."""
 import os
 
-from built_server import get, running, sql
+from built_server import get, post, running, sql
 
 PEOPLE = int(os.environ.get("PEOPLE", 5_000))
 
@@ -57,6 +58,26 @@ def check_reports():
     assert get("/reports/days/9999-12-31")["people"] == []
 
 
+def check_plan():
+    year = {"first_day": "2027-01-01", "last_day": "2027-12-31"}
+    offers = [{"name": "new", "product_ids": ids, "waiting_days": 30} for ids in [[1, 2, 3], [1], [2], [3]]]
+    quotes = [{**offer, "price": price} for offer, price in zip(offers, [250, 100, 100, 100])]
+    plan = post("/reports/plan", {**year, "quotes": quotes, "without_contract_ids": [541]})
+    assert [line["short_days"] for line in plan["products"][:3]] == [0, 0, 0]
+
+    sql("delete from contract where id = 541; select setval('contract_id_seq', 600)")
+    bought = [(offer, line) for offer, line in zip(offers, plan["quotes"]) if line["licenses"]]
+    for offer, line in bought:
+        post("/contracts", {**year, **offer, "licenses": line["licenses"]})
+
+    summary = get("/reports/summary?first_day=2027-01-01&last_day=2027-12-31")
+    assert summary["products"] == plan["products"]
+    assert summary["contracts"][: -len(bought)] == plan["contracts"]
+    for contract, (_, line) in zip(summary["contracts"][-len(bought) :], bought):
+        assert (contract["peak_in_use"], contract["surplus"]) == (line["peak_in_use"], line["surplus"])
+
+
 with running():
     sql(RECORDS)
     check_reports()
+    check_plan()
