@@ -1,6 +1,6 @@
 # Software License Shortfalls
 
-An HTTP service on Postgres that tells a company how many software licenses it really needed. Buyers record contracts, and managers record who used which product between which dates. The service applies the licenses day by day, and reports shortages, peak demand and purchases that sat idle. Each report is worked out afresh, so records can be added or corrected in any order.
+An HTTP service on Postgres that tells a company how many software licenses it really needed. Buyers record contracts, and managers record who used which product between which dates. The service applies the licenses day by day, and reports shortages, peak demand and purchases that sat idle. It also says how many licenses to buy, and what they cost. Each report is worked out afresh, so records can be added or corrected in any order.
 
 ## Running it
 
@@ -52,6 +52,32 @@ The first three take `?first_day=…&last_day=…`, for up to ten years, or 366 
 
 A report replays all the history before it, and is stopped after two minutes. With ten years of records and constant shortages, one took about 4 seconds for 10,000 people with 200,000 assignments and 600 contracts, up to 8 with 6,000 contracts, and 23 for five times as many people. It took 26 for 1,000 people who each use 200 separately licensed products. A day on which 5,000 people move from one contract adds a tenth of a second, and one on which 25,000 do adds 4.
 
+## Plans
+
+`POST /reports/plan` says how many licenses to buy, and what they cost. Anyone who's signed in may ask, and nothing is saved. This asks what Ann and Bo really needed in place of the contract above:
+
+    api /reports/plan --json '{"first_day": "2027-01-01", "last_day": "2027-12-31", "without_contract_ids": [1], "quotes": [
+      {"name": "Office", "product_ids": [1, 2], "waiting_days": 3, "price": 15000},
+      {"name": "Draw", "product_ids": [2], "price": 10000}]}'
+
+    {"quotes": [
+      {"name": "Office", "licenses": 1, "cost": 15000, "peak_in_use": {"count": 1, "day": "2027-01-01"}, "surplus": 0},
+      {"name": "Draw", "licenses": 1, "cost": 10000, "peak_in_use": {"count": 1, "day": "2027-01-12"}, "surplus": 0}],
+     "total_cost": 25000, "products": […], "contracts": []}
+
+The period is up to ten years, and there are 1 to 20 quotes. `price` is in cents, for one license for the whole period, from 0 to 100,000,000. A quote with `licenses`, from 0 to 1,000,000, is *fixed*. One without is *open*, and the service chooses its count. The optional `without_contract_ids` lists saved contracts to treat as deleted. A bad field gets a 400 that names it, as in `quotes[1].price` for the second quote's.
+
+Each quote whose count is above 0 acts as a contract for just that period, recorded after the saved ones in the order given. `products` and `contracts` are the summary's with the plan bought, though `contracts` has only the saved ones.
+
+A product is *coverable* if nobody would be short of it in the period with a billion licenses on every open quote. Counts are *enough* if nobody is short of a coverable product. A plan's counts are enough, and wouldn't be with one license fewer on any open quote. It costs no more than the answer with every open suite fixed at 0, or with all the other open quotes fixed at 0, where those are enough. **A cheaper plan may still exist.** The search replays the period for each set of counts that it tries:
+
+1. It starts with a billion on each open quote, and cuts each by bisection, dearest first. If both suites and separate licenses are open, it first finds each kind's own plan, and starts from the separate licenses' plan if that's enough.
+2. For each quote, cheapest first, it sees what one more license would replace on the quotes that share a product with it. If that saves money, it repeats the exchange while the counts are enough.
+3. It takes licenses off until no open quote can spare one.
+4. It does steps 2 and 3 again from any of these that's enough and cheaper: buying nothing, and the suites' own plan, or with just one kind open, any overlapping quote alone.
+
+A plan has a report's two minutes, and gives no counts if it runs out. For the company of 10,000 people and 600 contracts, a plan for the tenth year, with open quotes for a three-product suite and each of its products, took 41 to 60 seconds, depending on the prices and products. The time grows with the period and the number of open quotes, so at that size many more of either won't finish. With only fixed quotes, it does the work of one summary.
+
 ## How licenses are applied
 
 Contracts are *preferred* in this order: the one with the fewest products, then the one with the latest first day, then the one that was recorded first. Last days play no part, so changing one changes nobody's licenses or shortages up to the earlier of the two dates. On each day:
@@ -73,7 +99,7 @@ A released license rests for `waiting_days` after the last day that it covered s
 
 ## What's proved, and what's tested
 
-The proofs cover src/core/, from records in memory to each report's figures, for any contracts and assignments.
+The proofs cover src/core/, apart from a plan's search and costs, from records in memory to each report's figures, for any contracts and assignments.
 
 Proved of every day of a replay, including the days that it skips:
 - A license never covers two people on the same day, or passes to someone else during its waiting period. No later step changes who had it on an earlier day.
@@ -97,10 +123,11 @@ Only tested, against a plain day-by-day model on generated records:
 - That licenses go out, and people move, in the order above, and that nobody moves from a contract that isn't wanted. The proofs allow any order that keeps the rules, so they don't say that two reports agree on who had a license.
 - How a contract's licenses divide into assigned, resting and idle in the reports, its peak and so its `surplus`, that its holdings show nothing extra, and the order of rows.
 - The way from the API to the database and back to each report's JSON, after corrections and deletions.
+- That a plan's counts are enough, that no open quote can spare a license, and that it costs no more than either kind of quote alone. Its trials share one replay of the earlier history. They're proved to keep the rules of a replay, but only tested to find the shortages that a replay from the beginning does.
 - That a replay finishes, and doesn't panic. The proofs are about the calls that return. A script checks that its time doesn't grow much with the number of contracts, of products for each person, or of moves.
 
 Only tested, by comparing reports on generated records: that changing a contract's last day changes nothing up to the earlier date.
 
-Only tested, on the running server: signing in, that the second look refuses a token that has ended, who may change which rows, that accounts are hidden from all but admins, the replies to invisible characters, impossible dates and names that are taken, retries, simultaneous writes, and that a summary made during a change sees all of it or none.
+Only tested, on the running server: signing in, that the second look refuses a token that has ended, who may change which rows, that accounts are hidden from all but admins, the replies to invisible characters, impossible dates and names that are taken, retries, simultaneous writes, that a plan saves nothing, that buying a plan gives a summary with its figures, and that a summary made during a change sees all of it or none.
 
 Checked at run time: the limits on each field as a request is read, and by the database, that dates are in order, references exist and keys are unique.

@@ -968,6 +968,18 @@ test "once a plan is bought, the summary has its figures, and there's nothing mo
   })
 }
 
+test "README.md's plan buys a suite for Ann and a separate license for Bo" {
+  with_server(() => {
+    (write, draw) = (new_product("Write"), new_product("Draw"))
+    saved = buy([write, draw], 1, 3)
+    _ = (new_user("Ann", [write], last: "2027-01-10"), new_user("Bo", [draw], "2027-01-12"))
+    found =
+      year_plan([quote([write, draw], 15_000, waiting_days: 3), quote([draw], 10_000)], [saved])
+    expect planned_counts(found) == [1, 1] and found.int_at("total_cost") == 25_000
+    expect found.text_at("quotes.1.peak_in_use.day") == "2027-01-12"
+  })
+}
+
 test "a quote with no licenses has no peak, and leaves the summary as it is" {
   with_server(() => {
     (write, _) = set_up_one_short()
