@@ -201,16 +201,13 @@ pub proof fn amending_keeps_rules(then: Ledger, now: Ledger, usages: [Usage], da
   }
 
   unfold leaves_no_move(then, usages, day)
-  unfold leaves_no_move(now, usages, day)
   prove every person: PersonId, from: Size, to: Size {
     if could_have_moved(now, usages, person, from, to, day) {
       lacking_on(now, usages, now.pools[from].terms.products, day)
         <= now.pools[from].resting_on(day)
     }
   } by {
-    products = now.pools[from].terms.products
     prove identical(now.pools[from], then.pools[from]) and identical(now.pools[to], then.pools[to])
     prove could_have_moved(then, usages, person, from, to, day)
-    prove lacking_on(now, usages, products, day) == lacking_on(then, usages, products, day)
   }
 }

@@ -54,8 +54,6 @@ pub fn Trials.covers_all_but(self, excused: Set<ProductId>, counts: [Count]) -> 
 fn Trials.start(self, counts: [Count]) -> Replay {
   var contracts = copy @eve.allocator.ledger.contracts
   for at, count in counts {
-    invariant @eve.allocator.ledger.can_amend(contracts)
-
     edit contract = contracts[@positions[at]]
 
     // A quote with no licenses keeps its position, but is never in force.
