@@ -1,7 +1,7 @@
 # Notes
 
 ## Open questions about the spec
-- **What does "every other open quote fixed at 0" mean, in the limit on a plan's cost?** We take it as every open quote that isn't a suite, and guarantee that. The search also tries each quote alone, with no guarantee.
+- **Should a manager be able to record a leaving that changes someone else's records?** We take it that rule 6 still holds. Skipping those records would break rule 16, so the whole call gets 403, and an admin has to make it.
 
 ## Rules that must always hold
 1. One license never covers two people on the same day.
@@ -19,6 +19,9 @@
 13. If the contracts that a plan left out are deleted, and its purchases are recorded in order, the summary shows just the figures that the plan did.
 14. A plan leaves nobody short of a coverable product in its period, and no open quote could do with one license fewer.
 15. Asking for a plan changes no record and no later report.
+16. When a call to record that someone has left succeeds, they have no assignment that includes a day after its `last_day`.
+17. That call changes nobody's use, licenses or shortages on `last_day` or any earlier day.
+18. If that call is refused or fails, it changes nothing.
 
 ## Other rules
 - The service is for one company. Teams aren't modeled, so any manager may record use by any person, and correct any person's name or staff number.
@@ -36,3 +39,5 @@
 - The first admin's only token is `ADMIN_TOKEN`, which is revoked by changing the setting. The token routes refuse that account with 409.
 - A name has up to 200 characters, and a contract up to 200 products, a billion licenses and 36,500 waiting days. Dates run from the year 1 to 9999. One in the year 0 gets a 400 that names its field. Any other impossible date in a day's path, such as February 30, gets 404.
 - Quotes' names may repeat, and a quote whose `licenses` is null is open. A plan may leave out any saved contract, even one that isn't in force in its period.
+- In the limit on a plan's cost, "every other open quote" means every open quote that isn't a suite.
+- Someone else's record only stops a manager from recording a leaving if it would have to be ended or deleted. That includes one that an admin recorded.
