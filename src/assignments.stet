@@ -18,6 +18,7 @@ pub fn add_routes(edit router: http.Router<Login>) {
   router.change("POST /assignments", add_assignment)
   router.change("PATCH /assignments/:id", change_assignment)
   router.change("DELETE /assignments/:id", delete_assignment)
+  router.change("POST /people/:id/leave", record_leaving)
 }
 
 // With no last day, the person still uses the product.
@@ -91,4 +92,32 @@ fn check_references(edit tx: Tx, new: Details) {
   _ = error.check_field("person_id", person, "isn't a known person")
   product = tx.one<Int>("select id from {access.products()} where id = {new.product_id}")
   _ = error.check_field("product_id", product, "isn't a known product")
+}
+
+// ## Leaving
+
+data Leaving is Json { last_day: CalendarDate }
+data ChangedIds is Json { ended: List<Int>, deleted: List<Int> }
+
+fn record_leaving(manager: Manager, edit tx: Tx, id: Int, leaving: Leaving) -> ChangedIds {
+  _ = error.found(tx.one<Int>("select id from {access.people()} where id = {id}"))
+  runs_past = includes_day_after(id, leaving.last_day)
+  editable = access.editable_assignments(manager)
+  deleted = tx.execute_all<Int>("""
+    delete from {editable} where person_id = {id} and first_day > {leaving.last_day} returning id
+    """)
+  ended = tx.execute_all<Int>("""
+    update {editable} set last_day = {leaving.last_day} where {runs_past} returning id
+    """)
+
+  // Any that's left isn't the caller's to change. Failing rolls back the changes above.
+  if tx.one<Int>("select id from {access.assignments()} where {runs_past} limit 1") is not none {
+    fail error.forbidden("someone else recorded an assignment that has to change, so ask an admin")
+  }
+
+  ChangedIds { ended: ended.sorted(), deleted: deleted.sorted() }
+}
+
+fn includes_day_after(person_id: Int, day: CalendarDate) -> sql.Fragment<Assignment> {
+  "person_id = {person_id} and (last_day is null or last_day > {day})"
 }

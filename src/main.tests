@@ -612,6 +612,7 @@ const dated_requests: List<(Str, Str, Str)> = [
   ),
   ("PATCH", "/assignments/1", `{"first_day":"DATE"}`),
   ("PATCH", "/assignments/1", `{"first_day":"0001-01-01","last_day":"DATE"}`),
+  ("POST", "/people/1/leave", `{"last_day":"DATE"}`),
   ("GET", "/reports/shortages?first_day=DATE&last_day=0001-01-01", ""),
   ("GET", "/reports/shortages?first_day=0001-01-01&last_day=DATE", ""),
   ("GET", "/reports/summary?first_day=DATE&last_day=0001-01-01", ""),
@@ -1030,6 +1031,157 @@ test "a plan's bad field is refused by its name, and by the quote that it's in" 
   })
 }
 
+// ## Leaving
+
+fn leave(client: TestClient, person: Int, last_day: Str) -> Reply {
+  client.post("/people/{person}/leave", json.object().text("last_day", last_day).finish())
+}
+
+fn expect_changed(reply: Reply, ended: [Int], deleted: [Int]) {
+  expect reply.status() == 200
+  expect reply.body == json.object().ints("ended", ended).ints("deleted", deleted).finish()
+}
+
+// Adds Write and Draw, and then Ann, Bo and Cy, with ids from 1. Returns a manager.
+fn set_up_staff() -> TestClient {
+  max = add_account("max", :manager)
+  add_products()
+  for name in ["Ann", "Bo", "Cy"] { _ = add_person(max, name, name) }
+  max
+}
+
+// An assignment's days in 2027, as in "01-01 to 06-30", or "01-01 on" if it has no end.
+fn days_of(assignment: Int) -> Text {
+  found = admin().get("/assignments/{assignment}")
+  end = if found.json_at("last_day") == "null" { "on" } else { "to {found.text_at("last_day")}" }
+  "{found.text_at("first_day")} {end}".replace("2027-", "")
+}
+
+test "leaving ends what someone uses and deletes what's to come, and a later day restores nothing" {
+  with_server(() => {
+    max = set_up_staff()
+    _ = assign(max, 1, 1, "2027-01-01")
+    _ = assign(max, 1, 2, "2027-02-01", "2027-12-31")
+    _ = assign(max, 1, new_product("Plan"), "2027-09-01")
+
+    expect_changed(leave(max, 1, "2027-06-30"), ended: [1, 2], deleted: [3])
+    expect days_of(1) == "01-01 to 06-30" and days_of(2) == "02-01 to 06-30"
+    expect max.get("/assignments/3").status() == 404
+    expect max.get("/reports/days/2027-06-30").int_at("people.0.person_id") == 1
+    expect max.get("/reports/days/2027-07-01").int_at("people.size") == 0
+
+    before = saved_rows()
+    for day in ["2027-06-30", "2027-07-31"] {
+      expect_changed(leave(max, 1, day), ended: [], deleted: [])
+      expect saved_rows() == before
+    }
+
+    expect_changed(leave(max, 1, "2027-01-31"), ended: [1], deleted: [2])
+    expect days_of(1) == "01-01 to 01-31" and max.get("/assignments/2").status() == 404
+  })
+}
+
+test "a leaver keeps their last day, and nobody else's assignments change" {
+  with_server(() => {
+    max = set_up_staff()
+    _ = assign(max, 1, 1, "2027-01-01", "2027-06-29")
+    _ = assign(max, 1, 1, "2027-01-01", "2027-06-30")
+    _ = assign(max, 1, 1, "2027-06-30", "2027-07-01")
+    _ = assign(max, 1, 1, "2027-07-01", "2027-07-01")
+    _ = assign(max, 2, 1, "2027-01-01")
+
+    expect_changed(leave(max, 1, "2027-06-30"), ended: [3], deleted: [4])
+    expect days_of(3) == "06-30 to 06-30" and max.get("/assignments/4").status() == 404
+    expect days_of(1) == "01-01 to 06-29" and days_of(2) == "01-01 to 06-30"
+    expect days_of(5) == "01-01 on"
+  })
+}
+
+test "a leaver's license rests, and then passes on" {
+  with_server(() => {
+    max = set_up_staff()
+    contract = buy([1], 1, 30)
+    _ = (assign(max, 1, 1, "2027-01-01"), assign(max, 2, 1, "2027-07-01"))
+    first_half = "/reports/summary?first_day=2027-01-01&last_day=2027-06-30"
+    before = max.get(first_half).body
+    expect year_summary().int_at("products.0.short_person_days") == 184
+
+    expect_changed(leave(max, 1, "2027-06-30"), ended: [1], deleted: [])
+    expect year_summary().int_at("products.0.short_person_days") == 30
+    expect holdings(contract) == [(1, "01-01", "06-30"), (2, "07-31", "12-31")]
+    expect max.get(first_half).body == before
+  })
+}
+
+test "a leaver can come back, and a retry of their leaving spares the new assignment" {
+  with_server(() => {
+    max = set_up_staff()
+    _ = assign(max, 1, 1, "2027-01-01")
+    (with_key, listed) = (max.with_header("idempotency-key", "k"), max.get("/people").body)
+    expect_changed(leave(with_key, 1, "2027-06-30"), ended: [1], deleted: [])
+    expect max.get("/people").body == listed
+    expect assign(max, 1, 1, "2027-10-01").status() == 201
+
+    expect_changed(leave(with_key, 1, "2027-06-30"), ended: [1], deleted: [])
+    expect days_of(2) == "10-01 on"
+  })
+}
+
+test "someone with no assignments can leave" {
+  with_server(() => {
+    for caller in [set_up_staff(), admin()] {
+      expect_changed(leave(caller, 3, "2027-06-30"), ended: [], deleted: [])
+    }
+  })
+}
+
+test "leaving needs a manager, a real day and a known person" {
+  with_server(() => {
+    (max, bea) = (set_up_staff(), add_account("bea", :buyer))
+    _ = assign(max, 1, 1, "2027-01-01")
+    expect leave(anonymous(), 1, "2027-06-30").status() == 401
+    expect leave(bea, 1, "2027-06-30").status() == 403
+    for body in [`{}`, `{"last_day":null}`, `{"last_day":"2027-02-30"}`] {
+      reply = max.post("/people/1/leave", body)
+      expect reply.status() == 400 and reply.text_at("field") == "last_day"
+    }
+
+    expect leave(max, 4, "2027-06-30").status() == 404
+    expect days_of(1) == "01-01 on"
+  })
+}
+
+test "a leaving that would change someone else's record is refused whole, unless an admin asks" {
+  (role, first) = (each(Role.manager, Role.admin), each("2027-06-30", "2027-07-01"))
+  with_server(() => {
+    (max, other) = (set_up_staff(), add_account("other", role))
+    _ = (assign(max, 1, 1, "2027-01-01"), assign(max, 1, 1, "2027-09-01"))
+    _ = assign(other, 1, 2, first, "2027-07-01")
+    before = saved_rows()
+    refused = leave(max, 1, "2027-06-30")
+    expect refused.status() == 403 and refused.contains("ask an admin")
+    expect saved_rows() == before
+
+    done = leave(admin(), 1, "2027-06-30")
+    if first == "2027-06-30" {
+      expect_changed(done, ended: [1, 3], deleted: [2])
+    } else {
+      expect_changed(done, ended: [1], deleted: [2, 3])
+    }
+
+    expect max.get("/assignments/1").int_at("recorded_by") == 2
+  })
+}
+
+test "another manager's records don't stop a leaving that leaves them alone" {
+  with_server(() => {
+    (max, mia) = (set_up_staff(), add_account("mia", :manager))
+    _ = assign(max, 1, 1, "2027-01-01")
+    _ = (assign(mia, 1, 2, "2027-01-01", "2027-06-30"), assign(mia, 2, 2, "2027-01-01"))
+    expect_changed(leave(max, 1, "2027-06-30"), ended: [1], deleted: [])
+  })
+}
+
 // ## Drawn records
 
 fn with_dates(take body: json.Writer, first: Int, last: Int) -> Text {
@@ -1147,6 +1299,7 @@ const writes: List<(Role, Str, Str, Str)> = [
   (:manager, "POST", "/assignments", `{"person_id":2,"product_id":1,"first_day":"2027-01-01"}`),
   (:manager, "PATCH", "/assignments/5", `{"product_id":2}`),
   (:manager, "DELETE", "/assignments/5", `{    }`),
+  (:manager, "POST", "/people/1/leave", `{"last_day":"2027-06-30"}`),
 ]
 
 fn saved_rows() -> List<List<Text?>> {
