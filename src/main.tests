@@ -1182,6 +1182,52 @@ test "another manager's records don't stop a leaving that leaves them alone" {
   })
 }
 
+test "whatever fails, a leaving is saved whole or not at all, and a retry gets its reply" {
+  set_time_limit(5m)
+  with_server(() => {
+    max = set_up_staff()
+    _ = (assign(max, 1, 1, "2027-01-01"), assign(max, 1, 2, "2027-09-01"))
+    (with_key, before) = (max.with_header("idempotency-key", "k"), saved_rows())
+    reply = simulate(() => leave(with_key, 1, "2027-06-30"))
+    after = saved_rows()
+
+    expect_changed(leave(with_key, 1, "2027-06-30"), ended: [1], deleted: [2])
+    expect days_of(1) == "01-01 to 06-30" and max.get("/assignments/2").status() == 404
+    expect after == saved_rows() or (after == before and reply.end is not :status(200))
+  })
+}
+
+test "if the database rejects part of a leaving, the rest is undone" {
+  with_server(() => {
+    max = set_up_staff()
+    _ = (assign(max, 1, 1, "2027-01-01"), assign(max, 1, 2, "2027-09-01"))
+    with Db = test_db.of_scene() {
+      _ = db.execute("alter table assignment add check (last_day is null)")
+    }
+
+    before = saved_rows()
+    expect leave(max, 1, "2027-06-30").status() == 400  // as for any constraint that's broken
+    expect saved_rows() == before
+  })
+}
+
+test "of two leavings and a correction at once, none is lost" {
+  set_time_limit(5m)
+  with_server(() => {
+    (max, boss) = (set_up_staff(), add_account("boss", :admin))
+    _ = (assign(max, 1, 1, "2027-01-01"), assign(max, 1, 2, "2027-09-01"))
+    seen = simulate(only: [], () => tasks.map_index(3, i => match i {
+      0 => leave(max, 1, "2027-06-30")
+      1 => leave(boss, 1, "2027-07-31")
+      else => admin().patch("/assignments/1", `{"product_id":2}`)
+    }))
+
+    expect seen.all(reply => reply.status() == 200)
+    expect seen[..2].sum(reply => reply.int_at("deleted.size")) == 1
+    expect days_of(1) == "01-01 to 06-30" and max.get("/assignments/1").int_at("product_id") == 2
+  })
+}
+
 // ## Drawn records
 
 fn with_dates(take body: json.Writer, first: Int, last: Int) -> Text {
@@ -1268,6 +1314,43 @@ test "every report on drawn records is the plain model's, after corrections" (se
       (a, b) = (rng.below(model.last_day + 1), rng.below(model.last_day + 1))
       expect_reports(Replies { plain, contracts: saved, first: min(a, b), last: max(a, b) })
     }
+  })
+}
+
+test "on drawn records, leaving ends just that person's later use, and changes no earlier day" (
+  seed: u64,
+) {
+  set_time_limit(5m)
+  with_server(() => {
+    (drawn, usages) = if seed % 2 == 0 {
+      model.random_records(seed)
+    } else {
+      model.crowded_records(seed)
+    }
+
+    var rng = random.new(~seed)
+    saved = save_company(drawn, [], edit rng)
+    ids = save_with_mistakes("/assignments", usages.map(assignment_body), edit rng)
+    (leaver, day) = (model.people[rng.below(model.people.size)], rng.below(model.last_day))
+
+    var kept = List<Usage>(), ended = List<Int>(), deleted = List<Int>()
+    for at, usage in usages {
+      if usage.person != leaver or usage.last <= day {
+        kept.push(usage)
+      } else if usage.first <= day {
+        kept.push(Usage { ..usage, last: day })
+        ended.push(ids[at])
+      } else {
+        deleted.push(ids[at])
+      }
+    }
+
+    expect_changed(leave(admin(), Int(leaver), replies.date(day)), ended, deleted)
+
+    // Up to that day, the reports are those of the records as they were.
+    expect_reports(Replies { plain: Model(saved, usages), contracts: saved, first: 0, last: day })
+    plain = Model(saved, kept)
+    expect_reports(Replies { plain, contracts: saved, first: day + 1, last: model.last_day })
   })
 }
 
