@@ -36,8 +36,21 @@ Every call but `GET /healthz` needs a bearer token. `ADMIN_TOKEN` is the first a
 | `GET`, `POST /contracts`; `GET`, `PATCH`, `DELETE /contracts/:id` | buyer | `name`, `product_ids`, `licenses`, `first_day`, and optionally `last_day` and `waiting_days` |
 | `GET`, `POST /people`; `PUT /people/:id` | manager | `name`, `staff_number` |
 | `GET`, `POST /assignments`; `GET`, `PATCH`, `DELETE /assignments/:id` | manager, for their own records | `person_id`, `product_id`, `first_day`, and optionally `last_day` |
+| `POST /people/:id/leave` | manager, for their own records | `last_day` |
 
 A contract with several products is a suite. A range of dates includes both its ends, and one with no `last_day` has no end. Lists take `limit`, and `after` with the last page's `next`. Filter people by `staff_number`, and assignments by `person_id` or `product_id`. A write that's repeated with the same `Idempotency-Key` header within a day is only done once, apart from replacing a token.
+
+## When someone leaves
+
+`POST /people/:id/leave` takes the person's last day at work, which may be past or future. Their assignments that begin after it are deleted, and those that run past it now end on it. The rest are left alone. The reply lists the ids, lowest first:
+
+    api /people/2/leave --json '{"last_day": "2027-06-30"}'
+
+    {"ended": [2], "deleted": []}
+
+If someone else recorded an assignment that would have to change, a manager gets 403, and an admin has to make the call. An unknown person gets 404, and a missing or impossible `last_day` gets a 400 that names it. A call that's refused or fails changes nothing.
+
+The person stays in the list, unmarked, and can be given new assignments. Calling again with a later day extends nothing and restores nothing.
 
 ## Reports
 
@@ -123,11 +136,12 @@ Only tested, against a plain day-by-day model on generated records:
 - That licenses go out, and people move, in the order above, and that nobody moves from a contract that isn't wanted. The proofs allow any order that keeps the rules, so they don't say that two reports agree on who had a license.
 - How a contract's licenses divide into assigned, resting and idle in the reports, its peak and so its `surplus`, that its holdings show nothing extra, and the order of rows.
 - The way from the API to the database and back to each report's JSON, after corrections and deletions.
+- That recording a leaving ends and deletes just the right assignments, and changes no report up to the last day.
 - That a plan's counts are enough, that no open quote can spare a license, and that it costs no more than either kind of quote alone. Its trials share one replay of the earlier history. They're proved to keep the rules of a replay, but only tested to find the shortages that a replay from the beginning does.
 - That a replay finishes, and doesn't panic. The proofs are about the calls that return. A script checks that its time doesn't grow much with the number of contracts, of products for each person, or of moves.
 
 Only tested, by comparing reports on generated records: that changing a contract's last day changes nothing up to the earlier date.
 
-Only tested, on the running server: signing in, that the second look refuses a token that has ended, who may change which rows, that accounts are hidden from all but admins, the replies to invisible characters, impossible dates and names that are taken, retries, simultaneous writes, that a plan saves nothing, that buying a plan gives a summary with its figures, and that a summary made during a change sees all of it or none.
+Only tested, on the running server: signing in, that the second look refuses a token that has ended, who may change which rows, that accounts are hidden from all but admins, the replies to invisible characters, impossible dates and names that are taken, retries, simultaneous writes, that a leaving is saved whole or not at all, that a plan saves nothing, that buying a plan gives a summary with its figures, and that a summary made during a change sees all of it or none.
 
-Checked at run time: the limits on each field as a request is read, and by the database, that dates are in order, references exist and keys are unique.
+Checked at run time: the limits on each field as a request is read, and by the database, that dates are in order, references exist and keys are unique. Every call to record a leaving also checks, before it commits, that the person has no assignment past their last day.
