@@ -112,7 +112,7 @@ A released license rests for `waiting_days` after the last day that it covered s
 
 ## What's proved, and what's tested
 
-The proofs cover src/core/, apart from a plan's search and costs, from records in memory to each report's figures, for any contracts and assignments.
+A *replay* applies the licenses day by day, from the earliest record on. The proofs cover that, and the reports that src/core/ makes from it, for any contracts and assignments. They don't cover reading the database, writing the replies, or a plan's counts and costs.
 
 Proved of every day of a replay, including the days that it skips:
 - A license never covers two people on the same day, or passes to someone else during its waiting period. No later step changes who had it on an earlier day.
@@ -121,20 +121,21 @@ Proved of every day of a replay, including the days that it skips:
 - A contract covers nobody outside its dates.
 - Nobody is short of a product while a license for it is idle, or resting after their own use.
 - No day ends with a wanted contract whose holder can move. This doesn't make shortages as few as they could be, since a swap for two licenses or a chain of moves might have freed one.
+- Nobody loses cover for a product that they still use, even by a move, unless their contract has ended.
 
-In each step from one day to a later one, it's also proved that nobody loses cover for a product that they use, unless its contract has ended. Each move leaves nobody short of something that they had cover for, and the first rule above means that it cuts no waiting period short.
-
-Proved of each report, whose figures are those of a replay that keeps those rules:
+Proved of the reports:
 - **Shortages** has one row for each day and product that anyone was short of, and no other. `demand` counts the people whose records include that day, once each, and `short` those of them who had no license.
-- **The summary** has each product's true peaks and totals. A contract has figures just if it's in force in the period. Its assigned, resting and idle license-days add up to `owned` times `days_in_force`, while `peak_in_use` and `surplus` add up to `owned`. This takes it that contracts' ids differ, which the database's primary key ensures.
+- **The summary** has each product's true peaks and totals. It has figures for each contract that's in force in the period, and no other. A contract's assigned, resting and idle license-days add up to `owned` times `days_in_force`, while `peak_in_use` and `surplus` add up to `owned`. This assumes that contracts' ids differ, which the database's primary key ensures.
 - **A contract's report** has a row for each day, whose assigned, resting and idle licenses add up to those owned. Its holdings leave nobody's time out, and never show one license with two people on a day or within a waiting period.
 - **A day's report** has one row for each person who used a product, with just their products, licenses and shortages.
 
-Of the server, the checks on who may write are proved. The one for a buyer passes just buyers and admins, and the one for a manager just managers and admins. They and the one for an admin pass only once the caller's token has been looked up again. The compiler makes a handler pass the right one before it can take a table for writing from src/access.stet.
+A contract's counts are only proved to add up. How many of its licenses are reported as assigned, resting or idle is only tested, and so are its `peak_in_use` and `surplus`. A surplus license is one that sat idle, but cancelling it can still leave someone short, since a move needs an idle license.
+
+Of the server, it's proved that only buyers and admins pass the check for changing products and contracts, and only managers and admins the one for people and assignments. The compiler makes a handler pass that check before it can write to those tables. That only admins manage accounts, and that a manager can't change someone else's assignments, is only tested.
 
 Only tested, against a plain day-by-day model on generated records:
 - That licenses go out, and people move, in the order above, and that nobody moves from a contract that isn't wanted. The proofs allow any order that keeps the rules, so they don't say that two reports agree on who had a license.
-- How a contract's licenses divide into assigned, resting and idle in the reports, its peak and so its `surplus`, that its holdings show nothing extra, and the order of rows.
+- A contract's counts, that its holdings show nothing extra, and the order of rows.
 - The way from the API to the database and back to each report's JSON, after corrections and deletions.
 - That recording a leaving ends and deletes just the right assignments, and changes no report up to the last day.
 - That a plan's counts are enough, that no open quote can spare a license, and that it costs no more than either kind of quote alone. Its trials share one replay of the earlier history. They're proved to keep the rules of a replay, but only tested to find the shortages that a replay from the beginning does.
@@ -142,6 +143,6 @@ Only tested, against a plain day-by-day model on generated records:
 
 Only tested, by comparing reports on generated records: that changing a contract's last day changes nothing up to the earlier date.
 
-Only tested, on the running server: signing in, that the second look refuses a token that has ended, who may change which rows, that accounts are hidden from all but admins, the replies to invisible characters, impossible dates and names that are taken, retries, simultaneous writes, that a leaving is saved whole or not at all, that a plan saves nothing, that buying a plan gives a summary with its figures, and that a summary made during a change sees all of it or none.
+Only tested, on the running server: signing in, that nothing is saved with a token once it's revoked or replaced, who may change which rows, that accounts are hidden from all but admins, the replies to invisible characters, impossible dates and names that are taken, retries, simultaneous writes, that a leaving is saved whole or not at all, that a plan saves nothing, that buying a plan gives a summary with its figures, and that a summary made during a change sees all of it or none.
 
 Checked at run time: the limits on each field as a request is read, and by the database, that dates are in order, references exist and keys are unique. Every call to record a leaving also checks, before it commits, that the person has no assignment past their last day.
