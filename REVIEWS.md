@@ -51,3 +51,66 @@ All of it ran against the built server, on Postgres.
 - **Repeats and races:** one key with another path, body or caller; thousands of writes and leavings, 16 at a time; and eight large summaries at once, beside a write.
 - **A restart:** the server was killed during 3,000 keyed writes. Once they were all sent again, each was saved just once.
 - **Size:** for README.md's 10,000 people, a plan with 20 open quotes took 104 seconds, and a three-year plan with four took 98. Both are near the limit, as it warns. A day's report for 50,000 people took 40.
+
+## 2027-01-07, at 19d441e
+
+Two more bugs were found, and each leaves a company without its reports. No figure broke a stated rule, and no data was lost. The code hasn't changed since the review above, so its bug is still open. Each block of SQL loads an empty database.
+
+### Bug 1: after enough renewals, every report runs out of memory
+
+**Input.** 10,000 people each use 20 products from 2018-01-01, with no end. Each product has a contract for 10,000 licenses, which is renewed every month for ten years, as a new contract.
+
+    insert into product (name, name_key) select n, n from generate_series(1, 20) n;
+    insert into person (name, staff_number, number_key) select n, n, n from generate_series(1, 10000) n;
+    insert into contract (name, licenses, first_day, last_day, waiting_days)
+      select x, 10000, date '2018-01-01' + m * interval '1 month',
+        date '2018-01-01' + (m + 1) * interval '1 month' - interval '1 day', 0
+      from generate_series(0, 119) m, generate_series(1, 20) x;
+    insert into contract_product select id, name::int from contract;
+    insert into assignment (person_id, product_id, first_day, recorded_by)
+      select p, x, '2018-01-01', 1 from generate_series(1, 10000) p, generate_series(1, 20) x;
+
+Then ask for `GET /reports/shortages?first_day=2027-12-01&last_day=2027-12-31`.
+
+**Right answer.** A 200 with no shortages. That's 200,000 assignments and 2,400 contracts, and README.md gives up to 8 seconds for as many people and assignments with 6,000 contracts. It names no limit on memory. With one ten-year contract for each product, the answer took 0.9 seconds.
+
+**What it did.** After 20 seconds it sent 507, "this needs more than a request's memory limit of 1073741824 bytes: ask for less at a time". So did that month's summary, a contract's report and a plan for 2028. Asking for less doesn't help: a single day got 507 too, even one as early as 2020-12-31.
+
+The same request also got 507 for 10,000 people with quarterly renewals, 4,000 with monthly ones, and 50,000 with yearly ones. For 2,000 people with monthly renewals it got 200, but a plan for 2028 with one open quote got 507. For 10,000 with yearly renewals, both got 200.
+
+### Bug 2: reports time out when seats were bought one at a time
+
+**Input.** Over ten years, 6,000 people join, and each uses one product for two years. On each one's first day, the company buys one perpetual license of a 20-product suite.
+
+    insert into product (name, name_key) select n, n from generate_series(1, 20) n;
+    insert into person (name, staff_number, number_key) select n, n, n from generate_series(1, 6000) n;
+    insert into contract (name, licenses, first_day, waiting_days)
+      select n, 1, date '2018-01-01' + n * 3650 / 6000, 0 from generate_series(0, 5999) n;
+    insert into contract_product select contract.id, product.id from contract, product;
+    insert into assignment (person_id, product_id, first_day, last_day, recorded_by)
+      select n + 1, 1, date '2018-01-01' + n * 3650 / 6000, date '2018-01-01' + n * 3650 / 6000 + 729, 1
+      from generate_series(0, 5999) n;
+
+Then make the same request.
+
+**Right answer.** A 200 with no shortages, within seconds. README.md gives up to 8 for as many contracts, with 33 times the assignments. Bought 50 at a time, the same 6,000 licenses took 0.8 seconds. Finding idle purchases like these is one of the service's jobs.
+
+**What it did.** It sent 504 after 120 seconds, and so did `/reports/days/2027-12-31`. With a 10-product suite it also got 504. It took 63 seconds with 5 products, 17 with one, and 78 with 20 products bought two seats at a time. Unlike in the earlier review's bug, no day ends with anyone short, and there are no separate licenses.
+
+### For the owner to decide
+
+These follow the stated rules. Dates are in 2027, and contracts, use and reports run for that year, with no waiting days, unless a case says otherwise.
+
+1. **Buying what a plan says can make shortages much worse.** A Write+Draw+Plan suite has 1 license, with 90 waiting days. Ann, who was added first, uses Write, and Draw from February 1. Bo uses Plan on just January 15, and Cy uses Write on just December 31. That's 2 short person-days, and none is for Draw. A plan with one open Write quote buys 1 license, and Draw then has 74. Its reply shows those, but not that the purchase caused them. Should a plan have to keep covering a product that nobody was short of without it?
+2. **A contract that was never needed can have no surplus.** Ten people use Write until June 30, and ten others from July 1. One contract has 10 licenses, and another has 10 from March 1. Peak demand is 10, and the first contract would do alone. But each has a `peak_in_use` of 10 and a `surplus` of 0, so a buyer who goes by those renews all 20.
+3. **A blank or misspelled filter lists everyone.** `/people?staff_number=` and `/people?staff_numbr=7` got 200 with all of the people, and `/assignments?person_id=` with everyone's assignments. A script that looks up a leaver by a blank staff number, and takes the first row, would record the wrong person's leaving.
+
+### What was tried
+
+All of it ran against the built server, on Postgres.
+- **Larger companies:** 1,618 drawn ones of 30 to 120 people and up to 24 overlapping contracts, with 5,889 moves in all. Every contract's holdings agreed with a new model of README.md's steps, down to license numbers.
+- **Plans:** about 35,000 small drawn requests, each compared with buying nothing and with buying plenty. All were enough, and 9 left a product short that hadn't been. With 20 overlapping quotes, a three-year plan for 2,000 people took 23 seconds.
+- **Two copies on one database:** 3,000 keyed writes were sent to both while about 100 database connections were killed, and each was saved once. Revoking a token that's busy on the other copy, two admins revoking each other, and a leaving against a correction all came out right.
+- **Load:** 30 large summaries at once all got 200, and writes stayed quick. A plan's work stops when its caller hangs up or its time runs out.
+- **Size:** 3 million weekly assignments, replies of 85 MB, a page of 500 contracts with 200 products each, and a repeated leaving that deleted 150,000 assignments.
+- **Input:** malformed JSON, repeated and unknown fields, other forms of dates and numbers, and names that grow when they're normalized.
