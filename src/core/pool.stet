@@ -24,6 +24,9 @@ pub type Pool {
     if license.state(@today) is :assigned(person) | :resting(person) { @latest.get(person) == at }
   }
 
+  // Only a contract that's in force has licenses in memory, however many came before it.
+  claim @terms.is_in_force(@today) or (@licenses.is_empty() and @latest.is_empty())
+
   // No step changes who had a license on an earlier day.
   claim every method { @keeps_past(old self, @today) }
 
