@@ -40,8 +40,9 @@ pub fn contract_history(records: Records, id: ContractId, period: Period) -> Con
   claim (result is none) == every terms in records.contracts { terms.id != id }
   claim if result is some(history) {
     any replay: Replay {
-      records.led_to(replay, period.last) and any pool in replay.allocator.ledger.pools {
-        pool.terms.id == id
+      any pool in replay.allocator.ledger.pools {
+        records.led_to(replay, min(period.last, pool.terms.last))
+          and pool.terms.id == id
           and accounts_for(history.days, pool.terms, period.first, period.last + 1)
           and are_apart(history.holdings, pool.terms.rest_days)
           and shows_every_spell(history.holdings, pool, period)
@@ -54,17 +55,17 @@ pub fn contract_history(records: Records, id: ContractId, period: Period) -> Con
   var replay = Replay(records.contracts, records.usages), days = List<ContractDay>()
   at = replay.allocator.ledger.contracts.find_where(terms => terms.id == id)
     else panic("each contract has a pool")
-  spec terms = replay.allocator.ledger.contracts[at]
+  terms = copy replay.allocator.ledger.contracts[at]
+
+  // The replay stops with the contract, since the next day would drop its licenses.
   for day in period.first..period.last + 1 {
-    invariant records.are_behind(replay)
-      and (day == period.first or replay.timeline.today == day - 1)
+    invariant records.are_behind(replay) and replay.allocator.ledger.contracts[at] == terms
+    invariant day == period.first or replay.timeline.today == min(day - 1, terms.last)
     invariant accounts_for(days, terms, period.first, day)
 
-    replay.run_to(day)
-    days.push(ContractDay {
-      day: Date.from_day_number(day),
-      tally: Flat(replay.allocator.ledger.pools[at].tally()),
-    })
+    replay.run_to(min(day, terms.last))
+    tally = if day <= terms.last { replay.allocator.ledger.pools[at].tally() } else { Tally {} }
+    days.push(ContractDay { day: Date.from_day_number(day), tally: Flat(tally) })
   }
 
   ContractHistory { days, holdings: holdings_of(replay.allocator.ledger.pools[at], period) }

@@ -6,16 +6,20 @@ import ./license { License, Spell }
 import ./terms { Day, PersonId, Terms }
 
 // A license is only listed once it's needed, so a huge contract costs no more than its use.
-// `first_idle` and `latest` save searching the list.
+// `first_idle` and `latest` save searching the list. When the contract ends its licenses are
+// dropped, and only the proofs go on reading them, in `expired`.
 pub type Pool {
   pub readonly terms: Terms,
   pub readonly today: Day,
   pub readonly licenses: List<License> = [],
   first_idle: Size = 0,
   latest: Map<PersonId, Size> = Map(),
+  expired: ProofOnly<List<License>> = proof_only([]),
 }
-  claim @licenses.size <= @terms.quantity
+  claim @licenses.size <= @terms.quantity and @expired.size <= @terms.quantity
   claim every license in @licenses { keeps_terms(license, @terms, @today) }
+  claim every license in @expired { keeps_terms(license, @terms, @today) }
+  claim @today > @terms.last or @expired.is_empty()
   claim @first_idle <= @licenses.size
   claim every at in 0..@first_idle { @licenses[at].state(@today) is not :idle }
   claim @first_idle == @licenses.size or @licenses[@first_idle].state(@today) is :idle
@@ -42,11 +46,12 @@ spec fn keeps_terms(license: License, terms: Terms, today: Day) -> Bool {
 // Says that the license at this position covered the person on that day. After today, it's what
 // will be so if the pool is left alone.
 pub spec fn Pool.gave(self, at: Int, person: PersonId, day: Int) -> Bool {
-  0 <= at < @licenses.size and @licenses[at].covers(person, day)
+  (0 <= at < @licenses.size and @licenses[at].covers(person, day))
+    or (0 <= at < @expired.size and @expired[at].covers(person, day))
 }
 
 pub spec fn Pool.covered(self, person: PersonId, day: Int) -> Bool {
-  any at in 0..@licenses.size { @gave(at, person, day) }
+  any at in 0..@terms.quantity { @gave(at, person, day) }
 }
 
 // Says that one of the licenses owned could have been the person's on that day.
@@ -117,9 +122,16 @@ pub fn Pool.new(take terms: Terms, today: Day) -> Pool { Pool { terms, today } }
 
 pub fn Pool.advance(edit self, day: Day) {
   proved require day >= @today
-  claim @today == day and @terms == old @terms and @licenses == old @licenses
+  claim @today == day and @terms == old @terms
+  claim day > @terms.last or @licenses == old @licenses
   claim every person: PersonId {
     @covers(person) == ((old self).covers(person) and day <= @terms.last)
+  }
+
+  if @today <= @terms.last < day {
+    @expired = proof_only(@licenses)
+    @licenses = []
+    @latest = Map()
   }
 
   @today = day
@@ -253,7 +265,7 @@ pub fn Pool.release(edit self, person: PersonId) {
 
 // ## Counting
 
-pub data Tally { owned: Size, assigned: Size, resting: Size, idle: Size }
+pub data Tally { owned: Size = 0, assigned: Size = 0, resting: Size = 0, idle: Size = 0 }
 pub Tally is Json
 
 // Each state is counted for itself, and none is taken to be the remainder.
@@ -265,7 +277,7 @@ pub fn Pool.tally(self) -> Tally {
     result.resting == @licenses.count(license => license.state(@today) is :resting(_))
   }
 
-  if not @terms.is_in_force(@today) { return Tally { owned: 0, assigned: 0, resting: 0, idle: 0 } }
+  if not @terms.is_in_force(@today) { return Tally {} }
 
   never_used = @terms.quantity - @licenses.size
   var tally = Tally { owned: @terms.quantity, assigned: 0, resting: 0, idle: never_used }

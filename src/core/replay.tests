@@ -28,8 +28,9 @@ test "records may span the whole calendar" {
   expect replayed(contracts, usages, last).allocator.ledger.held(bo) == [0]
 }
 
+// A contract that has ended has no licenses left to compare.
 fn expect_same(replay: Replay, plain: Model, day: Day) {
-  for seat in plain.seats {
+  for seat in plain.seats.filter(each => day <= each.terms.last) {
     pool = replay.allocator.ledger.pools.first_where(each => each.terms.id == seat.terms.id)
       else panic("each contract has a pool")
     spells = if pool.licenses.get(seat.number) is some(license) { copy license.spells } else { [] }
@@ -56,8 +57,9 @@ fn expect_plain_replay(contracts: [Terms], usages: [Usage]) {
     expect_same(replay, plain, day)
   }
 
-  skipping = replayed(contracts.reversed(), usages.reversed(), model.last_day)
-  expect_same(skipping, plain, model.last_day)
+  for end in contracts.map(each => min(each.last, model.last_day)) + [model.last_day] {
+    expect_same(replayed(contracts.reversed(), usages.reversed(), end), plain, end)
+  }
 }
 
 test "each license goes where the plain model puts it, however many days are skipped" (seed: u64) {
