@@ -218,7 +218,9 @@ pub fn Ledger.held(self, id: PersonId) -> List<Size> {
   }
 
   person = @people.get(id) else return []
-  person.held.filter(at => @contracts[at].is_in_force(@today))
+  var held = copy person.held
+  held.retain(at => @contracts[at].is_in_force(@today))
+  held
 }
 
 // The products that the person uses today without a license.

@@ -281,47 +281,53 @@ fn Allocator.serve(edit self, person: PersonId, edit offers: Offers) -> List<Siz
   }
 
   var missing = copy @short[person], all_freed = List<Size>()
-  while best_offer(@ledger, person, missing, offers) is some(at) {
-    for freed in @ledger.grant(person, at) {
-      offers.add(freed, @ledger.contracts[freed].products)
-      all_freed.push(freed)
-    }
+  loop {
+    ranks = ranked_offers(@ledger, person, missing, offers)
+    if ranks.is_empty() { break }
 
-    missing.retain(product => not @ledger.contracts[at].products.has(product))
+    // Taking a license makes no other rank better, so the next is the best unless it has changed.
+    for best in ranks {
+      at = best.2
+      if (rank(@ledger.pools[at], at, person, missing) else continue) != best { break }
+      for freed in @ledger.grant(person, at) {
+        offers.add(freed, @ledger.contracts[freed].products)
+        all_freed.push(freed)
+      }
+
+      missing.retain(product => not @ledger.contracts[at].products.has(product))
+    }
   }
 
   note_shortage(edit @short, edit @lines, @ledger, person)
   all_freed
 }
 
-// The contract that covers the most of what the person lacks. In a tie, their own resting license
-// wins, since nobody else could use it, and then the preferred contract.
-fn best_offer(ledger: Ledger, person: PersonId, missing: [ProductId], offers: Offers) -> Size? {
+// The ranks of the contracts that could help the person, best first.
+fn ranked_offers(
+  ledger: Ledger,
+  person: PersonId,
+  missing: [ProductId],
+  offers: Offers,
+) -> List<Rank> {
   proved require offers.miss_none(ledger.pools)
   proved require every product: ProductId {
     missing.has(product) == ledger.is_short(person, product)
   }
 
-  claim result is not none or every pool in ledger.pools { not helps(pool, ledger, person) }
-  claim if result is some(at) {
-    at < ledger.pools.size
-      and ledger.pools[at].can_assign(person)
-      and not ledger.pools[at].covers(person)
-  }
+  claim not result.is_empty() or every pool in ledger.pools { not helps(pool, ledger, person) }
 
-  prove every pool in ledger.pools {
-    if pool.covers(person) {
-      every product in pool.terms.products { not missing.has(product) }
-    }
-  }
-
-  ranks =
-    offers.to_ask(person, missing).filter_map(at => rank(ledger.pools[at], at, person, missing))
-  (try ranks.min()).2
+  offers.to_ask(person, missing)
+    .filter_map(at => rank(ledger.pools[at], at, person, missing))
+    .sorted()
 }
 
-// The least rank is the best. A contract has none if it can't help.
-fn rank(pool: Pool, at: Size, person: PersonId, missing: [ProductId]) -> (Int, Bool, Size)? {
+// The least is the best, which is the contract that covers the most of what the person lacks. In a
+// tie, their own resting license wins, since nobody else could use it, and then the preferred
+// contract.
+type Rank = (Int, Bool, Size)
+
+// A contract has none if it can't help.
+fn rank(pool: Pool, at: Size, person: PersonId, missing: [ProductId]) -> Rank? {
   claim (result is not none)
     == (pool.can_assign(person) and any product in pool.terms.products { missing.has(product) })
   claim if result is some(found) { found.2 == at }
