@@ -32,6 +32,30 @@ def send(path, data):
     return json.loads(body)
 
 
+def cpu_ticks(server):
+    with open(f"/proc/{server.pid}/stat") as stat:
+        fields = stat.read().rpartition(")")[2].split()
+    return int(fields[11]) + int(fields[12])
+
+
+def skip_without_cpu_times():
+    if not os.path.exists("/proc/self/stat"):
+        with open(os.environ["SKIP_FILE"], "w") as skip:
+            skip.write("it reads CPU times from /proc")
+        raise SystemExit
+
+
+def timed_shortages(server, records):
+    """Loads the records in place of any others. Returns December 2027's shortages, and the CPU time
+    that they took."""
+    sql(f"""truncate assignment, contract_product, contract, person, product restart identity;
+        {records}
+        analyze assignment, contract, contract_product;""")
+    began = cpu_ticks(server)
+    rows = get("/reports/shortages?first_day=2027-12-01&last_day=2027-12-31")["shortages"]
+    return rows, cpu_ticks(server) - began
+
+
 def wait_until_up():
     for _ in range(600):
         try:

@@ -5,7 +5,7 @@ import os
 import random
 from dataclasses import dataclass
 
-from built_server import get, running, sql
+from built_server import cpu_ticks, get, running, skip_without_cpu_times, sql
 
 ASSIGNMENTS = 24_000
 DAYS = 3650
@@ -79,12 +79,6 @@ class Movers:
         """
 
 
-def cpu_ticks(server):
-    with open(f"/proc/{server.pid}/stat") as stat:
-        fields = stat.read().rpartition(")")[2].split()
-    return int(fields[11]) + int(fields[12])
-
-
 def summary_time(server, company):
     sql(company.records())
     began = cpu_ticks(server)
@@ -122,11 +116,7 @@ COMPANIES = [
     *map(drawn_company, range(int(os.environ.get("DRAWN", 8)))),
 ]
 
-if not os.path.exists("/proc/self/stat"):
-    with open(os.environ["SKIP_FILE"], "w") as skip:
-        skip.write("it reads CPU times from /proc")
-    raise SystemExit
-
+skip_without_cpu_times()
 with running() as server:
     # With no contracts, everyone is short on every day, and there's nothing to choose from.
     yardstick = summary_time(server, Company(products=20, each=20))
