@@ -1,6 +1,10 @@
 #!/usr/bin/env python3
 """Checks that a company that buys its seats one at a time gets its reports about as quickly as one
 with many more assignments. It compares CPU times on one machine, so a slow or busy one passes too."""
+import os
+import random
+from dataclasses import dataclass
+
 from built_server import running, skip_without_cpu_times, timed_shortages
 
 SEATS = 6_000
@@ -18,20 +22,61 @@ insert into assignment (person_id, product_id, first_day, last_day, recorded_by)
     from generate_series(1, 200000) n) as drawn;
 """
 
-# Over ten years, each person joins on the day that a perpetual seat of a suite is bought.
-RECORDS = f"""
-insert into product (name, name_key) select n, n from generate_series(1, 20) n;
-insert into person (name, staff_number, number_key) select n, n, n from generate_series(1, {SEATS}) n;
-insert into contract (name, licenses, first_day, waiting_days)
-  select n, 1, date '2018-01-01' + n * 3650 / {SEATS}, 0 from generate_series(0, {SEATS - 1}) n;
-insert into contract_product select contract.id, product.id from contract, product;
-insert into assignment (person_id, product_id, first_day, last_day, recorded_by)
-  select id, 1, first_day, first_day + 729, 1 from contract;
-"""
+
+@dataclass
+class Company:
+    """Each person has a perpetual seat of a suite bought for them, on the day that they join."""
+
+    products: int = 20  # how many a suite has
+    suites: int = 1  # how many different ones there are, which all share the first product
+    used: int = 1  # how many of their suite's products each person uses
+    joining_days: int = 3650  # the number of days over which people join
+    stay: int = 730  # how many days they stay
+    waiting_days: int = 0
+    is_always_short: bool = False  # Someone also uses a product that has no contract.
+
+    def records(self):
+        unlicensed = self.products + self.suites
+        return f"""
+        insert into product (name, name_key) select n, n from generate_series(1, {unlicensed}) n;
+        insert into person (name, staff_number, number_key) select n, n, n from generate_series(1, {SEATS}) n;
+        insert into contract (name, licenses, first_day, waiting_days)
+          select n, 1, date '2018-01-01' + n * {self.joining_days} / {SEATS}, {self.waiting_days}
+          from generate_series(0, {SEATS - 1}) n;
+        insert into contract_product select id, case when k = 1 then 1 else k + id % {self.suites} end
+          from contract, generate_series(1, {self.products}) k;
+        insert into assignment (person_id, product_id, first_day, last_day, recorded_by)
+          select id, product_id, first_day, first_day + {self.stay - 1}, 1
+          from contract join contract_product on id = contract_id
+          where product_id = 1 or product_id <= {self.used} + id % {self.suites};
+        insert into assignment (person_id, product_id, first_day, recorded_by)
+          select 1, {unlicensed}, '2018-01-01', 1 where {self.is_always_short};
+        """
+
+
+def drawn_company(seed):
+    draw = random.Random(seed).choice
+    products = draw([10, 20, 30])
+    return Company(
+        products=products,
+        suites=draw([1, 1, 3]),
+        used=draw([1, products]),
+        joining_days=draw([1, 3650, 3650]),
+        stay=draw([30, 730]),
+        waiting_days=draw([0, 30, 36_500]),
+        is_always_short=draw([False, True]),
+    )
+
+
+COMPANIES = [Company(), *map(drawn_company, range(int(os.environ.get("DRAWN", 6))))]
 
 skip_without_cpu_times()
 with running() as server:
     _, yardstick = timed_shortages(server, YARDSTICK)
-    rows, ticks = timed_shortages(server, RECORDS)
-    print(f"{ticks / yardstick:5.1f} times as long", flush=True)
-    assert rows == [] and ticks <= MOST_TIMES_SLOWER * yardstick
+    too_slow = 0
+    for company in COMPANIES:
+        rows, ticks = timed_shortages(server, company.records())
+        assert len(rows) == 31 * company.is_always_short, company
+        print(f"{ticks / yardstick:5.1f} times as long: {company}", flush=True)
+        too_slow += ticks > MOST_TIMES_SLOWER * yardstick
+    assert not too_slow, f"{too_slow} of {len(COMPANIES)} took over {MOST_TIMES_SLOWER} times as long"
