@@ -11,8 +11,9 @@ pub type Place = (Int, PersonId)
 
 pub fn place_of(person: PersonId, missing: [ProductId]) -> Place { (-missing.size, person) }
 
+// Only a product that someone lacks has a line.
 pub type Lines { by_product: Map<ProductId, SortedMap<Place, ()>> = Map() }
-  claim every _, line in @by_product { line.is_valid() }
+  claim every _, line in @by_product { line.is_valid() and line.size > 0 }
 
 pub spec fn Lines.has(self, product: ProductId, place: Place) -> Bool {
   @by_product.get(product) is some(line) and line.has(place)
@@ -40,7 +41,7 @@ pub fn Lines.join(edit self, person: PersonId, missing: [ProductId]) {
   }
 
   for done, product in missing {
-    invariant every _, line in @by_product { line.is_valid() }
+    invariant every _, line in @by_product { line.is_valid() and line.size > 0 }
     invariant every each: ProductId, place: Place {
       @has(each, place)
         == ((old self).has(each, place)
@@ -59,15 +60,34 @@ pub fn Lines.leave(edit self, person: PersonId, missing: [ProductId]) {
   }
 
   for done, product in missing {
-    invariant every _, line in @by_product { line.is_valid() }
+    invariant every _, line in @by_product { line.is_valid() and line.size > 0 }
     invariant every each: ProductId, place: Place {
       @has(each, place)
         == ((old self).has(each, place)
           and not (missing[..done].has(each) and place == place_of(person, missing)))
     }
 
-    _ = @by_product[product].remove(place_of(person, missing))
+    edit line = @by_product[product]
+    _ = line.remove(place_of(person, missing))
+    if line.is_empty() { @by_product.swap_remove(product) }
   }
+}
+
+// The products that anyone is in line for.
+pub fn Lines.products(self) -> List<ProductId> {
+  claim every product: ProductId, place: Place { result.has(product) or not @has(product, place) }
+
+  @by_product.keys()
+}
+
+// Whether anyone is in line for any of the products.
+pub fn Lines.has_any(self, products: [ProductId]) -> Bool {
+  claim result == any product in products {
+    any place: Place { @has(product, place) }
+  }
+
+  if products.size <= @by_product.size { return products.any(product => @by_product.has(product)) }
+  @by_product.any((product, _) => products.has(product))
 }
 
 pub fn Lines.first(self, product: ProductId) -> Place? {

@@ -74,7 +74,7 @@ fn Allocator.needs_room(self, at: Size) -> Bool {
   }
 
   pool = @ledger.pools[at]
-  pool.terms.products.any(product => @lines.first(product) is not none)
+  @lines.has_any(pool.terms.products)
     and @lines.outnumber(pool.terms.products, pool.tally().resting, proof_only(@short))
 }
 
@@ -87,7 +87,8 @@ fn Allocator.destination(self, person: PersonId, from: Size, offers: Offers) -> 
   }
 
   product = try @ledger.first_loss(person, from)
-  options = offers.listed(product).filter(to => @ledger.will_do(person, from, to))
+  options =
+    offers.to_ask(person, [product], @ledger.pools).filter(to => @ledger.will_do(person, from, to))
   prove every to: Size {
     if @ledger.can_move(person, from, to) { options.has(to) }
   }

@@ -3,33 +3,54 @@
 import ./pool { Pool }
 import ./terms { PersonId, ProductId }
 
-// A contract is named by its position. It's listed by its products if it may have a license for
-// anyone, and otherwise by the people whose licenses are resting. It may since have run out.
-pub type Offers {
-  by_product: Map<ProductId, List<Size>> = Map(),
+// Contracts for just the same products, of which there may be thousands. Each is named by its
+// position. It's in `open` if it may have a license for anyone, and otherwise listed by the people
+// whose licenses are resting. It may since have run out.
+data Kind {
+  products: List<ProductId>,
+  open: Set<Size> = Set(),
   by_person: Map<PersonId, List<Size>> = Map(),
 }
 
-spec fn Offers.lists(self, at: Size, person: PersonId, product: ProductId) -> Bool {
-  @lists_for_all(at, product) or (@by_person.get(person) is some(listed) and listed.has(at))
+spec fn Kind.lists(self, at: Size, person: PersonId) -> Bool {
+  @open.has(at) or (@by_person.get(person) is some(listed) and listed.has(at))
 }
 
-spec fn Offers.lists_for_all(self, at: Size, product: ProductId) -> Bool {
-  @by_product.get(product) is some(listed) and listed.has(at)
+spec fn Kind.is_of(self, pool: Pool) -> Bool {
+  every product: ProductId { @products.has(product) == pool.terms.products.has(product) }
 }
 
-// Says that every contract that has a license for someone is listed, and by its products if that
-// license is idle.
+fn Kind.has_idle(self, pools: [Pool]) -> Bool { @open.any(at => pools[at].has_idle()) }
+
+// Adds the contracts that may have the person's own resting license, and the most preferred that
+// has an idle one.
+fn Kind.add_choices(self, edit found: List<Size>, person: PersonId, pools: [Pool]) {
+  if @by_person.get(person) is some(listed) { found.extend(listed) }
+  var first_idle: Size? = none
+  for at in @open {
+    if pools[at].is_resting_for(person) { found.push(at) }
+    if pools[at].has_idle() { first_idle = min(first_idle else at, at) }
+  }
+
+  if first_idle is some(at) { found.push(at) }
+}
+
+// The two maps have positions in `kinds`.
+pub type Offers {
+  kinds: List<Kind> = [],
+  by_products: Map<List<ProductId>, Size> = Map(),
+  by_product: Map<ProductId, List<Size>> = Map(),
+}
+
+// Says that every contract that has a license for someone is listed, and as open if that license is
+// idle.
 pub spec fn Offers.miss_none(self, pools: [Pool]) -> Bool {
   every at, pool in pools {
-    (every person: PersonId, product: ProductId {
-      if pool.can_assign(person) and pool.terms.products.has(product) {
-        @lists(at, person, product)
+    (every person: PersonId {
+      if pool.can_assign(person) {
+        any kind in @kinds { kind.is_of(pool) and kind.lists(at, person) }
       }
-    })
-      and every product: ProductId {
-        if pool.has_idle() and pool.terms.products.has(product) { @lists_for_all(at, product) }
-      }
+    }) and (not pool.has_idle() or any kind in @kinds { kind.is_of(pool) and kind.open.has(at) })
   }
 }
 
@@ -44,61 +65,48 @@ pub fn Offers.new(pools: [Pool]) -> Offers {
     if pool.has_idle() {
       offers.add(at, pool.terms.products)
     } else {
-      offers.add_for(at, pool.resting())
+      offers.add_for(at, pool.terms.products, pool.resting())
     }
   }
 
   offers
 }
 
-// Lists a contract for anyone who lacks one of these products.
+// Lists a contract for anyone who lacks one of its products.
 pub fn Offers.add(edit self, at: Size, products: [ProductId]) {
-  claim every other: Size, person: PersonId, product: ProductId {
-    @lists(other, person, product)
-      == ((old self).lists(other, person, product) or (other == at and products.has(product)))
-  }
-
-  claim every other: Size, product: ProductId {
-    @lists_for_all(other, product)
-      == ((old self).lists_for_all(other, product) or (other == at and products.has(product)))
-  }
-
-  for product in products { @by_product.get_or_insert(product, []).push_unique(at) }
+  kind = @kind_of(products)
+  @kinds[kind].open.add(at)
 }
 
 // Lists a contract for just these people.
-fn Offers.add_for(edit self, at: Size, people: [PersonId]) {
-  claim identical(@by_product, old @by_product)
-  claim every other: Size, person: PersonId, product: ProductId {
-    @lists(other, person, product)
-      == ((old self).lists(other, person, product) or (other == at and people.has(person)))
-  }
-
-  for person in people { @by_person.get_or_insert(person, []).push(at) }
+fn Offers.add_for(edit self, at: Size, products: [ProductId], people: [PersonId]) {
+  if people.is_empty() { return }
+  kind = @kind_of(products)
+  for person in people { @kinds[kind].by_person.get_or_insert(person, []).push(at) }
 }
 
-// The contracts to ask for any of these products, once each.
-pub fn Offers.to_ask(self, person: PersonId, products: [ProductId]) -> List<Size> {
-  claim every at: Size, product: ProductId {
-    if products.has(product) and @lists(at, person, product) { result.has(at) }
-  }
+// Adds the kind if it's new.
+fn Offers.kind_of(edit self, products: [ProductId]) -> Size {
+  if @by_products.get(products) is some(known) { return known }
 
-  var found = List<Size>()
-  if @by_person.get(person) is some(listed) { found.extend(listed) }
-  for product in products {
-    if @by_product.get(product) is some(listed) { found.extend(listed) }
-  }
+  kind = @kinds.size
+  @kinds.push(Kind { products: copy products })
+  @by_products[products] = kind
+  for product in products { @by_product.get_or_insert(product, []).push(kind) }
+  kind
+}
 
-  found.sort()
-  found.dedup()
+fn Offers.kinds_with(self, product: ProductId) -> [Size] { @by_product.get(product) else [] }
+
+// The contracts to ask for any of these products. One with an idle license is left out if a more
+// preferred one of its kind has one too, unless the person's own license is resting there.
+pub fn Offers.to_ask(self, person: PersonId, products: [ProductId], pools: [Pool]) -> List<Size> {
+  var kinds = List<Size>(), found = List<Size>()
+  for product in products { kinds.extend(@kinds_with(product)) }
+  kinds.sort()
+  kinds.dedup()
+  for kind in kinds { @kinds[kind].add_choices(edit found, person, pools) }
   found
-}
-
-// The contracts that may have an idle license for the product.
-pub fn Offers.listed(self, product: ProductId) -> [Size] {
-  claim every at: Size { result.has(at) == @lists_for_all(at, product) }
-
-  @by_product.get(product) else []
 }
 
 pub fn Offers.has_idle(self, product: ProductId, pools: [Pool]) -> Bool {
@@ -106,5 +114,5 @@ pub fn Offers.has_idle(self, product: ProductId, pools: [Pool]) -> Bool {
     result or every pool in pools { not (pool.has_idle() and pool.terms.products.has(product)) }
   }
 
-  @listed(product).any(at => pools[at].has_idle())
+  @kinds_with(product).any(kind => @kinds[kind].has_idle(pools))
 }

@@ -209,15 +209,18 @@ fn Allocator.give_out(edit self, edit to_give: Set<Size>, edit offers: Offers) -
   loop {
     invariant offers.miss_none(@ledger.pools) and has_all_that_help(to_give, @ledger)
 
-    turns = to_give.keys().flat_map(at => @first_takers(@ledger.pools[at]))
+    turns = @first_takers(offers) + to_give.keys().flat_map(at => @owners(@ledger.pools[at]))
     if turns.is_empty() { return served }
     served.append(@serve_round(SortedSet.of(turns), edit to_give, edit offers))
   }
 }
 
-// The first in line for an idle license, and those who could use their own resting one.
-fn Allocator.first_takers(self, pool: Pool) -> List<Place> {
-  claim not result.is_empty() or every person: PersonId { not helps(pool, @ledger, person) }
+// The first in line for each product that has an idle license.
+fn Allocator.first_takers(self, offers: Offers) -> List<Place> {
+  proved require offers.miss_none(@ledger.pools)
+  claim not result.is_empty() or every pool in @ledger.pools {
+    not pool.has_idle() or every person: PersonId { not helps(pool, @ledger, person) }
+  }
 
   prove every person: PersonId, product: ProductId {
     if @ledger.is_short(person, product) {
@@ -225,16 +228,29 @@ fn Allocator.first_takers(self, pool: Pool) -> List<Place> {
     }
   }
 
-  firsts = pool.terms.products.filter_map(product => @lines.first(product))
-  if firsts.is_empty() or not pool.terms.is_in_force(pool.today) { return [] }
+  @lines.products()
+    .filter(product => offers.has_idle(product, @ledger.pools))
+    .filter_map(product => @lines.first(product))
+}
 
-  owners = pool.resting().filter_map(person => {
+// Those in line who could use their own resting license.
+fn Allocator.owners(self, pool: Pool) -> List<Place> {
+  claim not result.is_empty()
+    or pool.has_idle()
+    or every person: PersonId { not helps(pool, @ledger, person) }
+
+  prove every person: PersonId, product: ProductId {
+    if @ledger.is_short(person, product) {
+      @lines.has(product, lines.place_of(person, @short[person]))
+    }
+  }
+
+  if not pool.terms.is_in_force(pool.today) or not @lines.has_any(pool.terms.products) { return [] }
+  pool.resting().filter_map(person => {
     missing = try @short.get(person)
     if not missing.any(product => pool.terms.products.has(product)) { return none }
     lines.place_of(person, missing)
   })
-
-  if pool.has_idle() { firsts + owners } else { owners }
 }
 
 // Gives a turn to each of these people, and to whoever's next in line while a product has an idle
@@ -316,7 +332,7 @@ fn ranked_offers(
 
   claim not result.is_empty() or every pool in ledger.pools { not helps(pool, ledger, person) }
 
-  offers.to_ask(person, missing)
+  offers.to_ask(person, missing, ledger.pools)
     .filter_map(at => rank(ledger.pools[at], at, person, missing))
     .sorted()
 }
