@@ -11,8 +11,6 @@ sys.path.insert(0, os.path.join(os.path.dirname(__file__), "..", "test"))
 from built_server import get, running, sql
 from renewals import check_plan, check_shortages, renewing_company
 
-os.environ.setdefault("PROGRAM", "tmp/main")
-os.environ.setdefault("URL", f"http://127.0.0.1:{os.environ.get('PORT', 8080)}")
 DECADE = "first_day=2018-01-01&last_day=2027-12-31"
 
 

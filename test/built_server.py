@@ -8,6 +8,10 @@ import urllib.request
 
 TOKEN = "a token for the scripts' tests"
 
+# `stet test` sets both of these. The scripts in slow/ are run without it.
+PROGRAM = os.environ.get("PROGRAM", "tmp/main")
+URL = os.environ.get("URL", f"http://127.0.0.1:{os.environ.get('PORT', 8080)}")
+
 
 def sql(statements):
     command = ["psql", "-XAtq", "-v", "ON_ERROR_STOP=1", os.environ["DATABASE_URL"]]
@@ -24,7 +28,7 @@ def post(path, body):
 
 def send(path, data):
     headers = {"Authorization": f"Bearer {TOKEN}", "Content-Type": "application/json"}
-    request = urllib.request.Request(os.environ["URL"] + path, data, headers)
+    request = urllib.request.Request(URL + path, data, headers)
     began = time.monotonic()
     with urllib.request.urlopen(request, timeout=150) as reply:
         body = reply.read()
@@ -67,7 +71,7 @@ def wait_until_up():
 
 @contextlib.contextmanager
 def running():
-    server = subprocess.Popen([os.environ["PROGRAM"]], env={**os.environ, "ADMIN_TOKEN": TOKEN})
+    server = subprocess.Popen([PROGRAM], env={**os.environ, "ADMIN_TOKEN": TOKEN})
     try:
         wait_until_up()
         yield server
