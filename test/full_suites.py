@@ -1,7 +1,13 @@
 #!/usr/bin/env python3
 """Checks that looking for someone to move adds little to a report's time, however many holders
 can't. It compares CPU times on one machine, so a slow or busy one passes too."""
+import os
+import random
+from dataclasses import dataclass
+
 from built_server import running, skip_without_cpu_times, timed_shortages
+
+MOST_TIMES_SLOWER = 5
 
 
 def ten_suites(people, separate):
@@ -38,7 +44,70 @@ def check_ten_suites(server, people):
     assert some_idle <= 2 * none_idle
 
 
+# What the separate licenses for a suite's first product may be doing. Each has their number, their
+# waiting days, and a query for the person, first day and last day of that product's other users.
+# Those who begin on day 0 get suites too, and need nothing else of them.
+LIGHT_USERS = "select n, 0, 3650 from generate_series(2001, 3800) n"
+SEPARATE = {
+    "idle": (5, 0, "select 0, 0, 0 where false"),
+    "idle on every other day": (1, 0, "select 6000, n, n from generate_series(1, 3650, 2) n"),
+    "resting for someone else": (1, 36_500, f"{LIGHT_USERS} union all select 6000, 1, 1"),
+    "freed for a move on every other day": (
+        1800, 0, f"{LIGHT_USERS} union all select 6000 + n, 1, 2 * n from generate_series(1, 1800) n"),
+}
+
+
+@dataclass
+class Company:
+    """Its staff hold all of three suites' licenses from the first day, and the separate contracts
+    begin on the second. Every day, someone takes up a product that has no contract."""
+
+    size: int  # how many products a suite has
+    is_varied: bool  # The staff use drawn products of each suite beside its first two, and not all.
+    separate: str  # a key of SEPARATE
+
+    def records(self, is_wanted):
+        """If the suites are wanted, 2,000 more people lack the second product of each."""
+        licenses, waiting_days, other_use = SEPARATE[self.separate]
+        day = "date '2018-01-01'"
+        return f"""
+        select setseed(0.5);
+        insert into product (name, name_key) select n, n from generate_series(1, {3 * self.size + 1}) n;
+        insert into person (name, staff_number, number_key) select n, n, n from generate_series(1, 10000) n;
+        create temp view suite as select n as id, (n - 1) * {self.size} as base from generate_series(1, 3) n;
+        create temp view used (person, product, first, last) as
+          select person, base + k, 0, 3650 from suite, generate_series(1, 2000) person, generate_series(1, {self.size}) k
+          where k <= 2 or not {self.is_varied} or random() + 0 * (person + base + k) < 0.5
+          union all select person, base + 1, first, last from suite, ({other_use}) as other (person, first, last)
+          union all select n, {3 * self.size + 1}, n, n from generate_series(1, 3650) n
+          union all select n, base + 2, 2, 3650 from suite, generate_series(8001, 10000) n where {is_wanted};
+        insert into assignment (person_id, product_id, first_day, last_day, recorded_by)
+          select person, product, {day} + first, {day} + last, 1 from used;
+        insert into contract (id, name, licenses, first_day, waiting_days)
+          select id, id, (select count(*) from assignment where product_id = 1 and first_day = {day}), {day}, 0 from suite
+          union all select 3 + id, id, {licenses}, {day} + 1, {waiting_days} from suite;
+        insert into contract_product select id, base + k from suite, generate_series(1, {self.size}) k
+          union all select 3 + id, base + 1 from suite;
+        """
+
+
+def drawn_company(seed):
+    draw = random.Random(seed).choice
+    return Company(size=draw([2, 3, 8]), is_varied=draw([False, True]), separate=[*SEPARATE][seed % len(SEPARATE)])
+
+
+def check_drawn_companies(server):
+    too_slow = 0
+    for company in map(drawn_company, range(int(os.environ.get("DRAWN", 4)))):
+        _, unwanted = timed_shortages(server, company.records(is_wanted=False))
+        _, wanted = timed_shortages(server, company.records(is_wanted=True))
+        print(f"{wanted / unwanted:5.1f} times as long when the suites are wanted: {company}", flush=True)
+        too_slow += wanted > MOST_TIMES_SLOWER * unwanted
+    assert not too_slow, f"{too_slow} took over {MOST_TIMES_SLOWER} times as long"
+
+
 if __name__ == "__main__":
     skip_without_cpu_times()
     with running() as server:
+        check_drawn_companies(server)
         check_ten_suites(server, people=2_000)
