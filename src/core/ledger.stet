@@ -232,6 +232,17 @@ pub fn Ledger.uncovered(self, id: PersonId) -> List<ProductId> {
   @needs(id).filter(product => not held.any(at => @contracts[at].products.has(product)))
 }
 
+// The products that the person would lose by giving up their license from this contract.
+pub fn Ledger.losses(self, id: PersonId, at: Size) -> List<ProductId> {
+  proved require at < @pools.size, @pools[at].covers(id)
+  claim not result.is_empty() and every product in result { @would_lose(id, at, product) }
+
+  person = @people[id]
+  @contracts[at].products.filter(
+    product => person.needs.has(product) and @is_sole_cover(at, person.held, product)
+  )
+}
+
 // One of the products that the person would lose by giving up their license from this contract.
 // It's none if they have no such license.
 pub fn Ledger.first_loss(self, id: PersonId, at: Size) -> ProductId? {

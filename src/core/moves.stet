@@ -25,8 +25,8 @@ pub spec fn Allocator.is_wanted(self, pool: Pool) -> Bool {
     > pool.licenses.count(license => license.state(pool.today) is :resting(_))
 }
 
-// Makes moves in order, and gives out what each one frees. It goes through the holders once, and
-// stops early if one that it has passed may now be able to move. Returns whether anyone moved.
+// Makes moves in order, and gives out what each one frees. It goes through the contracts once, and
+// stops early if the holders who can move may have changed. Returns whether anyone moved.
 fn Allocator.make_room(edit self, edit offers: Offers) -> Bool {
   proved require offers.miss_none(@ledger.pools) and @has_given_all()
   claim offers.miss_none(@ledger.pools) and @has_given_all() and only_helps(@ledger, old @ledger)
@@ -38,13 +38,19 @@ fn Allocator.make_room(edit self, edit offers: Offers) -> Bool {
     invariant has_moved or @cannot_move_before(from)
 
     if not @is_worth_asking(from, offers) { continue }
-    holders = @ledger.pools[from].holders().sorted()
-    for done, person in holders {
+    @holders.update(@ledger)
+    movers = @movers(from, offers)
+    for done, person in movers {
       invariant has_moved or @cannot_move_before(from)
       invariant has_moved
-        or every each: PersonId { holders[done..].has(each) or not @could_move(each, from) }
+        or every each: PersonId { movers[done..].has(each) or not @could_move(each, from) }
 
-      to = @destination(person, from, offers) else continue
+      // If the last move took what this holder could have had, the same may go for all the rest.
+      to = @destination(person, from, offers) else {
+        if has_moved { return true }
+        continue
+      }
+
       if not @needs_room(from) { break }
       if @move(person, from, to, edit offers) is :look_back { return true }
       has_moved = true
@@ -54,15 +60,28 @@ fn Allocator.make_room(edit self, edit offers: Offers) -> Bool {
   has_moved
 }
 
-// Nobody can move from a contract unless one of its products has an idle license.
+// Nobody can move from a contract unless someone lacks one of its products, and another of them has
+// an idle license.
 fn Allocator.is_worth_asking(self, at: Size, offers: Offers) -> Bool {
-  proved require at < @ledger.pools.size and offers.miss_none(@ledger.pools)
+  proved require at < @ledger.pools.size and offers.miss_none(@ledger.pools) and @has_given_all()
   claim result or every person: PersonId { not @could_move(person, at) }
 
   terms = @ledger.contracts[at]
-  terms.is_in_force(@ledger.today)
+  terms.is_suite()
+    and terms.is_in_force(@ledger.today)
+    and @lines.has_any(terms.products)
     and terms.products.any(product => offers.has_idle(product, @ledger.pools))
-    and @needs_room(at)
+}
+
+// The suite's holders who have somewhere to go, lowest id first.
+fn Allocator.movers(self, from: Size, offers: Offers) -> List<PersonId> {
+  var found = List<PersonId>()
+  groups = @holders.by_suite.get(from) else return found
+  for losses, people in groups {
+    if offers.has_idle_for_all(losses, @ledger.pools) { found.extend(people.keys()) }
+  }
+
+  found.sorted()
 }
 
 fn Allocator.needs_room(self, at: Size) -> Bool {
@@ -107,6 +126,7 @@ fn Allocator.move(edit self, person: PersonId, from: Size, to: Size, edit offers
   claim offers.miss_none(@ledger.pools) and @has_given_all() and only_helps(@ledger, old @ledger)
 
   had_idle = @ledger.positions(pool => pool.has_idle())
+  @holders.note_change(person)
   released = @ledger.move(person, from, to)
   for at in released { offers.add(at, @ledger.contracts[at].products) }
   var freed = Set.of(released)

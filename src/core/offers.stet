@@ -109,6 +109,13 @@ pub fn Offers.to_ask(self, person: PersonId, products: [ProductId], pools: [Pool
   found
 }
 
+// Whether one contract has an idle license and covers all of these products.
+pub fn Offers.has_idle_for_all(self, products: [ProductId], pools: [Pool]) -> Bool {
+  @kinds_with(products[0]).any(kind => {
+    products.all(product => @kinds[kind].products.has(product)) and @kinds[kind].has_idle(pools)
+  })
+}
+
 pub fn Offers.has_idle(self, product: ProductId, pools: [Pool]) -> Bool {
   claim if @miss_none(pools) {
     result or every pool in pools { not (pool.has_idle() and pool.terms.products.has(product)) }

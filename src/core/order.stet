@@ -2,6 +2,7 @@
 part moves
 
 import sorted { SortedSet }
+import ./holders { Holders }
 import ./ledger { Ledger }
 import ./lines { Lines, Place }
 import ./offers { Offers }
@@ -17,6 +18,7 @@ pub type Allocator {
   pub readonly ledger: Ledger,
   pub readonly short: Map<PersonId, List<ProductId>> = Map(),
   lines: Lines = Lines(),
+  holders: Holders = Holders(),
 }
   claim every person: PersonId { is_noted(@short, @ledger, person) }
   claim has_no_repeats(@short)
@@ -65,7 +67,7 @@ pub fn Allocator.amended(self, contracts: [Terms]) -> Allocator {
     }
   }
 
-  Allocator { ledger, short: @short, lines: @lines }
+  Allocator { ledger, short: @short, lines: @lines, holders: @holders }
 }
 
 // Moves on to a later day, and gives out that day's licenses.
@@ -153,6 +155,7 @@ fn Allocator.apply(edit self, day: Day, changes: [Change]) {
       lapsed[done..].has(other) or is_noted(@short, @ledger, other)
     }
 
+    @holders.note_change(person)
     note_shortage(edit @short, edit @lines, @ledger, person)
   }
 
@@ -167,6 +170,7 @@ fn Allocator.apply(edit self, day: Day, changes: [Change]) {
 
     invariant every other: PersonId { is_noted(@short, @ledger, other) }
 
+    @holders.note_change(change.person)
     @ledger.set_needs(change.person, change.needs)
     note_shortage(edit @short, edit @lines, @ledger, change.person)
   }
@@ -296,6 +300,7 @@ fn Allocator.serve(edit self, person: PersonId, edit offers: Offers) -> List<Siz
     result.has(at) or pool.offers_no_more((old @ledger.pools)[at])
   }
 
+  @holders.note_change(person)
   var missing = copy @short[person], all_freed = List<Size>()
   loop {
     ranks = ranked_offers(@ledger, person, missing, offers)

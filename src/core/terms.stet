@@ -26,6 +26,7 @@ pub data Terms {
   rest_days: RestDays,
 }
 
+pub fn Terms.is_suite(self) -> Bool { @products.size > 1 }
 pub fn Terms.is_in_force(self, day: Day) -> Bool { @first <= day <= @last }
 
 pub fn Terms.covers(self, product: ProductId, day: Day) -> Bool {
