@@ -1031,6 +1031,62 @@ test "a plan's bad field is refused by its name, and by the quote that it's in" 
   })
 }
 
+// ## Moving back to a resting license
+// These keep the same dates.
+
+const ann_id = 1
+const bo_id = 2
+const cy_id = 3
+const suite_id = 1
+const write_id = 2
+
+// Ann gives up her Write license for the only Write+Draw suite, to use Draw from February 1 to 10.
+// The Write license then rests for 90 days, and Bo uses Draw from February 11.
+fn set_up_resting_license(write_licenses: Int, suite_waiting_days: Int = 0) {
+  add_products()
+  _ = (buy([1, 2], 1, suite_waiting_days), buy([1], write_licenses, 90))
+  _ = (new_user("Ann", [1]), new_user("Bo", [2], "2027-02-11"))
+  _ = assign(admin(), ann_id, 2, "2027-02-01", "2027-02-10")
+}
+
+test "someone moves back to their own resting license, so the surplus one can be cancelled" {
+  with_server(() => {
+    set_up_resting_license(write_licenses: 2)
+    expect short_person_days(year_summary()) == [0, 0]
+    expect year_summary().int_at("contracts.1.surplus") == 1
+
+    expect admin().patch("/contracts/{write_id}", `{"licenses":1}`).status() == 200
+    expect short_person_days(year_summary()) == [0, 0]
+    expect holdings(write_id) == [(ann_id, "01-01", "01-31"), (ann_id, "02-11", "12-31")]
+    expect holdings(suite_id) == [(ann_id, "02-01", "02-10"), (bo_id, "02-11", "12-31")]
+    expect planned_counts(year_plan([quote([1], waiting_days: 90)], [write_id])) == [1]
+  })
+}
+
+test "nobody moves back to their own resting license while someone lacks its product" {
+  with_server(() => {
+    set_up_resting_license(write_licenses: 1)
+    _ = new_user("Cy", [1], "2027-02-05", "2027-02-20")
+    expect holdings(write_id) == [(ann_id, "01-01", "01-31"), (ann_id, "02-21", "12-31")]
+    expect holdings(suite_id) == [(ann_id, "02-01", "02-20"), (bo_id, "02-21", "12-31")]
+    expect short_person_days(year_summary()) == [16, 10]
+
+    expect admin().patch("/assignments/4", `{"last_day":"2027-12-31"}`).status() == 200
+    expect holdings(write_id) == [(ann_id, "01-01", "01-31"), (cy_id, "05-02", "12-31")]
+    expect holdings(suite_id) == [(ann_id, "02-01", "12-31")]
+    expect short_person_days(year_summary()) == [86, 324]
+  })
+}
+
+test "a suite that's given up for a resting license rests in its turn" {
+  with_server(() => {
+    set_up_resting_license(write_licenses: 1, suite_waiting_days: 10)
+    expect holdings(write_id) == [(ann_id, "01-01", "01-31"), (ann_id, "02-11", "12-31")]
+    expect holdings(suite_id) == [(ann_id, "02-01", "02-10"), (bo_id, "02-21", "12-31")]
+    expect short_person_days(year_summary()) == [0, 10]
+  })
+}
+
 // ## Leaving
 
 fn leave(client: TestClient, person: Int, last_day: Str) -> Reply {
