@@ -1,7 +1,7 @@
 # Notes
 
 ## Open questions about the spec
-- **Should a manager be able to record a leaving that changes someone else's records?** We take it that rule 6 still holds. Skipping those records would break rule 16, so the whole call gets 403, and an admin has to make it.
+None.
 
 ## Rules that must always hold
 1. One license never covers two people on the same day.
@@ -13,8 +13,8 @@
 7. A license is never taken from someone who would then be short, and replaying a later day never changes who had it on an earlier one.
 8. A report counts each person once, on just the days that their records include.
 9. Once a token has been revoked or replaced, nothing more is saved with it, even by a request that had already begun.
-10. A move leaves nobody short of something that they had cover for, and cuts no waiting period short.
-11. No day ends with a wanted contract whose holder can move.
+10. A move leaves nobody short of something that they had cover for, and passes no resting license to anyone else.
+11. No day ends with a wanted contract whose holder can move, to an idle license or back to their own resting one, and every day's moves come to an end.
 12. Changing a contract's last day changes nobody's licenses or shortages up to the earlier of the two dates.
 13. If the contracts that a plan left out are deleted, and its purchases are recorded in order, the summary shows just the figures that the plan did.
 14. A plan leaves nobody short of a coverable product in its period, and no open quote could do with one license fewer.
@@ -40,4 +40,4 @@
 - A name has up to 200 characters, and a contract up to 200 products, a billion licenses and 36,500 waiting days. Dates run from the year 1 to 9999. One in the year 0 gets a 400 that names its field. Any other impossible date in a day's path, such as February 30, gets 404.
 - Quotes' names may repeat, and a quote whose `licenses` is null is open. A plan may leave out any saved contract, even one that isn't in force in its period.
 - In the limit on a plan's cost, "every other open quote" means every open quote that isn't a suite.
-- Someone else's record only stops a manager from recording a leaving if it would have to be ended or deleted. That includes one that an admin recorded.
+- A manager's leaving that would end or delete someone else's records gets 403 as a whole, and an admin makes it. That includes records that an admin made. Those that it would leave alone don't stop it.

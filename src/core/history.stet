@@ -84,8 +84,9 @@ spec fn lacked_any(
   any product in products { was_short(ledger, usages, person, product, day) }
 }
 
-// Says that the person held one contract's license, and that another had an idle one and covered
-// all that they would have lost by giving it up.
+// Says that the person held one contract's license, and that another covered all that they would
+// have lost by giving it up. It had an idle license, or one of theirs while nobody lacked its
+// products.
 spec fn could_have_moved(
   ledger: Ledger,
   usages: [Usage],
@@ -98,7 +99,10 @@ spec fn could_have_moved(
     and to < ledger.pools.size
     and from != to
     and ledger.pools[from].covered(person, day)
-    and ledger.pools[to].had_idle(day)
+    and (ledger.pools[to].had_idle(day)
+      or (ledger.pools[to].had_one_for(person, day) and every other: PersonId {
+        not lacked_any(ledger, usages, other, ledger.pools[to].terms.products, day)
+      }))
     and every product in ledger.pools[from].terms.products {
       if is_in_use(usages, person, product, day)
           and is_only_cover(ledger, from, person, product, day) {

@@ -137,17 +137,27 @@ pub spec fn Ledger.would_lose(self, id: PersonId, at: Int, product: ProductId) -
   }
 }
 
-// Says that the person holds a license from one contract, and that another has an idle license and
+// Says that the person holds a license from one contract, and that another has one for them and
 // covers all that they would lose by giving it up.
-pub spec fn Ledger.can_move(self, id: PersonId, from: Size, to: Size) -> Bool {
+pub spec fn Ledger.could_swap(self, id: PersonId, from: Size, to: Size) -> Bool {
   from < @pools.size
     and to < @pools.size
     and from != to
     and @pools[from].covers(id)
-    and @pools[to].has_idle()
+    and @pools[to].can_assign(id)
     and every product: ProductId {
       if @would_lose(id, from, product) { @pools[to].terms.products.has(product) }
     }
+}
+
+// Says too that the other contract's license is idle, or else that nobody lacks its products.
+pub spec fn Ledger.can_move(self, id: PersonId, from: Size, to: Size) -> Bool {
+  @could_swap(id, from, to) and (@pools[to].has_idle() or not @is_lacked(@pools[to].terms.products))
+}
+
+// Says that someone is short of one of the products.
+pub spec fn Ledger.is_lacked(self, products: [ProductId]) -> Bool {
+  any id: PersonId, product: ProductId { products.has(product) and @is_short(id, product) }
 }
 
 pub spec fn Ledger.has_same_use(self, other: Ledger) -> Bool {

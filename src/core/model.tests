@@ -69,6 +69,23 @@ pub fn crowded_records(seed: u64) -> (List<Terms>, List<Usage>) {
   (contracts, usages)
 }
 
+// A crowded company whose contracts are smaller and rest for longer, so that people can often only
+// move to a license of their own.
+pub fn resting_records(seed: u64) -> (List<Terms>, List<Usage>) {
+  var (contracts, usages) = crowded_records(seed)
+  var rng = random.new(~seed)
+  for edit contract in contracts {
+    contract.quantity = 1 + rng.below(2)
+    contract.rest_days = [0, 5, 30, 30][rng.below(4)]
+  }
+
+  for person in people {
+    usages.push(Usage { person, product: products[rng.below(3)], first: 0, last: last_day })
+  }
+
+  (contracts, usages)
+}
+
 pub fn Model.new(contracts: [Terms], usages: [Usage]) -> Model {
   var model = Model { usages: copy usages, seats: [] }
   for terms in contracts.sorted_by(each => (each.products.size, -each.first, Int(each.id))) {
@@ -126,17 +143,19 @@ fn Model.seat_in_place_of(self, from: Int, person: PersonId, day: Int) -> Int? {
   var without = copy self
   without.seats[from].diary[day] = none
   lost = without.lacks(person, day).filter(product => not @lacks(person, day).has(product))
-  idle = try @seats.find_where(seat => {
+  first = try @seats.find_where(seat => {
+    is_lacked =
+      people.any(each => @lacks(each, day).any(product => seat.terms.products.has(product)))
     seat.terms.id != @seats[from].terms.id
       and seat.is_owned(day)
       and seat.diary[day] is none
-      and seat.resting_for(day) is none
+      and (seat.resting_for(day) is none or (seat.resting_for(day) == person and not is_lacked))
       and lost.all(product => seat.terms.products.has(product))
   })
 
   @seats.find_where(
-    seat => seat.terms.id == @seats[idle].terms.id and seat.resting_for(day) == person
-  ) else idle
+    seat => seat.terms.id == @seats[first].terms.id and seat.resting_for(day) == person
+  ) else first
 }
 
 fn Model.release_spares(edit self, person: PersonId, day: Int) {

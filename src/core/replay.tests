@@ -71,3 +71,8 @@ test "people move to make room just as they do in the plain model" (seed: u64) {
   (contracts, usages) = model.crowded_records(seed)
   expect_plain_replay(contracts, usages)
 }
+
+test "people move back to their resting licenses just as they do in the plain model" (seed: u64) {
+  (contracts, usages) = model.resting_records(seed)
+  expect_plain_replay(contracts, usages)
+}
