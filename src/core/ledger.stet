@@ -267,10 +267,10 @@ pub fn Ledger.first_loss(self, id: PersonId, at: Size) -> ProductId? {
 // Whether a license from one contract will do in place of the person's license from another.
 pub fn Ledger.will_do(self, id: PersonId, from: Size, to: Size) -> Bool {
   proved require from < @pools.size, @pools[from].covers(id)
-  claim result == @can_move(id, from, to)
+  claim result == @could_swap(id, from, to)
 
   person = @people[id]
-  to != from and @pools[to].has_idle() and person.needs.all(product => {
+  to != from and @pools[to].can_assign(id) and person.needs.all(product => {
     @contracts[to].products.has(product) or not @is_sole_cover(from, person.held, product)
   })
 }

@@ -80,6 +80,8 @@ pub fn Lines.products(self) -> List<ProductId> {
   @by_product.keys()
 }
 
+pub fn Lines.product_count(self) -> Size { @by_product.size }
+
 // Whether anyone is in line for any of the products.
 pub fn Lines.has_any(self, products: [ProductId]) -> Bool {
   claim result == any product in products {

@@ -60,8 +60,8 @@ fn Allocator.make_room(edit self, edit offers: Offers) -> Bool {
   has_moved
 }
 
-// Nobody can move from a contract unless someone lacks one of its products, and another of them has
-// an idle license.
+// Nobody can move from a contract unless someone lacks one of its products, and another, which
+// nobody lacks, is on offer.
 fn Allocator.is_worth_asking(self, at: Size, offers: Offers) -> Bool {
   proved require at < @ledger.pools.size and offers.miss_none(@ledger.pools) and @has_given_all()
   claim result or every person: PersonId { not @could_move(person, at) }
@@ -70,7 +70,7 @@ fn Allocator.is_worth_asking(self, at: Size, offers: Offers) -> Bool {
   terms.is_suite()
     and terms.is_in_force(@ledger.today)
     and @lines.has_any(terms.products)
-    and terms.products.any(product => offers.has_idle(product, @ledger.pools))
+    and terms.products.any(product => offers.may_have(product) and @lines.first(product) is none)
 }
 
 // The suite's holders who have somewhere to go, lowest id first.
@@ -78,10 +78,12 @@ fn Allocator.movers(self, from: Size, offers: Offers) -> List<PersonId> {
   var found = List<PersonId>()
   groups = @holders.by_suite.get(from) else return found
   for losses, people in groups {
-    if offers.has_idle_for_all(losses, @ledger.pools) { found.extend(people.keys()) }
+    found.append(offers.who_could_have(losses, people, @ledger.pools, @lines))
   }
 
-  found.sorted()
+  found.sort()
+  found.dedup()
+  found
 }
 
 fn Allocator.needs_room(self, at: Size) -> Bool {
@@ -97,17 +99,20 @@ fn Allocator.needs_room(self, at: Size) -> Bool {
     and @lines.outnumber(pool.terms.products, pool.tally().resting, proof_only(@short))
 }
 
-// The most preferred contract that the person can move to from this one.
+// The most preferred contract that the person can move to from this one. Nobody lacks the products
+// of one with an idle license, so that's tested of them all.
 fn Allocator.destination(self, person: PersonId, from: Size, offers: Offers) -> Size? {
-  proved require from < @ledger.pools.size and offers.miss_none(@ledger.pools)
+  proved require from < @ledger.pools.size and offers.miss_none(@ledger.pools) and @has_given_all()
   claim if result is some(to) { @ledger.can_move(person, from, to) }
   claim every to: Size {
     if @ledger.can_move(person, from, to) { result is some(best) and best <= to }
   }
 
   product = try @ledger.first_loss(person, from)
-  options =
-    offers.to_ask(person, [product], @ledger.pools).filter(to => @ledger.will_do(person, from, to))
+  options = offers.to_ask(person, [product], @ledger.pools).filter(to => {
+    @ledger.will_do(person, from, to) and not @lines.has_any(@ledger.contracts[to].products)
+  })
+
   prove every to: Size {
     if @ledger.can_move(person, from, to) { options.has(to) }
   }
@@ -119,19 +124,22 @@ fn Allocator.destination(self, person: PersonId, from: Size, offers: Offers) -> 
 type Next = go_on | look_back
 
 // Within a day, no contract comes to be wanted. So an earlier holder can only come to have a move
-// if their own licenses change, or a contract that had no idle license is left with one.
+// if their own licenses change, a contract that had no idle license is left with one, or the last
+// person who lacked some product gets it.
 fn Allocator.move(edit self, person: PersonId, from: Size, to: Size, edit offers: Offers) -> Next {
   proved require offers.miss_none(@ledger.pools) and @has_given_all()
   proved require @ledger.can_move(person, from, to)
   claim offers.miss_none(@ledger.pools) and @has_given_all() and only_helps(@ledger, old @ledger)
 
   had_idle = @ledger.positions(pool => pool.has_idle())
+  lacked = @lines.product_count()
   @holders.note_change(person)
   released = @ledger.move(person, from, to)
   for at in released { offers.add(at, @ledger.contracts[at].products) }
   var freed = Set.of(released)
   changed = [person] + @give_out(edit freed, edit offers)
 
+  if @lines.product_count() < lacked { return :look_back }
   if freed.any(at => @ledger.pools[at].has_idle() and not had_idle.has(at)) { return :look_back }
   for each in changed {
     for at in @ledger.held(each) {

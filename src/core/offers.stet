@@ -1,5 +1,6 @@
 // Which contracts are worth asking for a license today. Most have ended or are used up, and a
 // replay would take minutes if everyone who's short asked each of them on every day.
+import ./lines { Lines }
 import ./pool { Pool }
 import ./terms { PersonId, ProductId }
 
@@ -21,6 +22,12 @@ spec fn Kind.is_of(self, pool: Pool) -> Bool {
 }
 
 fn Kind.has_idle(self, pools: [Pool]) -> Bool { @open.any(at => pools[at].has_idle()) }
+
+fn Kind.is_resting_for(self, person: PersonId, pools: [Pool]) -> Bool {
+  @open.any(at => pools[at].is_resting_for(person))
+    or (@by_person.get(person) is some(listed)
+      and listed.any(at => pools[at].is_resting_for(person)))
+}
 
 // Adds the contracts that may have the person's own resting license, and the most preferred that
 // has an idle one.
@@ -109,12 +116,31 @@ pub fn Offers.to_ask(self, person: PersonId, products: [ProductId], pools: [Pool
   found
 }
 
-// Whether one contract has an idle license and covers all of these products.
-pub fn Offers.has_idle_for_all(self, products: [ProductId], pools: [Pool]) -> Bool {
-  @kinds_with(products[0]).any(kind => {
-    products.all(product => @kinds[kind].products.has(product)) and @kinds[kind].has_idle(pools)
-  })
+// Those of the people who could have one license for all of these products, from a contract that
+// nobody is in line for. It may list someone twice.
+pub fn Offers.who_could_have(
+  self,
+  products: [ProductId],
+  people: Set<PersonId>,
+  pools: [Pool],
+  waiting: Lines,
+) -> List<PersonId> {
+  var found = List<PersonId>()
+  for at in @kinds_with(products[0]) {
+    kind = @kinds[at]
+    if not products.all(each => kind.products.has(each)) or waiting.has_any(kind.products) {
+      continue
+    }
+
+    if kind.has_idle(pools) { return people.keys() }
+    found.extend(people.keys().filter(person => kind.is_resting_for(person, pools)))
+  }
+
+  found
 }
+
+// Whether any contract may have a license for the product, even if only for one person.
+pub fn Offers.may_have(self, product: ProductId) -> Bool { @by_product.has(product) }
 
 pub fn Offers.has_idle(self, product: ProductId, pools: [Pool]) -> Bool {
   claim if @miss_none(pools) {

@@ -62,14 +62,46 @@ test "when a contract ends, its people move to another or go short" {
   expect allocator.contracts_of(ann) == [2] and allocator.short.keys() == [bo]
 }
 
-test "someone who moves takes their own resting license, but only where another is idle" {
-  licenses = each(1, 2)
-  contracts = [contract(1, [write], licenses, rest_days: 9), contract(2, [write, draw])]
+test "someone who moves takes their own resting license, whether or not another is idle" {
+  contracts = [contract(1, [write], each(1, 2), rest_days: 9), contract(2, [write, draw])]
   var allocator = opened(contracts, [change(ann, [write])])
   allocator.open_day(1, [change(ann, [write, draw])])
   allocator.open_day(2, [change(ann, [write]), change(bo, [draw])])
-  expect allocator.ledger.pools[0].license_of(ann) == if licenses == 2 { some(0) } else { none }
-  expect allocator.short.has(bo) == (licenses == 1)
+  expect allocator.ledger.pools[0].license_of(ann) == 0 and allocator.short.is_empty()
+}
+
+// Ann's own license for Write and Plan is resting, and she holds the suite that Bo comes to want.
+fn with_resting_suite(others: [Terms], changes: [Change]) -> Allocator {
+  contracts = [contract(1, [write, plan], rest_days: 9), contract(2, [write, draw])] + others
+  var allocator = opened(contracts, [change(ann, [plan])] + changes)
+  allocator.open_day(1, [change(ann, [write, draw])])
+  allocator
+}
+
+test "someone moves to the preferred contract, whether its license is idle or their own" {
+  (size, expected) = each((1, 3), (3, 1))
+  var allocator = with_resting_suite([contract(3, [write, chart, print][..size], first: 2)], [])
+  allocator.open_day(2, [change(ann, [write]), change(bo, [draw])])
+  expect allocator.contracts_of(ann) == [expected] and allocator.contracts_of(bo) == [2]
+}
+
+test "nobody moves to their own resting license while someone lacks any of its products" {
+  var allocator = with_resting_suite([], [])
+  allocator.open_day(2, [change(ann, [write]), change(bo, [draw]), change(cy, [plan])])
+  expect allocator.contracts_of(ann) == [2] and allocator.short.size == 2
+}
+
+// Di's move gives Cy Plan. Ann and Ed can then both move, and Ann's suite is the preferred one.
+test "once a move ends a product's shortage, earlier holders may move to their resting licenses" {
+  others = [
+    contract(3, [plan, chart, print]),
+    contract(4, [draw, chart, print]),
+    contract(5, [chart], 2, first: 2),
+  ]
+  var allocator = with_resting_suite(others, [change(di, [chart]), change(ed, [chart])])
+  allocator.open_day(2, [change(ann, [write]), change(bo, [draw]), change(cy, [plan])])
+  expect allocator.contracts_of(ann) == [1] and allocator.contracts_of(bo) == [2]
+  expect allocator.contracts_of(cy) == [3] and allocator.contracts_of(ed) == [4]
 }
 
 test "nobody moves only so that another holder can move" {
