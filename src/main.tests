@@ -1095,7 +1095,8 @@ fn leave(client: TestClient, person: Int, last_day: Str) -> Reply {
 
 fn expect_changed(reply: Reply, ended: [Int], deleted: [Int]) {
   expect reply.status() == 200
-  expect reply.body == json.object().ints("ended", ended).ints("deleted", deleted).finish()
+  expect reply.json_at("ended") == json.encode(ended)
+  expect reply.json_at("deleted") == json.encode(deleted)
 }
 
 // Adds Write and Draw, and then Ann, Bo and Cy, with ids from 1. Returns a manager.
@@ -1180,6 +1181,27 @@ test "a leaver can come back, and a retry of their leaving spares the new assign
 
     expect_changed(leave(with_key, 1, "2027-06-30"), ended: [1], deleted: [])
     expect days_of(2) == "10-01 on"
+  })
+}
+
+test "a leaving's reply shows what it ended or deleted, as that was before" {
+  with_server(() => {
+    max = set_up_staff()
+    _ = assign(max, 1, 1, "2027-01-01", "2027-01-31")
+    _ = (assign(max, 1, 1, "2027-03-01"), assign(max, 1, 2, "2027-09-01", "2027-12-31"))
+    with_key = max.with_header("idempotency-key", "k")
+    reply = leave(with_key, 1, "2027-06-30")
+    expect reply.body
+      == `{"ended":[2],"deleted":[3],"before":[`
+        + `{"id":2,"person_id":1,"product_id":1,"first_day":"2027-03-01","last_day":null,"recorded_by":2},`
+        + `{"id":3,"person_id":1,"product_id":2,"first_day":"2027-09-01","last_day":"2027-12-31","recorded_by":2}]}`
+    expect leave(with_key, 1, "2027-06-30").body == reply.body
+    expect leave(max, 1, "2027-06-30").body == `{"ended":[],"deleted":[],"before":[]}`
+
+    expect leave(max, 1, "0026-06-30").body
+      == `{"ended":[],"deleted":[1,2],"before":[`
+        + `{"id":1,"person_id":1,"product_id":1,"first_day":"2027-01-01","last_day":"2027-01-31","recorded_by":2},`
+        + `{"id":2,"person_id":1,"product_id":1,"first_day":"2027-03-01","last_day":"2027-06-30","recorded_by":2}]}`
   })
 }
 
