@@ -22,6 +22,7 @@ None.
 16. When a call to record that someone has left succeeds, they have no assignment that includes a day after its `last_day`.
 17. That call changes nobody's use, licenses or shortages on `last_day` or any earlier day.
 18. If that call is refused or fails, it changes nothing.
+19. Its reply has all that's needed to give the person just the use that they had before it.
 
 ## Other rules
 - The service is for one company. Teams aren't modeled, so any manager may record use by any person, and correct any person's name or staff number.

@@ -1432,6 +1432,54 @@ test "on drawn records, leaving ends just that person's later use, and changes n
   })
 }
 
+// Does what README.md says will put a mistaken leaving right, from its reply alone.
+fn undo_leaving(reply: Reply) {
+  ended = List.filled_by(reply.int_at("ended.size"), at => reply.int_at("ended.{at}"))
+  for at in 0..reply.int_at("before.size") {
+    id = reply.int_at("before.{at}.id")
+    var body = json.object().raw("last_day", reply.json_at("before.{at}.last_day"))
+    if ended.has(id) {
+      expect admin().patch("/assignments/{id}", body.finish()).status() == 200
+    } else {
+      for field in ["person_id", "product_id", "first_day"] {
+        body = body.raw(field, reply.json_at("before.{at}.{field}"))
+      }
+
+      expect admin().post("/assignments", body.finish()).status() == 201
+    }
+  }
+}
+
+fn saved_use() -> List<List<Text?>> {
+  test_db.rows(
+    "select (person_id, product_id, first_day, last_day)::text from assignment order by 1"
+  )
+}
+
+test "on drawn records, a leaving's reply has just what it changed, and is enough to undo it" (
+  seed: u64,
+) {
+  set_time_limit(5m)
+  with_server(() => {
+    (_, usages) = model.random_records(seed)
+    var rng = random.new(~seed)
+    _ = save_company([], [], edit rng)
+    ids = save_with_mistakes("/assignments", usages.map(assignment_body), edit rng)
+    (use, fetched) = (saved_use(), ids.map(id => copy admin().get("/assignments/{id}").body))
+
+    day = if rng.below(4) == 0 { "0026-06-30" } else { replies.date(rng.below(model.last_day)) }
+    reply = leave(admin(), Int(model.people[rng.below(model.people.size)]), day)
+    var changed = List<Text>()
+    for at, id in ids {
+      if admin().get("/assignments/{id}").body != fetched[at] { changed.push(fetched[at]) }
+    }
+
+    expect reply.json_at("before") == "[{changed.join(",")}]"
+    undo_leaving(reply)
+    expect saved_use() == use
+  })
+}
+
 // ## The whole server
 
 test "the records outlast a crash" {
