@@ -42,15 +42,23 @@ A contract with several products is a suite. A range of dates includes both its 
 
 ## When someone leaves
 
-`POST /people/:id/leave` takes the person's last day at work, which may be past or future. Their assignments that begin after it are deleted, and those that run past it now end on it. The rest are left alone. The reply lists the ids, lowest first:
+`POST /people/:id/leave` takes the person's last day at work, which may be past or future. Their assignments that begin after it are deleted, and those that run past it now end on it. The rest are left alone. The reply lists the ids, lowest first, and `before` has each of those assignments as it was:
 
     api /people/2/leave --json '{"last_day": "2027-06-30"}'
 
-    {"ended": [2], "deleted": []}
+    {"ended": [2], "deleted": [], "before": [
+      {"id": 2, "person_id": 2, "product_id": 2, "first_day": "2027-01-12", "last_day": null, "recorded_by": 1}]}
 
 If someone else recorded an assignment that would have to change, a manager gets 403, and an admin has to make the call. An unknown person gets 404, and a missing or impossible `last_day` gets a 400 that names it. A call that's refused or fails changes nothing.
 
 The person stays in the list, unmarked, and can be given new assignments. Calling again with a later day extends nothing and restores nothing.
+
+**Keep the reply.** Any real date is accepted, so a mistyped year can delete all of a person's assignments, and the reply is then the only copy. To put a mistake right, go through `before`:
+
+- If its `id` is in `ended`, `PATCH /assignments/:id` with its `last_day`, even if that's null.
+- If it's in `deleted`, `POST /assignments` with its `person_id`, `product_id`, `first_day` and `last_day`. It gets a new id, and belongs to whoever enters it. `recorded_by` says whose it was, so that they can do that.
+
+Then record the leaving again with the right day. After several mistaken calls, undo the latest first. A call that's repeated with its `Idempotency-Key` within a day gets the same reply, unless that was over 1 MiB, or about 9,000 assignments. It then gets 409 `already_done`.
 
 ## Reports
 

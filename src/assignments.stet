@@ -97,11 +97,14 @@ fn check_references(edit tx: Tx, new: Details) {
 // ## Leaving
 
 data Leaving is Json { last_day: CalendarDate }
-data ChangedIds is Json { ended: List<Int>, deleted: List<Int> }
 
-fn record_leaving(manager: Manager, edit tx: Tx, id: Int, leaving: Leaving) -> ChangedIds {
+// `before` has those assignments as they were, so that a mistaken day can be put right.
+data Changes is Json { ended: List<Int>, deleted: List<Int>, before: List<Assignment> }
+
+fn record_leaving(manager: Manager, edit tx: Tx, id: Int, leaving: Leaving) -> Changes {
   _ = error.found(tx.one<Int>("select id from {access.people()} where id = {id}"))
   runs_past = includes_day_after(id, leaving.last_day)
+  before = tx.all<Assignment>("select * from {access.assignments()} where {runs_past} order by id")
   editable = access.editable_assignments(manager)
   deleted = tx.execute_all<Int>("""
     delete from {editable} where person_id = {id} and first_day > {leaving.last_day} returning id
@@ -115,7 +118,7 @@ fn record_leaving(manager: Manager, edit tx: Tx, id: Int, leaving: Leaving) -> C
     fail error.forbidden("someone else recorded an assignment that has to change, so ask an admin")
   }
 
-  ChangedIds { ended: ended.sorted(), deleted: deleted.sorted() }
+  Changes { ended: ended.sorted(), deleted: deleted.sorted(), before }
 }
 
 fn includes_day_after(person_id: Int, day: CalendarDate) -> sql.Fragment<Assignment> {

@@ -1097,6 +1097,8 @@ fn expect_changed(reply: Reply, ended: [Int], deleted: [Int]) {
   expect reply.status() == 200
   expect reply.json_at("ended") == json.encode(ended)
   expect reply.json_at("deleted") == json.encode(deleted)
+  expect List.filled_by(reply.int_at("before.size"), at => reply.int_at("before.{at}.id"))
+    == (ended + deleted).sorted()
 }
 
 // Adds Write and Draw, and then Ann, Bo and Cy, with ids from 1. Returns a manager.
@@ -1302,6 +1304,9 @@ test "of two leavings and a correction at once, none is lost" {
 
     expect seen.all(reply => reply.status() == 200)
     expect seen[..2].sum(reply => reply.int_at("deleted.size")) == 1
+
+    // Only the first leaving saw the assignment with no end.
+    expect seen[..2].count(reply => reply.json_at("before").contains(`"last_day":null`)) == 1
     expect days_of(1) == "01-01 to 06-30" and max.get("/assignments/1").int_at("product_id") == 2
   })
 }
