@@ -137,6 +137,11 @@ pub spec fn Ledger.would_lose(self, id: PersonId, at: Int, product: ProductId) -
   }
 }
 
+// Says that of one or more products.
+pub spec fn Ledger.would_lose_all(self, id: PersonId, at: Int, products: [ProductId]) -> Bool {
+  not products.is_empty() and every product in products { @would_lose(id, at, product) }
+}
+
 // Says that the person holds a license from one contract, and that another has one for them and
 // covers all that they would lose by giving it up.
 pub spec fn Ledger.could_swap(self, id: PersonId, from: Size, to: Size) -> Bool {
@@ -164,10 +169,18 @@ pub spec fn Ledger.has_same_use(self, other: Ledger) -> Bool {
   every id: PersonId, product: ProductId { @is_using(id, product) == other.is_using(id, product) }
 }
 
+// Says that the person has the same products and licenses in both.
+pub spec fn Ledger.is_same_for(self, other: Ledger, id: PersonId) -> Bool {
+  @pools.size == other.pools.size
+    and (every at, pool in @pools { pool.covers(id) == other.pools[at].covers(id) })
+    and every product: ProductId { @is_using(id, product) == other.is_using(id, product) }
+}
+
 // Returns the people who lose a license because its contract has ended.
 pub fn Ledger.advance(edit self, day: Day) -> ignorable List<PersonId> {
   proved require day >= @today
   claim @today == day and @has_same_use(old self)
+  claim every id: PersonId { result.has(id) or @is_same_for(old self, id) }
   claim every id: PersonId, product: ProductId {
     result.has(id) or @is_short(id, product) == (old self).is_short(id, product)
   }
@@ -245,7 +258,7 @@ pub fn Ledger.uncovered(self, id: PersonId) -> List<ProductId> {
 // The products that the person would lose by giving up their license from this contract.
 pub fn Ledger.losses(self, id: PersonId, at: Size) -> List<ProductId> {
   proved require at < @pools.size, @pools[at].covers(id)
-  claim not result.is_empty() and every product in result { @would_lose(id, at, product) }
+  claim @would_lose_all(id, at, result)
 
   person = @people[id]
   @contracts[at].products.filter(
@@ -286,6 +299,7 @@ pub fn Ledger.set_needs(edit self, id: PersonId, take needs: List<ProductId>) {
   proved require needs.all_distinct(product => product)
   claim @needs(id) == old needs
   claim @today == old @today
+  claim every other: PersonId { other == id or @is_same_for(old self, other) }
   claim every other: PersonId, product: ProductId {
     other == id
       or @is_licensed(other, product, @today) == (old self).is_licensed(other, product, @today)
@@ -317,6 +331,7 @@ pub fn Ledger.set_needs(edit self, id: PersonId, take needs: List<ProductId>) {
 pub fn Ledger.grant(edit self, id: PersonId, at: Size) -> ignorable List<Size> {
   proved require at < @pools.size, @pools[at].can_assign(id), not @pools[at].covers(id)
   claim @today == old @today and @has_same_use(old self)
+  claim every other: PersonId { other == id or @is_same_for(old self, other) }
   claim every other: PersonId, product: ProductId {
     other == id or @is_short(other, product) == (old self).is_short(other, product)
   }
@@ -338,15 +353,16 @@ pub fn Ledger.grant(edit self, id: PersonId, at: Size) -> ignorable List<Size> {
   kept = coverage.with_license(at, held, needs, @contracts)
   freed = exchange(edit @pools, id, at, held, kept)
   @people[id] = Person { needs, held: kept }
-  proof gains_products(self, old self, id, at)
+  proof gains_products(self, old self, id, held, at)
   freed
 }
 
 // Gives the person a license from one contract in place of their license from another, and releases
 // any that's then spare. Returns the contracts of all that it released.
 pub fn Ledger.move(edit self, id: PersonId, from: Size, to: Size) -> List<Size> {
-  proved require @can_move(id, from, to)
+  proved require @could_swap(id, from, to)
   claim @today == old @today and @has_same_use(old self)
+  claim every other: PersonId { other == id or @is_same_for(old self, other) }
 
   // A move leaves nobody short of something that they had cover for.
   claim every other: PersonId, product: ProductId {
@@ -373,7 +389,7 @@ pub fn Ledger.move(edit self, id: PersonId, from: Size, to: Size) -> List<Size> 
 
   freed = exchange(edit @pools, id, to, held, kept)
   @people[id] = Person { needs, held: kept }
-  proof gains_products(self, old self, id, to)
+  proof gains_products(self, old self, id, held, to)
   freed
 }
 

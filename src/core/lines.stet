@@ -82,18 +82,23 @@ pub fn Lines.products(self) -> List<ProductId> {
 
 pub fn Lines.product_count(self) -> Size { @by_product.size }
 
-// Whether anyone is in line for any of the products.
-pub fn Lines.has_any(self, products: [ProductId]) -> Bool {
-  claim result == any product in products {
+// Says that someone is in line for one of the products.
+pub spec fn Lines.wait_for_any(self, products: [ProductId]) -> Bool {
+  any product in products {
     any place: Place { @has(product, place) }
   }
+}
 
+pub fn Lines.has_any(self, products: [ProductId]) -> Bool {
+  claim result == @wait_for_any(products)
+
+  prove every product, line in @by_product { @has(product, line.entries()[0].key) }
   if products.size <= @by_product.size { return products.any(product => @by_product.has(product)) }
   @by_product.any((product, _) => products.has(product))
 }
 
 pub fn Lines.first(self, product: ProductId) -> Place? {
-  claim result is not none or every place: Place { not @has(product, place) }
+  claim (result is none) == every place: Place { not @has(product, place) }
 
   (try @by_product.get(product)).first()?.key
 }

@@ -45,6 +45,11 @@ fn Allocator.make_room(edit self, edit offers: Offers) -> Bool {
       invariant has_moved
         or every each: PersonId { movers[done..].has(each) or not @could_move(each, from) }
 
+      prove not (@ledger.pools[from].has_idle() and @is_wanted(@ledger.pools[from])) by {
+        @wanted_is_lacked(@ledger.pools[from])
+        @idle_is_not_lacked(from)
+      }
+
       // If the last move took what this holder could have had, the same may go for all the rest.
       to = @destination(person, from, offers) else {
         if has_moved { return true }
@@ -52,6 +57,8 @@ fn Allocator.make_room(edit self, edit offers: Offers) -> Bool {
       }
 
       if not @needs_room(from) { break }
+      proof @wanted_is_lacked(@ledger.pools[from])
+      proof @idle_is_not_lacked(to)
       if @move(person, from, to, edit offers) is :look_back { return true }
       has_moved = true
     }
@@ -67,6 +74,17 @@ fn Allocator.is_worth_asking(self, at: Size, offers: Offers) -> Bool {
   claim result or every person: PersonId { not @could_move(person, at) }
 
   terms = @ledger.contracts[at]
+  prove every person: PersonId, to: Size {
+    if @ledger.can_move(person, at, to) and @is_wanted(@ledger.pools[at]) {
+      terms.is_suite() and @lines.wait_for_any(terms.products) and any product in terms.products {
+        @ledger.pools[to].terms.products.has(product)
+          and every place: Place { not @lines.has(product, place) }
+      }
+    }
+  } by {
+    @move_is_from_suite(person, at, to)
+  }
+
   terms.is_suite()
     and terms.is_in_force(@ledger.today)
     and @lines.has_any(terms.products)
@@ -75,9 +93,39 @@ fn Allocator.is_worth_asking(self, at: Size, offers: Offers) -> Bool {
 
 // The suite's holders who have somewhere to go, lowest id first.
 fn Allocator.movers(self, from: Size, offers: Offers) -> List<PersonId> {
+  proved require from < @ledger.pools.size and @ledger.pools[from].terms.is_suite()
+  proved require offers.miss_none(@ledger.pools)
+    and @has_given_all()
+    and @holders.changed.is_empty()
+  claim every person: PersonId, to: Size {
+    if @ledger.can_move(person, from, to) { result.has(person) }
+  }
+
+  prove every person: PersonId, to: Size {
+    if @ledger.can_move(person, from, to) {
+      @holders.by_suite.get(from) is some(groups) and any losses, people in groups {
+        people.has(person) and serves(@ledger.pools[to].terms.products, losses, @lines)
+      }
+    }
+  } by {
+    @holders.has_group(@ledger, person, from)
+    @idle_is_not_lacked(to)
+    @lines_show_lack(@ledger.pools[to].terms.products)
+  }
+
   var found = List<PersonId>()
   groups = @holders.by_suite.get(from) else return found
   for losses, people in groups {
+    invariant every each, members in groups {
+      _rest.has(each) or every pool in @ledger.pools {
+        every person in members {
+          if serves(pool.terms.products, each, @lines) and pool.can_assign(person) {
+            found.has(person)
+          }
+        }
+      }
+    }
+
     found.append(offers.who_could_have(losses, people, @ledger.pools, @lines))
   }
 
@@ -99,25 +147,43 @@ fn Allocator.needs_room(self, at: Size) -> Bool {
     and @lines.outnumber(pool.terms.products, pool.tally().resting, proof_only(@short))
 }
 
-// The most preferred contract that the person can move to from this one. Nobody lacks the products
-// of one with an idle license, so that's tested of them all.
+// The most preferred contract that the person can move to from this one, which has no idle license
+// if it's wanted.
 fn Allocator.destination(self, person: PersonId, from: Size, offers: Offers) -> Size? {
   proved require from < @ledger.pools.size and offers.miss_none(@ledger.pools) and @has_given_all()
   claim if result is some(to) { @ledger.can_move(person, from, to) }
-  claim every to: Size {
+  claim @ledger.pools[from].has_idle() or every to: Size {
     if @ledger.can_move(person, from, to) { result is some(best) and best <= to }
   }
 
   product = try @ledger.first_loss(person, from)
-  options = offers.to_ask(person, [product], @ledger.pools).filter(to => {
-    @ledger.will_do(person, from, to) and not @lines.has_any(@ledger.contracts[to].products)
-  })
-
+  asked = offers.to_ask(person, [product], @ledger.pools)
+  options = asked.filter(to => @will_take(person, from, to))
   prove every to: Size {
-    if @ledger.can_move(person, from, to) { options.has(to) }
+    if @ledger.can_move(person, from, to) and not @ledger.pools[from].has_idle() {
+      any best in options { best <= to }
+    }
+  } by {
+    prove @ledger.pools[to].can_assign(person) and @ledger.pools[to].terms.products.has(product)
+    prove any other in asked { stands_for(other, to, @ledger.pools) }
+    prove every other in asked {
+      if stands_for(other, to, @ledger.pools) { @ledger.can_move(person, from, other) }
+    }
   }
 
   options.min()
+}
+
+// Nobody lacks the products of a contract with an idle license, so one test does for both kinds of
+// move.
+fn Allocator.will_take(self, person: PersonId, from: Size, to: Size) -> Bool {
+  proved require from < @ledger.pools.size and to < @ledger.pools.size
+  proved require @ledger.pools[from].covers(person) and @has_given_all()
+  claim result == @ledger.can_move(person, from, to)
+
+  proof @lines_show_lack(@ledger.pools[to].terms.products)
+  proof @idle_is_not_lacked(to)
+  @ledger.will_do(person, from, to) and not @lines.has_any(@ledger.pools[to].terms.products)
 }
 
 // Where to look for the next move.
@@ -129,13 +195,18 @@ type Next = go_on | look_back
 fn Allocator.move(edit self, person: PersonId, from: Size, to: Size, edit offers: Offers) -> Next {
   proved require offers.miss_none(@ledger.pools) and @has_given_all()
   proved require @ledger.can_move(person, from, to)
+
+  // Nobody comes to lack a product within a day, so this is why a day's moves come to an end.
+  proved require @ledger.is_lacked(@ledger.pools[from].terms.products)
+    and not @ledger.is_lacked(@ledger.pools[to].terms.products)
   claim offers.miss_none(@ledger.pools) and @has_given_all() and only_helps(@ledger, old @ledger)
 
   had_idle = @ledger.positions(pool => pool.has_idle())
   lacked = @lines.product_count()
   @holders.note_change(person)
   released = @ledger.move(person, from, to)
-  for at in released { offers.add(at, @ledger.contracts[at].products) }
+  proof @holders.still_show(@ledger, old @ledger)
+  offers.add_all(released, @ledger.contracts)
   var freed = Set.of(released)
   changed = [person] + @give_out(edit freed, edit offers)
 

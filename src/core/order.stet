@@ -1,11 +1,11 @@
 // The order in which licenses are applied, as README.md states it.
-part moves
+part moves, proofs/order
 
 import sorted { SortedSet }
 import ./holders { Holders }
 import ./ledger { Ledger }
 import ./lines { Lines, Place }
-import ./offers { Offers }
+import ./offers { Offers, serves, stands_for }
 import ./pool { Pool }
 import ./terms { Day, PersonId, ProductId, Terms }
 
@@ -23,6 +23,7 @@ pub type Allocator {
   claim every person: PersonId { is_noted(@short, @ledger, person) }
   claim has_no_repeats(@short)
   claim @lines.show(@short)
+  claim @holders.show(@ledger)
   claim every method { @ledger.keeps_past(old @ledger, @ledger.today) }
 
 spec fn is_noted(short: Map<PersonId, List<ProductId>>, ledger: Ledger, person: PersonId) -> Bool {
@@ -67,6 +68,7 @@ pub fn Allocator.amended(self, contracts: [Terms]) -> Allocator {
     }
   }
 
+  proof @holders.still_show(ledger, @ledger)
   Allocator { ledger, short: @short, lines: @lines, holders: @holders }
 }
 
@@ -155,11 +157,16 @@ fn Allocator.apply(edit self, day: Day, changes: [Change]) {
       lapsed[done..].has(other) or is_noted(@short, @ledger, other)
     }
 
+    invariant @holders.show(old @ledger)
+    invariant every other in lapsed[..done] { @holders.changed.has(other) }
+
     @holders.note_change(person)
     note_shortage(edit @short, edit @lines, @ledger, person)
   }
 
+  proof @holders.still_show(@ledger, old @ledger)
   for done, change in changes {
+    invariant @holders.show(@ledger)
     invariant has_changed(@ledger, old @ledger, changes[..done])
     invariant if changes.all_distinct(each => each.person) { keeps_cover(@ledger, old @ledger) }
     invariant every person: PersonId, product: ProductId {
@@ -171,7 +178,9 @@ fn Allocator.apply(edit self, day: Day, changes: [Change]) {
     invariant every other: PersonId { is_noted(@short, @ledger, other) }
 
     @holders.note_change(change.person)
+    spec before = @ledger
     @ledger.set_needs(change.person, change.needs)
+    proof @holders.still_show(@ledger, before)
     note_shortage(edit @short, edit @lines, @ledger, change.person)
   }
 }
@@ -213,10 +222,24 @@ fn Allocator.give_out(edit self, edit to_give: Set<Size>, edit offers: Offers) -
   loop {
     invariant offers.miss_none(@ledger.pools) and has_all_that_help(to_give, @ledger)
 
-    turns = @first_takers(offers) + to_give.keys().flat_map(at => @owners(@ledger.pools[at]))
+    turns = @turns(to_give, offers)
     if turns.is_empty() { return served }
     served.append(@serve_round(SortedSet.of(turns), edit to_give, edit offers))
   }
+}
+
+// Those who could take a license at the start of a round.
+fn Allocator.turns(self, to_give: Set<Size>, offers: Offers) -> List<Place> {
+  proved require offers.miss_none(@ledger.pools) and has_all_that_help(to_give, @ledger)
+  claim not result.is_empty() or @has_given_all()
+
+  firsts = @first_takers(offers)
+  owners = to_give.keys().flat_map(at => @owners(@ledger.pools[at]))
+  prove not owners.is_empty() or every pool in @ledger.pools {
+    pool.has_idle() or every person: PersonId { not helps(pool, @ledger, person) }
+  }
+
+  firsts + owners
 }
 
 // The first in line for each product that has an idle license.
@@ -303,24 +326,50 @@ fn Allocator.serve(edit self, person: PersonId, edit offers: Offers) -> List<Siz
   @holders.note_change(person)
   var missing = copy @short[person], all_freed = List<Size>()
   loop {
+    invariant is_serving(@ledger, old @ledger, person, missing, all_freed)
+      and offers.miss_none(@ledger.pools)
+
     ranks = ranked_offers(@ledger, person, missing, offers)
     if ranks.is_empty() { break }
 
     // Taking a license makes no other rank better, so the next is the best unless it has changed.
     for best in ranks {
+      invariant is_serving(@ledger, old @ledger, person, missing, all_freed)
+        and offers.miss_none(@ledger.pools)
+
       at = best.2
       if (rank(@ledger.pools[at], at, person, missing) else continue) != best { break }
-      for freed in @ledger.grant(person, at) {
-        offers.add(freed, @ledger.contracts[freed].products)
-        all_freed.push(freed)
-      }
-
+      prove @ledger.pools[at].can_assign(person) and helps(@ledger.pools[at], @ledger, person)
+      prove not @ledger.pools[at].covers(person)
+      freed = @ledger.grant(person, at)
+      offers.add_all(freed, @ledger.contracts)
+      all_freed.append(freed)
       missing.retain(product => not @ledger.contracts[at].products.has(product))
     }
   }
 
+  proof @holders.still_show(@ledger, old @ledger)
   note_shortage(edit @short, edit @lines, @ledger, person)
   all_freed
+}
+
+// Says that only this person has changed, who's now short of just `missing`, and that only the
+// contracts in `freed` have a license for anyone that they hadn't before.
+spec fn is_serving(
+  now: Ledger,
+  then: Ledger,
+  person: PersonId,
+  missing: [ProductId],
+  freed: [Size],
+) -> Bool {
+  only_helps(now, then)
+    and now.keeps_past(then, now.today)
+    and (every product: ProductId { missing.has(product) == now.is_short(person, product) })
+    and (every other: PersonId { other == person or now.is_same_for(then, other) })
+    and (every other: PersonId, product: ProductId {
+      other == person or now.is_short(other, product) == then.is_short(other, product)
+    })
+    and every at, pool in now.pools { freed.has(at) or pool.offers_no_more(then.pools[at]) }
 }
 
 // The ranks of the contracts that could help the person, best first.

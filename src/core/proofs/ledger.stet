@@ -2,7 +2,11 @@
 part of ledger
 
 // If one person's licenses now also cover a contract's products, only their shortages change.
-proof fn gains_products(now: Ledger, then: Ledger, id: PersonId, at: Size) {
+proof fn gains_products(now: Ledger, then: Ledger, id: PersonId, held: [Size], at: Size) {
+  require every product: ProductId {
+    is_covered(product, held, then.contracts) == then.is_licensed(id, product, then.today)
+  }
+
   require now.contracts == then.contracts,
     now.today == then.today,
     now.has_same_use(then),
@@ -16,8 +20,7 @@ proof fn gains_products(now: Ledger, then: Ledger, id: PersonId, at: Size) {
   require now.people.get(id) is some(person)
     and every product in person.needs {
       is_covered(product, person.held, now.contracts)
-        == (is_covered(product, then.held(id), now.contracts)
-          or now.contracts[at].products.has(product))
+        == (is_covered(product, held, now.contracts) or now.contracts[at].products.has(product))
     }
     and every other, pool in now.pools { pool.covers(id) == person.held.has(other) }
   claim every other: PersonId, product: ProductId {
@@ -27,6 +30,11 @@ proof fn gains_products(now: Ledger, then: Ledger, id: PersonId, at: Size) {
   claim every product: ProductId {
     now.is_short(id, product)
       == (then.is_short(id, product) and not now.contracts[at].products.has(product))
+  }
+
+  person = now.people[id]
+  prove every product: ProductId {
+    now.is_licensed(id, product, now.today) == is_covered(product, person.held, now.contracts)
   }
 }
 
@@ -39,7 +47,7 @@ proof fn stays_covered(
   held: [Size],
   product: ProductId,
 ) {
-  require ledger.can_move(id, from, to), ledger.is_using(id, product)
+  require ledger.could_swap(id, from, to), ledger.is_using(id, product)
   require every at, pool in ledger.pools { held.has(at) == pool.covers(id) }
   require is_covered(product, held, ledger.contracts)
   claim ledger.contracts[to].products.has(product)
