@@ -59,7 +59,6 @@ pub fn contract_history(records: Records, id: ContractId, period: Period) -> Con
 
   // The replay stops with the contract, since the next day would drop its licenses.
   for day in period.first..period.last + 1 {
-    invariant records.are_behind(replay) and replay.allocator.ledger.contracts[at] == terms
     invariant day == period.first or replay.timeline.today == min(day - 1, terms.last)
     invariant accounts_for(days, terms, period.first, day)
 

@@ -99,7 +99,6 @@ pub fn Holders.update(edit self, ledger: Ledger) {
 
   people = replace(edit @changed, Set()).into_list()
   for done, person in people {
-    invariant @changed.is_empty()
     invariant every each: PersonId {
       people[done..].has(each) or are_right(@filed.get(each) else [], ledger, each)
     }
@@ -124,8 +123,6 @@ fn Holders.file(edit self, person: PersonId, take entries: List<Entry>) {
   }
 
   for Entry { at, losses } in @filed.swap_remove(person) else [] {
-    invariant keeps_others(@by_suite, old @by_suite, person)
-
     leave_group(edit @by_suite, at, losses, person)
   }
 

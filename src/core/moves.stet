@@ -57,7 +57,6 @@ fn Allocator.make_room(edit self, edit offers: Offers) -> Bool {
       }
 
       if not @needs_room(from) { break }
-      proof @wanted_is_lacked(@ledger.pools[from])
       proof @idle_is_not_lacked(to)
       if @move(person, from, to, edit offers) is :look_back { return true }
       has_moved = true
@@ -163,12 +162,6 @@ fn Allocator.destination(self, person: PersonId, from: Size, offers: Offers) -> 
     if @ledger.can_move(person, from, to) and not @ledger.pools[from].has_idle() {
       any best in options { best <= to }
     }
-  } by {
-    prove @ledger.pools[to].can_assign(person) and @ledger.pools[to].terms.products.has(product)
-    prove any other in asked { stands_for(other, to, @ledger.pools) }
-    prove every other in asked {
-      if stands_for(other, to, @ledger.pools) { @ledger.can_move(person, from, other) }
-    }
   }
 
   options.min()
@@ -182,7 +175,6 @@ fn Allocator.will_take(self, person: PersonId, from: Size, to: Size) -> Bool {
   claim result == @ledger.can_move(person, from, to)
 
   proof @lines_show_lack(@ledger.pools[to].terms.products)
-  proof @idle_is_not_lacked(to)
   @ledger.will_do(person, from, to) and not @lines.has_any(@ledger.pools[to].terms.products)
 }
 

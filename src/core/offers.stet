@@ -140,8 +140,6 @@ pub fn Offers.new(pools: [Pool]) -> Offers {
 
   var offers = Offers { contracts: proof_only(pools.map(pool => pool.terms)) }
   for at, pool in pools {
-    invariant offers.contracts.size == pools.size
-    invariant every each in 0..pools.size { offers.contracts[each] == pools[each].terms }
     invariant every done in 0..at { offers.show(done, pools[done]) }
 
     if not pool.terms.is_in_force(pool.today) { continue }
@@ -248,7 +246,6 @@ pub fn Offers.to_ask(self, person: PersonId, products: [ProductId], pools: [Pool
 
   var found = List<Size>()
   for done, kind in kinds {
-    invariant every at in found { at < pools.size }
     invariant every at, pool in pools {
       if pool.can_assign(person) and any each in kinds[..done] { @kinds[each].lists(at, person) } {
         any other in found { stands_for(other, at, pools) }

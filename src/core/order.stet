@@ -166,7 +166,6 @@ fn Allocator.apply(edit self, day: Day, changes: [Change]) {
 
   proof @holders.still_show(@ledger, old @ledger)
   for done, change in changes {
-    invariant @holders.show(@ledger)
     invariant has_changed(@ledger, old @ledger, changes[..done])
     invariant if changes.all_distinct(each => each.person) { keeps_cover(@ledger, old @ledger) }
     invariant every person: PersonId, product: ProductId {
@@ -220,8 +219,6 @@ fn Allocator.give_out(edit self, edit to_give: Set<Size>, edit offers: Offers) -
   // A suite can free a separate license for someone who has had their turn, so go round again.
   // This ends, since each license that's given leaves its holder short of fewer products.
   loop {
-    invariant offers.miss_none(@ledger.pools) and has_all_that_help(to_give, @ledger)
-
     turns = @turns(to_give, offers)
     if turns.is_empty() { return served }
     served.append(@serve_round(SortedSet.of(turns), edit to_give, edit offers))

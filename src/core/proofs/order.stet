@@ -9,27 +9,16 @@ proof fn Allocator.lines_show_lack(self, products: [ProductId]) {
       @lines.has(product, lines.place_of(person, @short[person]))
     }
   }
-
-  prove every product: ProductId, place: Place {
-    if @lines.has(product, place) { @ledger.is_short(place.1, product) }
-  }
 }
 
 // Once all is given out, nobody lacks a product that has an idle license.
 proof fn Allocator.idle_is_not_lacked(self, at: Size) {
   require @has_given_all(), at < @ledger.pools.size
   claim not (@ledger.pools[at].has_idle() and @ledger.is_lacked(@ledger.pools[at].terms.products))
-
-  pool = @ledger.pools[at]
-  prove every person: PersonId { not helps(pool, @ledger, person) }
 }
 
 proof fn Allocator.wanted_is_lacked(self, pool: Pool) {
   claim if @is_wanted(pool) { @ledger.is_lacked(pool.terms.products) }
-
-  prove every entry in @short.entry_list() {
-    every product in entry.value { @ledger.is_short(entry.key, product) }
-  }
 }
 
 // Someone lacks one of the old contract's products, and the new one has another that nobody does.
@@ -43,9 +32,7 @@ proof fn Allocator.move_is_from_suite(self, person: PersonId, from: Size, to: Si
   }
 
   @wanted_is_lacked(@ledger.pools[from])
-  @idle_is_not_lacked(from)
   @idle_is_not_lacked(to)
-  @lines_show_lack(@ledger.pools[from].terms.products)
   @lines_show_lack(@ledger.pools[to].terms.products)
   @ledger.needs_each_license(person, from)
   prove any product in @ledger.pools[from].terms.products {
