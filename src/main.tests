@@ -1087,6 +1087,21 @@ test "a suite that's given up for a resting license rests in its turn" {
   })
 }
 
+// README.md warns of this. Ann and Bo change places through a license that's idle again at once.
+test "cancelling a surplus license can still cause a shortage" {
+  with_server(() => {
+    add_products()
+    _ = (buy([1, 2]), buy([1], 2))
+    _ = (new_user("Ann", [1]), new_user("Bo", [1, 2], "2027-01-15"))
+    _ = assign(admin(), ann_id, 2, "2027-01-01", "2027-01-31")
+    expect year_summary().int_at("contracts.1.surplus") == 1
+    expect short_person_days(year_summary()) == [0, 17]
+
+    expect admin().patch("/contracts/{write_id}", `{"licenses":1}`).status() == 200
+    expect short_person_days(year_summary()) == [0, 351]
+  })
+}
+
 // ## Leaving
 
 fn leave(client: TestClient, person: Int, last_day: Str) -> Reply {

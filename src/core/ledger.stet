@@ -137,7 +137,7 @@ pub spec fn Ledger.would_lose(self, id: PersonId, at: Int, product: ProductId) -
   }
 }
 
-// Says that of one or more products.
+// Says that there's at least one of these products, and that the person would lose them all.
 pub spec fn Ledger.would_lose_all(self, id: PersonId, at: Int, products: [ProductId]) -> Bool {
   not products.is_empty() and every product in products { @would_lose(id, at, product) }
 }

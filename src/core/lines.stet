@@ -80,6 +80,7 @@ pub fn Lines.products(self) -> List<ProductId> {
   @by_product.keys()
 }
 
+// How many products have a line.
 pub fn Lines.product_count(self) -> Size { @by_product.size }
 
 // Says that someone is in line for one of the products.
@@ -93,6 +94,8 @@ pub fn Lines.has_any(self, products: [ProductId]) -> Bool {
   claim result == @wait_for_any(products)
 
   prove every product, line in @by_product { @has(product, line.entries()[0].key) }
+
+  // This is asked of every contract on every day, so it goes through the shorter of the two.
   if products.size <= @by_product.size { return products.any(product => @by_product.has(product)) }
   @by_product.any((product, _) => products.has(product))
 }

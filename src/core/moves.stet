@@ -66,8 +66,8 @@ fn Allocator.make_room(edit self, edit offers: Offers) -> Bool {
   has_moved
 }
 
-// Nobody can move from a contract unless someone lacks one of its products, and another, which
-// nobody lacks, is on offer.
+// A move is always from a suite. Someone lacks one of its products, and another, which nobody
+// lacks, is on offer.
 fn Allocator.is_worth_asking(self, at: Size, offers: Offers) -> Bool {
   proved require at < @ledger.pools.size and offers.miss_none(@ledger.pools) and @has_given_all()
   claim result or every person: PersonId { not @could_move(person, at) }
@@ -146,8 +146,8 @@ fn Allocator.needs_room(self, at: Size) -> Bool {
     and @lines.outnumber(pool.terms.products, pool.tally().resting, proof_only(@short))
 }
 
-// The most preferred contract that the person can move to from this one, which has no idle license
-// if it's wanted.
+// The most preferred contract that the person can move to from this one. It may miss one if this
+// contract has an idle license, but then it isn't wanted.
 fn Allocator.destination(self, person: PersonId, from: Size, offers: Offers) -> Size? {
   proved require from < @ledger.pools.size and offers.miss_none(@ledger.pools) and @has_given_all()
   claim if result is some(to) { @ledger.can_move(person, from, to) }
@@ -181,9 +181,9 @@ fn Allocator.will_take(self, person: PersonId, from: Size, to: Size) -> Bool {
 // Where to look for the next move.
 type Next = go_on | look_back
 
-// Within a day, no contract comes to be wanted. So an earlier holder can only come to have a move
-// if their own licenses change, a contract that had no idle license is left with one, or the last
-// person who lacked some product gets it.
+// Within a day, no contract comes to be wanted. So a holder who was passed over can only come to
+// have a move if their own licenses change, a contract that had no idle license is left with one,
+// or the last person who lacked some product gets it.
 fn Allocator.move(edit self, person: PersonId, from: Size, to: Size, edit offers: Offers) -> Next {
   proved require offers.miss_none(@ledger.pools) and @has_given_all()
   proved require @ledger.can_move(person, from, to)

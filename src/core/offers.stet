@@ -162,7 +162,7 @@ fn Offers.add(edit self, at: Size, products: [ProductId]) {
   @kinds[kind].open.add(at)
 }
 
-// Does that for each contract that has had a license released.
+// Lists these contracts for anyone, since each has had a license released.
 pub fn Offers.add_all(edit self, freed: [Size], contracts: [Terms]) {
   proved require contracts == @contracts and every at in freed { at < contracts.size }
   claim @keep_all(old self)
