@@ -71,7 +71,23 @@ The first three take `?first_day=…&last_day=…`, for up to ten years, or 366 
 | `/reports/contracts/:id` | Each day's owned, assigned, resting and idle licenses, and who held each one when |
 | `/reports/days/:day` | Each person's products on that day, their licenses, and what they were short of |
 
-A report replays all the history before it, and is stopped after two minutes. With ten years of records and constant shortages, one took about 4 seconds for 10,000 people with 200,000 assignments and 600 contracts, up to 8 with 6,000 contracts, and 23 for five times as many people. It took 26 for 1,000 people who each use 200 separately licensed products. A day on which 5,000 people move from one contract adds a tenth of a second, and one on which 25,000 do adds 4.
+### Time and memory
+
+A report replays all the history before it, so asking for a shorter period saves little. It gets 504 after two minutes, and 507 if it needs over 1 GiB of memory. These are for ten years of records, on one core:
+
+| Company | Seconds | MB |
+|-|-:|-:|
+| 10,000 people with 200,000 assignments, 600 contracts and constant shortages | 4 | 60 |
+| The same with 6,000 contracts | up to 8 | 60 |
+| Five times as many people, with 600 contracts | 23 | 210 |
+| 10,000 people who each use 20 products, renewed monthly | 20, or 33 for a ten-year summary | 100 |
+| 50,000 who each use 20 products, renewed yearly | 11 | 330 |
+| 10,000 who each hold ten full suites, with a shortage and a change on every day | 9 | 80 |
+| 1,000 who each use 200 separately licensed products, renewed yearly | 16 | 90 |
+| 6,000 seats of a suite, bought one at a time | 2 | 25 |
+
+- **Time** grows with the licenses that are given out, and a renewal gives out all of its licenses again. Each million take about a second, so 30,000 people on 20 monthly products took a minute, and twice as many may not finish. Each day with a change also goes through all the contracts, and the licenses in use. A day on which 5,000 people move from one contract adds a tenth of a second, and one on which 25,000 do adds about 5.
+- **Memory** grows with the assignments and the licenses in use, and a contract that has ended takes almost none. With 3 million assignments that all had licenses, a report took 900 MB. A plan takes over half as much again. A contract that's still in force also remembers everyone who has held its licenses, and about 20 million such holdings reach the limit.
 
 ## Plans
 
@@ -97,7 +113,7 @@ A product is *coverable* if nobody would be short of it in the period with a bil
 3. It takes licenses off until no open quote can spare one.
 4. It does steps 2 and 3 again from any of these that's enough and cheaper: buying nothing, and the suites' own plan, or with just one kind open, any overlapping quote alone.
 
-A plan has a report's two minutes, and gives no counts if it runs out. For the company of 10,000 people and 600 contracts, a plan for the tenth year, with open quotes for a three-product suite and each of its products, took 41 to 60 seconds, depending on the prices and products. The time grows with the period and the number of open quotes, so at that size many more of either won't finish. With only fixed quotes, it does the work of one summary.
+A plan has a report's two minutes, and gives no counts if it runs out. For the company of 10,000 people and 600 contracts, a plan for the tenth year, with open quotes for a three-product suite and each of its products, took 41 to 60 seconds, depending on the prices and products. The time grows with the period and the number of open quotes, so at that size many more of either won't finish. With only fixed quotes, it does the work of one summary. Otherwise it replays the history twice, so a year's plan with one open quote took 45 seconds for each of the two large renewing companies above, and didn't finish for 100,000 people renewed yearly.
 
 ## How licenses are applied
 
@@ -110,11 +126,13 @@ Contracts are *preferred* in this order: the one with the fewest products, then 
 5. Steps 3 and 4 repeat until a round gives out nothing.
 6. Then one person moves to make room, if anyone can:
    - A contract in force is *wanted* if the people who lack any of its products outnumber its resting licenses.
-   - One of its holders *can move* if one other contract has an idle license and covers all that they would lose by giving this one up.
-   - The move is from the most preferred wanted contract that has such a holder, and of those holders the lowest `person_id` moves. They go to the most preferred contract that will do, and take their own resting license there, or else its lowest-numbered idle one. They release the old license, and then any spare.
+   - One of its holders *can move* if one other contract covers all that they would lose by giving this one up, and either has an idle license, or has one that's resting after their own use while nobody lacks any of its products.
+   - The move is from the most preferred wanted contract that has such a holder, and of those holders the lowest `person_id` moves. They go to the most preferred contract that will do, of either kind, and take their own resting license there, or else its lowest-numbered idle one. They release the old license, and then any spare.
 7. After each move, it's back to step 3. The day ends when nobody takes a license and nobody moves. Whatever is still uncovered is a shortage.
 
 Nobody swaps one license for two, or moves only so that another holder can move, so a shortage can still appear beside a surplus. Nothing looks ahead, so a move can cost more later.
+
+**Cancelling a surplus license can still leave someone short,** since a day's steps may need it for a moment. Say that Ann holds the only Write+Draw suite and now just uses Write, while Bo holds a Write license and lacks Draw. With a second Write license, Ann moves to it, and Bo takes the suite and frees the first. One of the two is idle on every day, but without it they can't change places. So look at the shortages with the smaller count before you cancel.
 
 A released license rests for `waiting_days` after the last day that it covered someone, and in that time only that person may have it back. One that's taken and released within a day's steps was never used, and doesn't rest.
 
@@ -128,8 +146,10 @@ Proved of every day of a replay, including the days that it skips:
 - Each license that a person holds is their only one for some product that they use. So a person covered by a suite has no separate license for its products, though they may hold two suites that overlap.
 - A contract covers nobody outside its dates.
 - Nobody is short of a product while a license for it is idle, or resting after their own use.
-- No day ends with a wanted contract whose holder can move. This doesn't make shortages as few as they could be, since a swap for two licenses or a chain of moves might have freed one.
+- No day ends with a wanted contract whose holder can move, to an idle license or to their own resting one. This doesn't make shortages as few as they could be, since a swap for two licenses or a chain of moves might have freed one.
 - Nobody loses cover for a product that they still use, even by a move, unless their contract has ended.
+- Each move is from a contract with a product that someone lacks, to one with none.
+- Only contracts that are in force have licenses in memory.
 
 Proved of the reports:
 - **Shortages** has one row for each day and product that anyone was short of, and no other. `demand` counts the people whose records include that day, once each, and `short` those of them who had no license.
@@ -137,7 +157,7 @@ Proved of the reports:
 - **A contract's report** has a row for each day, whose assigned, resting and idle licenses add up to those owned. Its holdings leave nobody's time out, and never show one license with two people on a day or within a waiting period.
 - **A day's report** has one row for each person who used a product, with just their products, licenses and shortages.
 
-A contract's counts are only proved to add up. How many of its licenses are reported as assigned, resting or idle is only tested, and so are its `peak_in_use` and `surplus`. A surplus license is one that sat idle, but cancelling it can still leave someone short, since a move needs an idle license.
+A contract's counts are only proved to add up. How many of its licenses are reported as assigned, resting or idle is only tested, and so are its `peak_in_use` and `surplus`.
 
 Of the server, it's proved that only buyers and admins pass the check for changing products and contracts, and only managers and admins the one for people and assignments. The compiler makes a handler pass that check before it can write to those tables. That only admins manage accounts, and that a manager can't change someone else's assignments, is only tested.
 
@@ -145,9 +165,9 @@ Only tested, against a plain day-by-day model on generated records:
 - That licenses go out, and people move, in the order above, and that nobody moves from a contract that isn't wanted. The proofs allow any order that keeps the rules, so they don't say that two reports agree on who had a license.
 - A contract's counts, that its holdings show nothing extra, and the order of rows.
 - The way from the API to the database and back to each report's JSON, after corrections and deletions.
-- That recording a leaving ends and deletes just the right assignments, and changes no report up to the last day.
+- That recording a leaving ends and deletes just the right assignments, and changes no report up to the last day. That its reply shows just those as they were, and is enough to undo it.
 - That a plan's counts are enough, that no open quote can spare a license, and that it costs no more than either kind of quote alone. Its trials share one replay of the earlier history. They're proved to keep the rules of a replay, but only tested to find the shortages that a replay from the beginning does.
-- That a replay finishes, and doesn't panic. The proofs are about the calls that return. A script checks that its time doesn't grow much with the number of contracts, of products for each person, or of moves.
+- That a replay finishes, each day's moves included, and doesn't panic. The proofs are about the calls that return. Scripts check that its time doesn't grow much with the number of contracts, of products for each person, of moves or of holders who can't move, and that years of renewals fit in memory. Those for the largest companies are in slow/, and are run by hand.
 
 Only tested, by comparing reports on generated records: that changing a contract's last day changes nothing up to the earlier date.
 
