@@ -49,15 +49,18 @@ def skip_without_cpu_times():
         raise SystemExit
 
 
-def timed_shortages(server, records):
-    """Loads the records in place of any others. Returns December 2027's shortages, and the CPU time
-    that they took."""
+def timed_shortages(server, records, tries=1):
+    """Loads the records in place of any others. Returns December 2027's shortages, and the least CPU
+    time that they took."""
     sql(f"""truncate assignment, contract_product, contract, person, product restart identity;
         {records}
         analyze assignment, contract, contract_product;""")
-    began = cpu_ticks(server)
-    rows = get("/reports/shortages?first_day=2027-12-01&last_day=2027-12-31")["shortages"]
-    return rows, cpu_ticks(server) - began
+    times = []
+    for _ in range(tries):
+        began = cpu_ticks(server)
+        rows = get("/reports/shortages?first_day=2027-12-01&last_day=2027-12-31")["shortages"]
+        times.append(cpu_ticks(server) - began)
+    return rows, min(times)
 
 
 def wait_until_up():

@@ -8,6 +8,7 @@ from dataclasses import dataclass
 from built_server import running, skip_without_cpu_times, timed_shortages
 
 MOST_TIMES_SLOWER = 5
+TRIES = 3  # Some reports take a fifth of a second, which one busy moment could double.
 
 
 def ten_suites(people, separate):
@@ -36,9 +37,9 @@ def check_ten_suites(server, people):
         for users in [min(3620 + day, 3650)]
         for product, demand, short in [(even, people, 1) for even in range(2, 21, 2)] + [(21, users, users)]
     ]
-    rows, none_idle = timed_shortages(server, ten_suites(people, separate=1))
+    rows, none_idle = timed_shortages(server, ten_suites(people, separate=1), TRIES)
     assert rows == expected
-    rows, some_idle = timed_shortages(server, ten_suites(people, separate=2))
+    rows, some_idle = timed_shortages(server, ten_suites(people, separate=2), TRIES)
     assert rows == expected
     print(f"{some_idle / none_idle:5.1f} times as long with ten idle licenses", flush=True)
     assert some_idle <= 2 * none_idle
@@ -99,8 +100,8 @@ def drawn_company(seed):
 def check_drawn_companies(server):
     too_slow = 0
     for company in map(drawn_company, range(int(os.environ.get("DRAWN", 4)))):
-        _, unwanted = timed_shortages(server, company.records(is_wanted=False))
-        _, wanted = timed_shortages(server, company.records(is_wanted=True))
+        _, unwanted = timed_shortages(server, company.records(is_wanted=False), TRIES)
+        _, wanted = timed_shortages(server, company.records(is_wanted=True), TRIES)
         print(f"{wanted / unwanted:5.1f} times as long when the suites are wanted: {company}", flush=True)
         too_slow += wanted > MOST_TIMES_SLOWER * unwanted
     assert not too_slow, f"{too_slow} took over {MOST_TIMES_SLOWER} times as long"
