@@ -1,38 +1,18 @@
 // These tests run the real server beside an empty database, on a simulated network and clock.
 import json
-import keys { FakeKeys }
 import random
 import tasks
 import server/access_test { Customer }
 import server/db { Db, Schema }
-import server/scenarios { Reply, TestClient, anonymous, as_user, kill, start }
+import server/scenarios { Reply, TestClient, anonymous, kill, start }
 import server/test_db
 import server/two_worlds
 import ./core/model { Model }
 import ./core/terms { ContractId, Terms, Usage }
 import ./replies { Replies }
+import ./scenes/helpers { add_account, admin, saved_rows, server_keys, with_server, with_token }
 
-with scenarios
-
-const admin_token: Str = "the admin's token for tests"
-
-// The test database accepts any client, so its password is empty.
-with Keys, KeyChecks =
-  FakeKeys.with_keys([("DATABASE_URL", "".bytes), ("ADMIN_TOKEN", admin_token.bytes)])
-
-fn with_server(scene: fn()) { test_db.run(main, database.Migrations.steps, scene) }
-
-fn with_token(name: Str, token: Str) -> TestClient {
-  as_user(name).with_header("authorization", "Bearer {token}")
-}
-
-fn admin() -> TestClient { with_token("admin", admin_token) }
-
-fn add_account(name: Str, role: Role) -> TestClient {
-  body = json.object().text("name", name).text("role", role.name).finish()
-  id = admin().post("/accounts", body).int_at("id")
-  with_token(name, admin().post("/accounts/{id}/token", "").text_at("token"))
-}
+with scenarios, Keys, KeyChecks = server_keys()
 
 // ## Accounts
 
@@ -164,97 +144,6 @@ fn add_products() {
 }
 
 const office: Str = `{"name":"Office","product_ids":[2,1],"licenses":1,"first_day":"2027-01-01"}`
-
-test "a buyer records, corrects and deletes a contract, which a manager may only read" {
-  with_server(() => {
-    (bea, max) = (add_account("bea", :buyer), add_account("max", :manager))
-    add_products()
-    added = bea.post("/contracts", office)
-    expect added.status() == 201
-    expect added.body
-      == `{"id":1,"name":"Office","product_ids":[1,2],"licenses":1,`
-        + `"first_day":"2027-01-01","last_day":null,"waiting_days":0}`
-
-    expect max.post("/contracts", office).status() == 403
-    expect max.patch("/contracts/1", `{"licenses":9}`).status() == 403
-    expect max.delete("/contracts/1").status() == 403
-    expect max.get("/contracts").json_at("items.0") == added.body
-
-    changed = bea.patch("/contracts/1", `{"product_ids":[2],"last_day":"2027-01-01"}`)
-    expect changed.json_at("product_ids") == "[2]" and changed.text_at("last_day") == "2027-01-01"
-    expect bea.patch("/contracts/1", `{"last_day":null}`).json_at("last_day") == "null"
-
-    expect bea.delete("/contracts/1").status() == 204
-    expect bea.get("/contracts/1").status() == 404
-  })
-}
-
-test "a contract that makes no sense is refused, and nothing of it is saved" {
-  with_server(() => {
-    add_products()
-    added = admin().post("/contracts", office)
-    for bad in [
-      `{"product_ids":[]}`,
-      `{"product_ids":[1,1]}`,
-      `{"product_ids":[1,3],"licenses":5}`,
-      `{"licenses":0}`,
-      `{"waiting_days":-1}`,
-      `{"first_day":"2027-02-29"}`,
-      `{"last_day":"2026-12-31"}`,
-    ] {
-      expect admin().patch("/contracts/1", bad).status() == 400
-    }
-
-    expect admin().post("/contracts", office.replace("[2,1]", "[3]")).status() == 400
-    expect admin().get("/contracts").json_at("items") == "[{added.body}]"
-  })
-}
-
-test "when buyers change a contract at once, no change is lost" {
-  with_server(() => {
-    add_products()
-    _ = admin().post("/contracts", office)
-    patches = [`{"licenses":7}`, `{"waiting_days":30}`, `{"product_ids":[2]}`]
-    statuses = tasks.map_index(3, i => admin().patch("/contracts/1", patches[i]).status())
-    expect statuses.all(status => status == 200)
-
-    saved = admin().get("/contracts/1")
-    expect saved.int_at("licenses") == 7 and saved.int_at("waiting_days") == 30
-    expect saved.json_at("product_ids") == "[2]"
-  })
-}
-
-test "a retry doesn't buy twice, even if a reply is lost" {
-  with_server(() => {
-    add_products()
-    buyer = admin().with_header("idempotency-key", "k")
-    _ = simulate(only: [:lost_reply], () => buyer.post("/contracts", office))
-    expect buyer.post("/contracts", office).status() == 201
-    expect buyer.get("/contracts").int_at("items.size") == 1
-  })
-}
-
-test "an idempotency key is remembered for a day" {
-  with_server(() => {
-    add_products()
-    buyer = admin().with_header("idempotency-key", "k")
-    expect buyer.post("/contracts", office).int_at("id") == 1
-    scenarios.wait(23h)
-    expect buyer.post("/contracts", office).int_at("id") == 1
-    scenarios.wait(2h)
-    expect buyer.post("/contracts", office).int_at("id") == 2
-  })
-}
-
-test "a contract may have the calendar's first and last dates" {
-  with_server(() => {
-    add_products()
-    _ = admin().post("/contracts", office)
-    saved = admin().patch("/contracts/1", `{"first_day":"0001-01-01","last_day":"9999-12-31"}`)
-    expect saved.text_at("first_day") == "0001-01-01" and saved.text_at("last_day") == "9999-12-31"
-    expect admin().patch("/contracts/1", `{"first_day":"0000-01-01"}`).status() == 400
-  })
-}
 
 // ## People and assignments
 
@@ -1530,15 +1419,6 @@ const writes: List<(Role, Str, Str, Str)> = [
   (:manager, "DELETE", "/assignments/5", `{    }`),
   (:manager, "POST", "/people/1/leave", `{"last_day":"2027-06-30"}`),
 ]
-
-fn saved_rows() -> List<List<Text?>> {
-  test_db.rows("""
-    select account::text from account union all select product::text from product
-    union all select contract::text from contract union all select person::text from person
-    union all select contract_product::text from contract_product
-    union all select assignment::text from assignment order by 1
-    """)
-}
 
 test "once a token has been revoked or replaced, nothing more is saved with it" {
   set_time_limit(5m)
