@@ -107,33 +107,6 @@ test "nobody but an admin can tell what an account is called, or what its role i
   })
 }
 
-// ## Products
-
-test "a product's name is its own, however it's capitalized" {
-  with_server(() => {
-    expect anonymous().post("/products", `{"name":"Draw"}`).status() == 401
-    expect admin().post("/products", `{"name":"Draw"}`).body == `{"id":1,"name":"Draw"}`
-    expect admin().post("/products", `{"name":"DRAW "}`).text_at("code") == "name_taken"
-    expect admin().post("/products", `{"name":" "}`).status() == 400
-  })
-}
-
-test "buyers keep the catalog, and managers only read it" {
-  with_server(() => {
-    (bea, max) = (add_account("bea", :buyer), add_account("max", :manager))
-    expect bea.post("/products", `{"name":"Draw"}`).status() == 201
-    expect bea.post("/products", `{"name":"Wirte"}`).status() == 201
-    expect bea.put("/products/2", `{"name":"Write"}`).status() == 200
-    expect bea.put("/products/2", `{"name":"draw"}`).status() == 409
-    expect bea.put("/products/3", `{"name":"Plan"}`).status() == 404
-
-    expect max.post("/products", `{"name":"Plan"}`).status() == 403
-    expect max.put("/products/2", `{"name":"Plan"}`).status() == 403
-    expect max.get("/products").json_at("items")
-      == `[{"id":1,"name":"Draw"},{"id":2,"name":"Write"}]`
-  })
-}
-
 // ## Contracts
 
 // Write is product 1, and Draw is product 2.
@@ -161,181 +134,7 @@ fn assign(client: TestClient, person: Int, product: Int, first: Str, last: Str? 
   client.post("/assignments", body.finish())
 }
 
-test "when two managers add one person at once, the person is only added once" {
-  with_server(() => {
-    (managers, numbers) =
-      ([add_account("max", :manager), add_account("mia", :manager)], ["e1", "E1"])
-    statuses = tasks.map_index(2, i => add_person(managers[i], "Ann", numbers[i]).status())
-    expect statuses.has(201) and statuses.has(409)
-
-    id = add_person(managers[0], "Ann", "e2").int_at("id")
-    expect managers[1].put("/people/{id}", `{"name":"Bo","staff_number":"e1"}`).status() == 409
-    expect managers[1].put("/people/{id}", `{"name":"Bo","staff_number":"e3"}`).status() == 200
-    expect managers[0].get("/people?staff_number=E3").text_at("items.0.name") == "Bo"
-    expect add_person(add_account("bea", :buyer), "Cy", "e4").status() == 403
-  })
-}
-
-test "a pasted staff number doesn't make a second person, nor a hidden name a product" {
-  with_server(() => {
-    expect add_person(admin(), "Ann", "E1").status() == 201
-    expect_invisible(add_person(admin(), "Ann", "\u{feff}E1"), "staff_number")
-    expect_invisible(admin().post("/products", named("\u{200b}")), "name")
-    expect admin().get("/people").int_at("items.size") == 1
-    expect admin().get("/products").int_at("items.size") == 0
-    expect add_person(admin(), "B\u{200c}o", "E2").status() == 201
-  })
-}
-
 fn named(name: Str) -> Text { json.object().text("name", name).finish() }
-
-fn expect_invisible(reply: Reply, field: Str) {
-  expect reply.status() == 400 and reply.text_at("field") == field
-  expect reply.contains("has an invisible character")
-}
-
-// Each run of invisible characters, by its first and last.
-const invisible: List<(u32, u32)> = [
-  (0xad, 0xad),
-  (0x200b, 0x200f),
-  (0x202a, 0x202e),
-  (0x2060, 0x2069),
-  (0xfeff, 0xfeff),
-]
-
-// Every route that saves something that has to be unique, with its field.
-const unique_fields: List<(Str, Str, Str)> = [
-  ("POST", "/products", "name"),
-  ("PUT", "/products/1", "name"),
-  ("POST", "/people", "staff_number"),
-  ("PUT", "/people/1", "staff_number"),
-]
-
-fn save_unique(method: Str, path: Str, field: Str, text: Str) -> Reply {
-  var body = json.object().text(field, text)
-  if field != "name" { body = body.text("name", "Ann") }
-  admin().call(method, path, body.finish())
-}
-
-test "no route saves a product name or a staff number with an invisible character anywhere in it" {
-  (method, path, field) = unique_fields[each(0..unique_fields.size)]
-  with_server(() => {
-    _ = (new_product("E1"), add_person(admin(), "Ann", "E1"))
-    for (first, last) in invisible {
-      before = saved_rows()
-      for code in first..=last {
-        hidden = Char.of(code) else panic("it's a character")
-        for text in ["{hidden}E1", "E{hidden}1", "E1{hidden}"] {
-          expect_invisible(save_unique(method, path, field, text), field)
-        }
-      }
-
-      expect saved_rows() == before
-      for code in [first - 1, last + 1] {
-        neighbor = Char.of(code) else panic("it's a character")
-        expect save_unique(method, path, field, "E{neighbor}{code}").status() < 300
-      }
-    }
-  })
-}
-
-test "a rename to a name or a staff number that's taken says which" {
-  with_server(() => {
-    set_up_company()
-    renamed = admin().put("/products/1", named("Draw"))
-    expect renamed.status() == 409 and renamed.contains(`"code":"name_taken"`)
-    renumbered = admin().put("/people/1", `{"name":"Ann","staff_number":"Bo"}`)
-    expect renumbered.status() == 409 and renumbered.contains(`"code":"number_taken"`)
-  })
-}
-
-test "of several who claim one name or number at once, all but one get the reply that adding gets" {
-  (path, field) = each(("/products", "name"), ("/people", "staff_number"))
-  with_server(() => {
-    set_up_company()
-    saves = [("PUT", "{path}/1", "X1"), ("PUT", "{path}/2", "x1 "), ("POST", "{path}", " X1")]
-    seen = simulate(only: [], () => tasks.map_index(3, i => {
-      save_unique(saves[i].0, saves[i].1, field, saves[i].2)
-    }))
-
-    taken = save_unique("POST", path, field, "x1")
-    expect taken.status() == 409 and seen.count(reply => reply.status() < 300) == 1
-    expect seen.count(reply => reply.status() == 409 and reply.body == taken.body) == 2
-  })
-}
-
-test "other names may have invisible characters" {
-  with_server(() => {
-    add_products()
-    expect admin().post("/contracts", office.replace("Office", "Of\u{ad}fice")).status() == 201
-    expect admin().post("/accounts", `{"name":"b\u200cea","role":"buyer"}`).status() == 201
-  })
-}
-
-test "a record that already has an invisible character can be found, reported on and corrected" {
-  with_server(() => {
-    _ = (new_product("Write"), new_user("E1", [1]))
-    with Db = test_db.of_scene() {
-      _ = db.execute("update product set name = chr(8203), name_key = chr(8203)")
-      _ = db.execute(
-        "update person set staff_number = chr(65279) || 'E1', number_key = chr(65279) || 'e1'"
-      )
-    }
-
-    expect admin().get("/products").text_at("items.0.name") == "\u{200b}"
-    expect admin().get("/people?staff_number=%EF%BB%BFE1").int_at("items.0.id") == 1
-    expect year_summary().text_at("products.0.name") == "\u{200b}"
-    expect year_summary().int_at("products.0.short_days") == 365
-
-    // A person's name can be corrected while their number stays as it is.
-    expect admin().put("/people/1", `{"name":"Ann","staff_number":"\ufeffE1"}`).status() == 200
-    expect admin().put("/people/1", `{"name":"Ann","staff_number":"E1"}`).status() == 200
-    expect admin().put("/products/1", named("Write")).status() == 200
-  })
-}
-
-test "an assignment is changed only by the manager who recorded it, or by an admin" {
-  with_server(() => {
-    (max, mia) = (add_account("max", :manager), add_account("mia", :manager))
-    bea = add_account("bea", :buyer)
-    add_products()
-    _ = add_person(max, "Ann", "e1")
-    added = assign(max, 1, 2, "2027-01-04")
-    expect added.body
-      == `{"id":1,"person_id":1,"product_id":2,"first_day":"2027-01-04","last_day":null,"recorded_by":2}`
-
-    expect assign(bea, 1, 2, "2027-01-04").status() == 403
-    for other in [mia, bea] {
-      expect other.patch("/assignments/1", `{"last_day":"2027-01-05"}`).status() == 403
-      expect other.delete("/assignments/1").status() == 403
-      expect other.get("/assignments/1").body == added.body
-    }
-
-    expect max.patch("/assignments/1", `{"recorded_by":3}`).status() == 400
-    expect max.patch("/assignments/1", `{"last_day":"2027-01-05"}`).text_at("last_day")
-      == "2027-01-05"
-    expect admin().patch("/assignments/1", `{"product_id":1}`).int_at("recorded_by") == 2
-    expect max.delete("/assignments/1").status() == 204
-    expect max.delete("/assignments/1").status() == 404
-  })
-}
-
-test "an assignment needs a known person and product, and dates in order" {
-  with_server(() => {
-    add_products()
-    _ = add_person(admin(), "Ann", "e1")
-    expect assign(admin(), 2, 1, "2027-01-04").text_at("field") == "person_id"
-    expect assign(admin(), 1, 3, "2027-01-04").text_at("field") == "product_id"
-    expect assign(admin(), 1, 1, "2027-01-04", "2027-01-03").status() == 400
-    expect assign(admin(), 1, 1, "2027-01-04", "2027-01-04").status() == 201
-    expect admin().patch("/assignments/1", `{"first_day":"2027-01-05"}`).status() == 400
-    expect admin().patch("/assignments/1", `{"person_id":2}`).status() == 400
-
-    expect admin().get("/assignments?person_id=1&product_id=1").int_at("items.size") == 1
-    expect admin().get("/assignments?product_id=2").int_at("items.size") == 0
-    expect admin().get("/assignments?person_id=2").int_at("items.size") == 0
-  })
-}
 
 // ## Reports
 

@@ -6,10 +6,10 @@
 // reports and plans run for that whole year, unless a test says otherwise.
 import json
 import keys { FakeKeys }
-import server/scenarios { TestClient, as_user }
+import server/scenarios { Reply, TestClient, as_user }
 import server/test_db
 import /src/access { Role }
-import /src/core/terms { ContractId, ProductId }
+import /src/core/terms { ContractId, PersonId, ProductId }
 import /src/database
 import /src/main
 
@@ -50,6 +50,8 @@ pub fn saved_rows() -> List<List<Text?>> {
 // ## Records
 // Each kind's ids count from 1, which a test relies on where it writes out a request or a reply.
 
+pub type AssignmentId = distinct Int
+
 fn add(client: TestClient, path: Str, body: Str) -> Int {
   reply = client.post(path, body)
   expect reply.status() == 201
@@ -58,7 +60,7 @@ fn add(client: TestClient, path: Str, body: Str) -> Int {
 
 pub fn product_body(name: Str) -> Text { json.object().text("name", name).finish() }
 
-pub fn add_product(name: Str, by: TestClient = admin()) -> ProductId {
+pub fn add_product(name: Str, by: TestClient = admin()) -> ignorable ProductId {
   ProductId(add(by, "/products", product_body(name)))
 }
 
@@ -88,7 +90,75 @@ pub fn add_contract(
   last: Str? = "2027-12-31",
   name: Str = "contract",
   by: TestClient = admin(),
-) -> ContractId {
+) -> ignorable ContractId {
   body = contract_body(products, licenses, waiting_days, first, last, name)
   ContractId(add(by, "/contracts", body))
 }
+
+pub fn person_body(name: Str, staff_number: Str) -> Text {
+  json.object().text("name", name).text("staff_number", staff_number).finish()
+}
+
+// Their name is their staff number too.
+pub fn add_person(name: Str, by: TestClient = admin()) -> ignorable PersonId {
+  PersonId(add(by, "/people", person_body(name, name)))
+}
+
+pub fn assignment_body(
+  person: PersonId,
+  product: ProductId,
+  first: Str = "2027-01-01",
+  last: Str? = "2027-12-31",
+) -> Text {
+  json.object()
+    .put("person_id", person)
+    .put("product_id", product)
+    .text("first_day", first)
+    .opt_text("last_day", last)
+    .finish()
+}
+
+pub fn add_assignment(
+  person: PersonId,
+  product: ProductId,
+  first: Str = "2027-01-01",
+  last: Str? = "2027-12-31",
+  by: TestClient = admin(),
+) -> ignorable AssignmentId {
+  AssignmentId(add(by, "/assignments", assignment_body(person, product, first, last)))
+}
+
+// Adds a person, with an assignment to each of the products.
+pub fn add_user(
+  name: Str,
+  products: [ProductId],
+  first: Str = "2027-01-01",
+  last: Str? = "2027-12-31",
+) -> ignorable PersonId {
+  person = add_person(name)
+  for product in products { add_assignment(person, product, first, last) }
+  person
+}
+
+// ## A small company
+
+pub data Company { write: ProductId, ann: PersonId, suite: ContractId, cys_use: AssignmentId }
+
+// Ann has the only suite until January 10. It then rests for three days, so Bo is short of Draw on
+// the 12th and 13th. Cy has one of three licenses for Write, and is short once they end on the
+// 30th.
+pub fn set_up_company() -> ignorable Company {
+  (write, draw) = (add_product("Write"), add_product("Draw"))
+  suite = add_contract([draw, write], waiting_days: 3, last: none, name: "Office")
+  add_contract([write], 3, first: "2026-01-31", last: "2027-01-30", name: "Write")
+  ann = add_user("Ann", [write, draw], last: "2027-01-10")
+  add_user("Bo", [draw], "2027-01-12", last: none)
+  cys_use = add_assignment(add_person("Cy"), write, "2026-06-01", last: none)
+  Company { write, ann, suite, cys_use }
+}
+
+// ## Reports
+
+pub const year: Str = "first_day=2027-01-01&last_day=2027-12-31"
+
+pub fn year_summary() -> Reply { admin().get("/reports/summary?{year}") }
