@@ -162,3 +162,47 @@ pub fn set_up_company() -> ignorable Company {
 pub const year: Str = "first_day=2027-01-01&last_day=2027-12-31"
 
 pub fn year_summary() -> Reply { admin().get("/reports/summary?{year}") }
+
+// Each product's, from a summary or a plan.
+pub fn short_person_days(report: Reply) -> List<Int> {
+  List.filled_by(
+    report.int_at("products.size"),
+    at => report.int_at("products.{at}.short_person_days"),
+  )
+}
+
+// ## Plans
+
+// It's open unless it's given `licenses`.
+pub fn quote(
+  products: [ProductId],
+  price: Int = 100,
+  licenses: Int? = none,
+  waiting_days: Int = 0,
+) -> Text {
+  var body =
+    json.object().text("name", "quote").put("product_ids", copy products).int("price", price)
+  if licenses is some(count) { body = body.int("licenses", count) }
+  if waiting_days != 0 { body = body.int("waiting_days", waiting_days) }
+  body.finish()
+}
+
+pub fn plan_body(
+  quotes: [Text],
+  without: [ContractId] = [],
+  first: Str = "2027-01-01",
+  last: Str = "2027-12-31",
+) -> Text {
+  var body =
+    json.object().text("first_day", first).text("last_day", last).raw_list("quotes", quotes)
+  if not without.is_empty() { body = body.put("without_contract_ids", copy without) }
+  body.finish()
+}
+
+pub fn year_plan(quotes: [Text], without: [ContractId] = []) -> Reply {
+  admin().post("/reports/plan", plan_body(quotes, without))
+}
+
+pub fn planned_counts(plan: Reply) -> List<Int> {
+  List.filled_by(plan.int_at("quotes.size"), at => plan.int_at("quotes.{at}.licenses"))
+}
