@@ -180,20 +180,6 @@ fn buy(
   admin().post("/contracts", body.finish()).int_at("id")
 }
 
-fn new_user(
-  name: Str,
-  products: [Int],
-  first: Str = "2027-01-01",
-  last: Str = "2027-12-31",
-) -> Int {
-  id = add_person(admin(), name, name).int_at("id")
-  for product in products {
-    expect assign(admin(), id, product, first, last).status() == 201
-  }
-
-  id
-}
-
 // Who held the contract's licenses in 2027, each from one month and day to another.
 fn holdings(contract: Int) -> List<(Int, Text, Text)> {
   report = admin().get("/reports/contracts/{contract}?{year}")
@@ -206,112 +192,7 @@ fn holdings(contract: Int) -> List<(Int, Text, Text)> {
   })
 }
 
-fn year_shortages() -> Reply { admin().get("/reports/shortages?{year}") }
 fn year_summary() -> Reply { admin().get("/reports/summary?{year}") }
-
-test "someone moves to another suite to make room, and a license that they never used doesn't rest" {
-  with_server(() => {
-    (write, draw, plan) = (new_product("Write"), new_product("Draw"), new_product("Plan"))
-    (with_draw, with_plan) = (buy([write, draw], 1, 30), buy([write, plan], 1, 30))
-    (ann, bo) = (new_user("Ann", [write]), new_user("Bo", [draw]))
-
-    expect year_shortages().int_at("shortages.size") == 0
-    expect holdings(with_plan) == [(ann, "01-01", "12-31")]
-    expect holdings(with_draw) == [(bo, "01-01", "12-31")]
-    for at in 0..2 {
-      expect year_summary().int_at("contracts.{at}.surplus") == 0
-      expect year_summary().int_at("contracts.{at}.resting_license_days") == 0
-    }
-  })
-}
-
-fn expect_short_from_march_1_to_30(product: Int) {
-  report = year_shortages()
-  expect report.int_at("shortages.size") == 30
-  for at in 0..30 {
-    expect report.text_at("shortages.{at}.day") == "2027-03-{(at + 1).zero_pad(2)}"
-    expect report.int_at("shortages.{at}.product_id") == product
-    expect report.int_at("shortages.{at}.short") == 1
-  }
-}
-
-test "a suite that's given up to make room rests before it's passed on" {
-  with_server(() => {
-    (write, draw) = (new_product("Write"), new_product("Draw"))
-    (suite, separate) = (buy([write, draw], 1, 30), buy([write], first: "2027-02-01"))
-    (ann, bo) = (new_user("Ann", [write]), new_user("Bo", [draw], first: "2027-03-01"))
-
-    expect_short_from_march_1_to_30(draw)
-    expect holdings(suite) == [(ann, "01-01", "02-28"), (bo, "03-31", "12-31")]
-    expect holdings(separate) == [(ann, "03-01", "12-31")]
-    expect year_summary().int_at("contracts.0.resting_license_days") == 30
-  })
-}
-
-test "only as many people move as are short" {
-  with_server(() => {
-    (write, draw) = (new_product("Write"), new_product("Draw"))
-    (suite, separate) = (buy([write, draw], 3, 30), buy([write], 3, first: "2027-02-01"))
-    (ann, cy, di) = (new_user("Ann", [write]), new_user("Cy", [write]), new_user("Di", [write]))
-    bo = new_user("Bo", [draw], first: "2027-03-01")
-
-    expect_short_from_march_1_to_30(draw)
-    expect holdings(suite) == [
-      (ann, "01-01", "02-28"),
-      (bo, "03-31", "12-31"),
-      (cy, "01-01", "12-31"),
-      (di, "01-01", "12-31"),
-    ]
-    expect holdings(separate) == [(ann, "03-01", "12-31")]
-    expect year_summary().int_at("contracts.1.surplus") == 2
-  })
-}
-
-test "nobody swaps one license for two" {
-  with_server(() => {
-    (write, plan, draw) = (new_product("Write"), new_product("Plan"), new_product("Draw"))
-    suite = buy([write, plan, draw])
-    for product in [write, plan] { _ = buy([product]) }
-    (ann, _) = (new_user("Ann", [write, plan]), new_user("Bo", [draw], first: "2027-03-01"))
-
-    expect holdings(suite) == [(ann, "01-01", "12-31")]
-    expect year_shortages().int_at("shortages.size") == 306
-    expect year_summary().int_at("products.2.short_person_days") == 306
-  })
-}
-
-test "extending a contract leaves last year's reports as they were" {
-  with_server(() => {
-    write = new_product("Write")
-    (a, b) = (buy([write]), buy([write], waiting_days: 90))
-    _ = new_user("Ann", [write], last: "2027-01-10")
-    for name in ["Bo", "Cy"] { _ = new_user(name, [write], first: "2027-01-11") }
-    expect year_shortages().int_at("shortages.size") == 0
-
-    reports: List<Text> = [
-      "shortages",
-      "summary",
-      "contracts/{a}",
-      "contracts/{b}",
-      "days/2027-01-11",
-    ]
-    before = reports.map(report => copy admin().get("/reports/{report}?{year}").body)
-    expect admin().patch("/contracts/{b}", `{"last_day":"2028-12-31"}`).status() == 200
-    expect year_shortages().int_at("shortages.size") == 0
-    expect reports.map(report => copy admin().get("/reports/{report}?{year}").body) == before
-  })
-}
-
-test "the contract that began last is preferred, even if it ends first" {
-  with_server(() => {
-    write = new_product("Write")
-    (a, b) = (buy([write], first: "2026-07-01", last: "2028-06-30"), buy([write]))
-    ann = new_user("Ann", [write], first: "2027-02-01")
-
-    expect holdings(b) == [(ann, "02-01", "12-31")] and holdings(a).is_empty()
-    expect year_summary().int_at("contracts.0.surplus") == 1
-  })
-}
 
 // ## Plans
 // These keep the last section's dates. A quote costs 100, unless a test says otherwise.
@@ -333,92 +214,6 @@ fn plan_body(
     json.object().text("first_day", first).text("last_day", last).raw_list("quotes", quotes)
   if not without.is_empty() { body = body.ints("without_contract_ids", without) }
   body.finish()
-}
-
-fn year_plan(quotes: [Text], without: [Int] = []) -> Reply {
-  admin().post("/reports/plan", plan_body(quotes, without))
-}
-
-fn planned_counts(found: Reply) -> List<Int> {
-  List.filled_by(found.int_at("quotes.size"), at => found.int_at("quotes.{at}.licenses"))
-}
-
-fn short_person_days(found: Reply) -> List<Int> {
-  List.filled_by(
-    found.int_at("products.size"),
-    at => found.int_at("products.{at}.short_person_days"),
-  )
-}
-
-// ## Moving back to a resting license
-// These keep the same dates.
-
-const ann_id = 1
-const bo_id = 2
-const cy_id = 3
-const suite_id = 1
-const write_id = 2
-
-// Ann gives up her Write license for the only Write+Draw suite, to use Draw from February 1 to 10.
-// The Write license then rests for 90 days, and Bo uses Draw from February 11.
-fn set_up_resting_license(write_licenses: Int, suite_waiting_days: Int = 0) {
-  add_products()
-  _ = (buy([1, 2], 1, suite_waiting_days), buy([1], write_licenses, 90))
-  _ = (new_user("Ann", [1]), new_user("Bo", [2], "2027-02-11"))
-  _ = assign(admin(), ann_id, 2, "2027-02-01", "2027-02-10")
-}
-
-test "someone moves back to their own resting license, so the surplus one can be cancelled" {
-  with_server(() => {
-    set_up_resting_license(write_licenses: 2)
-    expect short_person_days(year_summary()) == [0, 0]
-    expect year_summary().int_at("contracts.1.surplus") == 1
-
-    expect admin().patch("/contracts/{write_id}", `{"licenses":1}`).status() == 200
-    expect short_person_days(year_summary()) == [0, 0]
-    expect holdings(write_id) == [(ann_id, "01-01", "01-31"), (ann_id, "02-11", "12-31")]
-    expect holdings(suite_id) == [(ann_id, "02-01", "02-10"), (bo_id, "02-11", "12-31")]
-    expect planned_counts(year_plan([quote([1], waiting_days: 90)], [write_id])) == [1]
-  })
-}
-
-test "nobody moves back to their own resting license while someone lacks its product" {
-  with_server(() => {
-    set_up_resting_license(write_licenses: 1)
-    _ = new_user("Cy", [1], "2027-02-05", "2027-02-20")
-    expect holdings(write_id) == [(ann_id, "01-01", "01-31"), (ann_id, "02-21", "12-31")]
-    expect holdings(suite_id) == [(ann_id, "02-01", "02-20"), (bo_id, "02-21", "12-31")]
-    expect short_person_days(year_summary()) == [16, 10]
-
-    expect admin().patch("/assignments/4", `{"last_day":"2027-12-31"}`).status() == 200
-    expect holdings(write_id) == [(ann_id, "01-01", "01-31"), (cy_id, "05-02", "12-31")]
-    expect holdings(suite_id) == [(ann_id, "02-01", "12-31")]
-    expect short_person_days(year_summary()) == [86, 324]
-  })
-}
-
-test "a suite that's given up for a resting license rests in its turn" {
-  with_server(() => {
-    set_up_resting_license(write_licenses: 1, suite_waiting_days: 10)
-    expect holdings(write_id) == [(ann_id, "01-01", "01-31"), (ann_id, "02-11", "12-31")]
-    expect holdings(suite_id) == [(ann_id, "02-01", "02-10"), (bo_id, "02-21", "12-31")]
-    expect short_person_days(year_summary()) == [0, 10]
-  })
-}
-
-// README.md warns of this. Ann and Bo change places through a license that's idle again at once.
-test "cancelling a surplus license can still cause a shortage" {
-  with_server(() => {
-    add_products()
-    _ = (buy([1, 2]), buy([1], 2))
-    _ = (new_user("Ann", [1]), new_user("Bo", [1, 2], "2027-01-15"))
-    _ = assign(admin(), ann_id, 2, "2027-01-01", "2027-01-31")
-    expect year_summary().int_at("contracts.1.surplus") == 1
-    expect short_person_days(year_summary()) == [0, 17]
-
-    expect admin().patch("/contracts/{write_id}", `{"licenses":1}`).status() == 200
-    expect short_person_days(year_summary()) == [0, 351]
-  })
 }
 
 // ## Leaving

@@ -161,6 +161,7 @@ pub fn set_up_company() -> ignorable Company {
 
 pub const year: Str = "first_day=2027-01-01&last_day=2027-12-31"
 
+pub fn year_shortages() -> Reply { admin().get("/reports/shortages?{year}") }
 pub fn year_summary() -> Reply { admin().get("/reports/summary?{year}") }
 
 // Each product's, from a summary or a plan.
@@ -169,6 +170,18 @@ pub fn short_person_days(report: Reply) -> List<Int> {
     report.int_at("products.size"),
     at => report.int_at("products.{at}.short_person_days"),
   )
+}
+
+// Who held the contract's licenses, each from one month and day to another.
+pub fn holdings(contract: ContractId) -> List<(PersonId, Text, Text)> {
+  report = admin().get("/reports/contracts/{contract}?{year}")
+  List.filled_by(report.int_at("holdings.size"), at => {
+    (
+      PersonId(report.int_at("holdings.{at}.person_id")),
+      copy report.text_at("holdings.{at}.first_day").trim_prefix("2027-"),
+      copy report.text_at("holdings.{at}.last_day").trim_prefix("2027-"),
+    )
+  })
 }
 
 // ## Plans
