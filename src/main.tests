@@ -3,7 +3,6 @@ import json
 import random
 import tasks
 import server/access_test { Customer }
-import server/db { Db, Schema }
 import server/scenarios { Reply, TestClient, anonymous, kill, start }
 import server/test_db
 import server/two_worlds
@@ -156,46 +155,7 @@ fn set_up_company() {
   _ = assign(admin(), 3, 1, "2026-06-01")
 }
 
-// ## Who gets which license
-// Dates are in 2027, and contracts and use run for that whole year, unless a test says otherwise.
-
-const year: Str = "first_day=2027-01-01&last_day=2027-12-31"
-
 fn new_product(name: Str) -> Int { admin().post("/products", named(name)).int_at("id") }
-
-fn buy(
-  products: [Int],
-  licenses: Int = 1,
-  waiting_days: Int = 0,
-  first: Str = "2027-01-01",
-  last: Str = "2027-12-31",
-) -> Int {
-  body = json.object()
-    .text("name", "contract")
-    .ints("product_ids", products)
-    .int("licenses", licenses)
-    .int("waiting_days", waiting_days)
-    .text("first_day", first)
-    .text("last_day", last)
-  admin().post("/contracts", body.finish()).int_at("id")
-}
-
-// Who held the contract's licenses in 2027, each from one month and day to another.
-fn holdings(contract: Int) -> List<(Int, Text, Text)> {
-  report = admin().get("/reports/contracts/{contract}?{year}")
-  List.filled_by(report.int_at("holdings.size"), at => {
-    (
-      report.int_at("holdings.{at}.person_id"),
-      copy report.text_at("holdings.{at}.first_day").trim_prefix("2027-"),
-      copy report.text_at("holdings.{at}.last_day").trim_prefix("2027-"),
-    )
-  })
-}
-
-fn year_summary() -> Reply { admin().get("/reports/summary?{year}") }
-
-// ## Plans
-// These keep the last section's dates. A quote costs 100, unless a test says otherwise.
 
 fn quote(products: [Int], price: Int = 100, licenses: Int? = none, waiting_days: Int = 0) -> Text {
   var body = json.object().text("name", "quote").ints("product_ids", products).int("price", price)
@@ -228,216 +188,6 @@ fn expect_changed(reply: Reply, ended: [Int], deleted: [Int]) {
   expect reply.json_at("deleted") == json.encode(deleted)
   expect List.filled_by(reply.int_at("before.size"), at => reply.int_at("before.{at}.id"))
     == (ended + deleted).sorted()
-}
-
-// Adds Write and Draw, and then Ann, Bo and Cy, with ids from 1. Returns a manager.
-fn set_up_staff() -> TestClient {
-  max = add_account("max", :manager)
-  add_products()
-  for name in ["Ann", "Bo", "Cy"] { _ = add_person(max, name, name) }
-  max
-}
-
-// An assignment's days in 2027, as in "01-01 to 06-30", or "01-01 on" if it has no end.
-fn days_of(assignment: Int) -> Text {
-  found = admin().get("/assignments/{assignment}")
-  end = if found.json_at("last_day") == "null" { "on" } else { "to {found.text_at("last_day")}" }
-  "{found.text_at("first_day")} {end}".replace("2027-", "")
-}
-
-test "leaving ends what someone uses and deletes what's to come, and a later day restores nothing" {
-  with_server(() => {
-    max = set_up_staff()
-    _ = assign(max, 1, 1, "2027-01-01")
-    _ = assign(max, 1, 2, "2027-02-01", "2027-12-31")
-    _ = assign(max, 1, new_product("Plan"), "2027-09-01")
-
-    expect_changed(leave(max, 1, "2027-06-30"), ended: [1, 2], deleted: [3])
-    expect days_of(1) == "01-01 to 06-30" and days_of(2) == "02-01 to 06-30"
-    expect max.get("/assignments/3").status() == 404
-    expect max.get("/reports/days/2027-06-30").int_at("people.0.person_id") == 1
-    expect max.get("/reports/days/2027-07-01").int_at("people.size") == 0
-
-    before = saved_rows()
-    for day in ["2027-06-30", "2027-07-31"] {
-      expect_changed(leave(max, 1, day), ended: [], deleted: [])
-      expect saved_rows() == before
-    }
-
-    expect_changed(leave(max, 1, "2027-01-31"), ended: [1], deleted: [2])
-    expect days_of(1) == "01-01 to 01-31" and max.get("/assignments/2").status() == 404
-  })
-}
-
-test "a leaver keeps their last day, and nobody else's assignments change" {
-  with_server(() => {
-    max = set_up_staff()
-    _ = assign(max, 1, 1, "2027-01-01", "2027-06-29")
-    _ = assign(max, 1, 1, "2027-01-01", "2027-06-30")
-    _ = assign(max, 1, 1, "2027-06-30", "2027-07-01")
-    _ = assign(max, 1, 1, "2027-07-01", "2027-07-01")
-    _ = assign(max, 2, 1, "2027-01-01")
-
-    expect_changed(leave(max, 1, "2027-06-30"), ended: [3], deleted: [4])
-    expect days_of(3) == "06-30 to 06-30" and max.get("/assignments/4").status() == 404
-    expect days_of(1) == "01-01 to 06-29" and days_of(2) == "01-01 to 06-30"
-    expect days_of(5) == "01-01 on"
-  })
-}
-
-test "a leaver's license rests, and then passes on" {
-  with_server(() => {
-    max = set_up_staff()
-    contract = buy([1], 1, 30)
-    _ = (assign(max, 1, 1, "2027-01-01"), assign(max, 2, 1, "2027-07-01"))
-    first_half = "/reports/summary?first_day=2027-01-01&last_day=2027-06-30"
-    before = max.get(first_half).body
-    expect year_summary().int_at("products.0.short_person_days") == 184
-
-    expect_changed(leave(max, 1, "2027-06-30"), ended: [1], deleted: [])
-    expect year_summary().int_at("products.0.short_person_days") == 30
-    expect holdings(contract) == [(1, "01-01", "06-30"), (2, "07-31", "12-31")]
-    expect max.get(first_half).body == before
-  })
-}
-
-test "a leaver can come back, and a retry of their leaving spares the new assignment" {
-  with_server(() => {
-    max = set_up_staff()
-    _ = assign(max, 1, 1, "2027-01-01")
-    (with_key, listed) = (max.with_header("idempotency-key", "k"), max.get("/people").body)
-    expect_changed(leave(with_key, 1, "2027-06-30"), ended: [1], deleted: [])
-    expect max.get("/people").body == listed
-    expect assign(max, 1, 1, "2027-10-01").status() == 201
-
-    expect_changed(leave(with_key, 1, "2027-06-30"), ended: [1], deleted: [])
-    expect days_of(2) == "10-01 on"
-  })
-}
-
-test "a leaving's reply shows what it ended or deleted, as that was before" {
-  with_server(() => {
-    max = set_up_staff()
-    _ = assign(max, 1, 1, "2027-01-01", "2027-01-31")
-    _ = (assign(max, 1, 1, "2027-03-01"), assign(max, 1, 2, "2027-09-01", "2027-12-31"))
-    with_key = max.with_header("idempotency-key", "k")
-    reply = leave(with_key, 1, "2027-06-30")
-    expect reply.body
-      == `{"ended":[2],"deleted":[3],"before":[`
-        + `{"id":2,"person_id":1,"product_id":1,"first_day":"2027-03-01","last_day":null,"recorded_by":2},`
-        + `{"id":3,"person_id":1,"product_id":2,"first_day":"2027-09-01","last_day":"2027-12-31","recorded_by":2}]}`
-    expect leave(with_key, 1, "2027-06-30").body == reply.body
-    expect leave(max, 1, "2027-06-30").body == `{"ended":[],"deleted":[],"before":[]}`
-
-    expect leave(max, 1, "0026-06-30").body
-      == `{"ended":[],"deleted":[1,2],"before":[`
-        + `{"id":1,"person_id":1,"product_id":1,"first_day":"2027-01-01","last_day":"2027-01-31","recorded_by":2},`
-        + `{"id":2,"person_id":1,"product_id":1,"first_day":"2027-03-01","last_day":"2027-06-30","recorded_by":2}]}`
-  })
-}
-
-test "someone with no assignments can leave" {
-  with_server(() => {
-    for caller in [set_up_staff(), admin()] {
-      expect_changed(leave(caller, 3, "2027-06-30"), ended: [], deleted: [])
-    }
-  })
-}
-
-test "leaving needs a manager, a real day and a known person" {
-  with_server(() => {
-    (max, bea) = (set_up_staff(), add_account("bea", :buyer))
-    _ = assign(max, 1, 1, "2027-01-01")
-    expect leave(anonymous(), 1, "2027-06-30").status() == 401
-    expect leave(bea, 1, "2027-06-30").status() == 403
-    for body in [`{}`, `{"last_day":null}`, `{"last_day":"2027-02-30"}`] {
-      reply = max.post("/people/1/leave", body)
-      expect reply.status() == 400 and reply.text_at("field") == "last_day"
-    }
-
-    expect leave(max, 4, "2027-06-30").status() == 404
-    expect days_of(1) == "01-01 on"
-  })
-}
-
-test "a leaving that would change someone else's record is refused whole, unless an admin asks" {
-  (role, first) = (each(Role.manager, Role.admin), each("2027-06-30", "2027-07-01"))
-  with_server(() => {
-    (max, other) = (set_up_staff(), add_account("other", role))
-    _ = (assign(max, 1, 1, "2027-01-01"), assign(max, 1, 1, "2027-09-01"))
-    _ = assign(other, 1, 2, first, "2027-07-01")
-    before = saved_rows()
-    refused = leave(max, 1, "2027-06-30")
-    expect refused.status() == 403 and refused.contains("ask an admin")
-    expect saved_rows() == before
-
-    done = leave(admin(), 1, "2027-06-30")
-    if first == "2027-06-30" {
-      expect_changed(done, ended: [1, 3], deleted: [2])
-    } else {
-      expect_changed(done, ended: [1], deleted: [2, 3])
-    }
-
-    expect max.get("/assignments/1").int_at("recorded_by") == 2
-  })
-}
-
-test "another manager's records don't stop a leaving that leaves them alone" {
-  with_server(() => {
-    (max, mia) = (set_up_staff(), add_account("mia", :manager))
-    _ = assign(max, 1, 1, "2027-01-01")
-    _ = (assign(mia, 1, 2, "2027-01-01", "2027-06-30"), assign(mia, 2, 2, "2027-01-01"))
-    expect_changed(leave(max, 1, "2027-06-30"), ended: [1], deleted: [])
-  })
-}
-
-test "whatever fails, a leaving is saved whole or not at all, and a retry gets its reply" {
-  set_time_limit(5m)
-  with_server(() => {
-    max = set_up_staff()
-    _ = (assign(max, 1, 1, "2027-01-01"), assign(max, 1, 2, "2027-09-01"))
-    (with_key, before) = (max.with_header("idempotency-key", "k"), saved_rows())
-    reply = simulate(() => leave(with_key, 1, "2027-06-30"))
-    after = saved_rows()
-
-    expect_changed(leave(with_key, 1, "2027-06-30"), ended: [1], deleted: [2])
-    expect days_of(1) == "01-01 to 06-30" and max.get("/assignments/2").status() == 404
-    expect after == saved_rows() or (after == before and reply.end is not :status(200))
-  })
-}
-
-test "if the database rejects part of a leaving, the rest is undone" {
-  with_server(() => {
-    max = set_up_staff()
-    _ = (assign(max, 1, 1, "2027-01-01"), assign(max, 1, 2, "2027-09-01"))
-    with Db = test_db.of_scene() {
-      _ = db.execute("alter table assignment add check (last_day is null)")
-    }
-
-    before = saved_rows()
-    expect leave(max, 1, "2027-06-30").status() == 400  // as for any constraint that's broken
-    expect saved_rows() == before
-  })
-}
-
-test "of two leavings and a correction at once, none is lost" {
-  set_time_limit(5m)
-  with_server(() => {
-    (max, boss) = (set_up_staff(), add_account("boss", :admin))
-    _ = (assign(max, 1, 1, "2027-01-01"), assign(max, 1, 2, "2027-09-01"))
-    seen = simulate(only: [], () => tasks.map_index(3, i => match i {
-      0 => leave(max, 1, "2027-06-30")
-      1 => leave(boss, 1, "2027-07-31")
-      else => admin().patch("/assignments/1", `{"product_id":2}`)
-    }))
-
-    expect seen.all(reply => reply.status() == 200)
-    expect seen[..2].sum(reply => reply.int_at("deleted.size")) == 1
-
-    // Only the first leaving saw the assignment with no end.
-    expect seen[..2].count(reply => reply.json_at("before").contains(`"last_day":null`)) == 1
-    expect days_of(1) == "01-01 to 06-30" and max.get("/assignments/1").int_at("product_id") == 2
-  })
 }
 
 // ## Drawn records

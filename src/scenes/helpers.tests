@@ -219,3 +219,17 @@ pub fn year_plan(quotes: [Text], without: [ContractId] = []) -> Reply {
 pub fn planned_counts(plan: Reply) -> List<Int> {
   List.filled_by(plan.int_at("quotes.size"), at => plan.int_at("quotes.{at}.licenses"))
 }
+
+// ## Leaving
+
+pub fn leave(client: TestClient, person: PersonId, last_day: Str) -> Reply {
+  client.post("/people/{person}/leave", json.object().text("last_day", last_day).finish())
+}
+
+pub fn expect_changed(reply: Reply, ended: [AssignmentId], deleted: [AssignmentId]) {
+  expect reply.status() == 200
+  expect reply.json_at("ended") == json.encode(ended)
+  expect reply.json_at("deleted") == json.encode(deleted)
+  expect List.filled_by(reply.int_at("before.size"), at => reply.int_at("before.{at}.id"))
+    == (ended + deleted).map(id => Int(id)).sorted()
+}
