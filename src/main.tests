@@ -1,14 +1,10 @@
 // These tests run the real server beside an empty database, on a simulated network and clock.
 import json
-import random
 import tasks
 import server/access_test { Customer }
 import server/scenarios { Reply, TestClient, anonymous, kill, start }
 import server/test_db
 import server/two_worlds
-import ./core/model { Model }
-import ./core/terms { ContractId, Terms, Usage }
-import ./replies { Replies }
 import ./scenes/helpers { add_account, admin, saved_rows, server_keys, with_server, with_token }
 
 with scenarios, Keys, KeyChecks = server_keys()
@@ -174,194 +170,6 @@ fn plan_body(
     json.object().text("first_day", first).text("last_day", last).raw_list("quotes", quotes)
   if not without.is_empty() { body = body.ints("without_contract_ids", without) }
   body.finish()
-}
-
-// ## Leaving
-
-fn leave(client: TestClient, person: Int, last_day: Str) -> Reply {
-  client.post("/people/{person}/leave", json.object().text("last_day", last_day).finish())
-}
-
-fn expect_changed(reply: Reply, ended: [Int], deleted: [Int]) {
-  expect reply.status() == 200
-  expect reply.json_at("ended") == json.encode(ended)
-  expect reply.json_at("deleted") == json.encode(deleted)
-  expect List.filled_by(reply.int_at("before.size"), at => reply.int_at("before.{at}.id"))
-    == (ended + deleted).sorted()
-}
-
-// ## Drawn records
-
-fn with_dates(take body: json.Writer, first: Int, last: Int) -> Text {
-  last_day = if last == terms.end_of_time { none } else { some(replies.date(last)) }
-  body.text("first_day", replies.date(first)).opt_text("last_day", last_day).finish()
-}
-
-fn contract_body(bought: Terms) -> Text {
-  body = json.object()
-    .text("name", replies.contract_name(bought))
-    .ints("product_ids", replies.ids(bought.products))
-    .int("licenses", bought.quantity)
-    .int("waiting_days", bought.rest_days)
-  with_dates(body, bought.first, bought.last)
-}
-
-fn assignment_body(usage: Usage) -> Text {
-  body = json.object().int("person_id", Int(usage.person)).int("product_id", Int(usage.product))
-  with_dates(body, usage.first, usage.last)
-}
-
-// Saves each of the records, and returns their ids. Some are first saved as another of them, and
-// that mistake is then either corrected, or deleted and saved again.
-fn save_with_mistakes(path: Str, bodies: [Text], edit rng: random.Rng) -> List<Int> {
-  var ids = List<Int>()
-  for body in bodies {
-    if rng.below(2) == 0 {
-      wrong = admin().post(path, bodies[rng.below(bodies.size)]).int_at("id")
-      if rng.below(2) == 0 {
-        ids.push(admin().patch("{path}/{wrong}", body).int_at("id"))
-        continue
-      }
-
-      expect admin().delete("{path}/{wrong}").status() == 204
-    }
-
-    ids.push(admin().post(path, body).int_at("id"))
-  }
-
-  ids
-}
-
-// Returns the contracts with the ids that the server gave them.
-fn save_company(drawn: [Terms], usages: [Usage], edit rng: random.Rng) -> List<Terms> {
-  for product in model.products {
-    body = json.object().text("name", replies.product_name(product)).finish()
-    expect admin().post("/products", body).int_at("id") == Int(product)
-  }
-
-  for person in model.people {
-    expect add_person(admin(), "Ann", "e{Int(person)}").int_at("id") == Int(person)
-  }
-
-  _ = save_with_mistakes("/assignments", usages.map(assignment_body), edit rng)
-  ids = save_with_mistakes("/contracts", drawn.map(contract_body), edit rng)
-  List.filled_by(drawn.size, at => Terms { ..copy drawn[at], id: ContractId(ids[at]) })
-}
-
-fn expect_reports(expected: Replies) {
-  dates = "first_day={replies.date(expected.first)}&last_day={replies.date(expected.last)}"
-  expect admin().get("/reports/shortages?{dates}").body == expected.shortages()
-  expect admin().get("/reports/summary?{dates}").body == expected.summary()
-  for bought in expected.contracts {
-    expect admin().get("/reports/contracts/{Int(bought.id)}?{dates}").body
-      == expected.contract(bought)
-  }
-
-  for day in [expected.first, expected.last] {
-    expect admin().get("/reports/days/{replies.date(day)}").body == expected.people_on(day)
-  }
-}
-
-test "every report on drawn records is the plain model's, after corrections" (seed: u64) {
-  set_time_limit(5m)
-  with_server(() => {
-    (drawn, usages) = model.random_records(seed)
-    var rng = random.new(~seed)
-    saved = save_company(drawn, usages, edit rng)
-    plain = Model(saved, usages)
-
-    // One period is all of the model's days, and the others begin and end among the records.
-    expect_reports(Replies { plain, contracts: saved, first: 0, last: model.last_day })
-    for _ in 0..2 {
-      (a, b) = (rng.below(model.last_day + 1), rng.below(model.last_day + 1))
-      expect_reports(Replies { plain, contracts: saved, first: min(a, b), last: max(a, b) })
-    }
-  })
-}
-
-test "on drawn records, leaving ends just that person's later use, and changes no earlier day" (
-  seed: u64,
-) {
-  set_time_limit(5m)
-  with_server(() => {
-    (drawn, usages) = if seed % 2 == 0 {
-      model.random_records(seed)
-    } else {
-      model.crowded_records(seed)
-    }
-
-    var rng = random.new(~seed)
-    saved = save_company(drawn, [], edit rng)
-    ids = save_with_mistakes("/assignments", usages.map(assignment_body), edit rng)
-    (leaver, day) = (model.people[rng.below(model.people.size)], rng.below(model.last_day))
-
-    var kept = List<Usage>(), ended = List<Int>(), deleted = List<Int>()
-    for at, usage in usages {
-      if usage.person != leaver or usage.last <= day {
-        kept.push(usage)
-      } else if usage.first <= day {
-        kept.push(Usage { ..usage, last: day })
-        ended.push(ids[at])
-      } else {
-        deleted.push(ids[at])
-      }
-    }
-
-    expect_changed(leave(admin(), Int(leaver), replies.date(day)), ended, deleted)
-
-    // Up to that day, the reports are those of the records as they were.
-    expect_reports(Replies { plain: Model(saved, usages), contracts: saved, first: 0, last: day })
-    plain = Model(saved, kept)
-    expect_reports(Replies { plain, contracts: saved, first: day + 1, last: model.last_day })
-  })
-}
-
-// Does what README.md says will put a mistaken leaving right, from its reply alone.
-fn undo_leaving(reply: Reply) {
-  ended = List.filled_by(reply.int_at("ended.size"), at => reply.int_at("ended.{at}"))
-  for at in 0..reply.int_at("before.size") {
-    id = reply.int_at("before.{at}.id")
-    var body = json.object().raw("last_day", reply.json_at("before.{at}.last_day"))
-    if ended.has(id) {
-      expect admin().patch("/assignments/{id}", body.finish()).status() == 200
-    } else {
-      for field in ["person_id", "product_id", "first_day"] {
-        body = body.raw(field, reply.json_at("before.{at}.{field}"))
-      }
-
-      expect admin().post("/assignments", body.finish()).status() == 201
-    }
-  }
-}
-
-fn saved_use() -> List<List<Text?>> {
-  test_db.rows(
-    "select (person_id, product_id, first_day, last_day)::text from assignment order by 1"
-  )
-}
-
-test "on drawn records, a leaving's reply has just what it changed, and is enough to undo it" (
-  seed: u64,
-) {
-  set_time_limit(5m)
-  with_server(() => {
-    (_, usages) = model.random_records(seed)
-    var rng = random.new(~seed)
-    _ = save_company([], [], edit rng)
-    ids = save_with_mistakes("/assignments", usages.map(assignment_body), edit rng)
-    (use, fetched) = (saved_use(), ids.map(id => copy admin().get("/assignments/{id}").body))
-
-    day = if rng.below(4) == 0 { "0026-06-30" } else { replies.date(rng.below(model.last_day)) }
-    reply = leave(admin(), Int(model.people[rng.below(model.people.size)]), day)
-    var changed = List<Text>()
-    for at, id in ids {
-      if admin().get("/assignments/{id}").body != fetched[at] { changed.push(fetched[at]) }
-    }
-
-    expect reply.json_at("before") == "[{changed.join(",")}]"
-    undo_leaving(reply)
-    expect saved_use() == use
-  })
 }
 
 // ## The whole server

@@ -233,3 +233,21 @@ pub fn expect_changed(reply: Reply, ended: [AssignmentId], deleted: [AssignmentI
   expect List.filled_by(reply.int_at("before.size"), at => reply.int_at("before.{at}.id"))
     == (ended + deleted).map(id => Int(id)).sorted()
 }
+
+// The admin does what README.md says will put a mistaken leaving right, from its reply alone.
+pub fn undo_leaving(reply: Reply) {
+  ended = List.filled_by(reply.int_at("ended.size"), at => reply.int_at("ended.{at}"))
+  for at in 0..reply.int_at("before.size") {
+    id = reply.int_at("before.{at}.id")
+    var body = json.object().raw("last_day", reply.json_at("before.{at}.last_day"))
+    if ended.has(id) {
+      expect admin().patch("/assignments/{id}", body.finish()).status() == 200
+    } else {
+      for field in ["person_id", "product_id", "first_day"] {
+        body = body.raw(field, reply.json_at("before.{at}.{field}"))
+      }
+
+      expect admin().post("/assignments", body.finish()).status() == 201
+    }
+  }
+}

@@ -2,8 +2,8 @@
 // so that it shares no type with the code.
 import json
 import time { Date }
-import ./core/model { Model }
-import ./core/terms { ProductId, Terms }
+import /src/core/model { Model }
+import /src/core/terms { ProductId, Terms }
 
 // The model's day 0 is 2028-02-10, so its 40 days include a leap day.
 pub fn date(day: Int) -> Text { "{Date.from_day_number(21_224 + day)}" }
