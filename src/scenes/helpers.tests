@@ -159,6 +159,7 @@ pub fn set_up_company() -> ignorable Company {
 
 // ## Reports
 
+pub const january: Str = "first_day=2027-01-01&last_day=2027-01-31"
 pub const year: Str = "first_day=2027-01-01&last_day=2027-12-31"
 
 pub fn year_shortages() -> Reply { admin().get("/reports/shortages?{year}") }

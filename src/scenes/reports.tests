@@ -2,11 +2,9 @@
 import keys { KeyChecks }
 import tasks
 import server/scenarios
-import ./helpers { add_account, admin, server_keys, set_up_company, with_server }
+import ./helpers { add_account, admin, january, server_keys, set_up_company, with_server }
 
 with scenarios, Keys, KeyChecks = server_keys()
-
-const january: Str = "first_day=2027-01-01&last_day=2027-01-31"
 
 test "a waiting period and a contract's end each cause a shortage" {
   with_server(() => {
