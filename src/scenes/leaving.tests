@@ -8,7 +8,7 @@ import /src/access { Role }
 import /src/core/terms { PersonId, ProductId }
 import ./helpers {
   AssignmentId, add_account, add_assignment, add_contract, add_person, add_product, admin,
-  expect_changed, holdings, leave, saved_rows, server_keys, with_server, year_summary,
+  expect_changed, holdings, leave, saved_rows, server_keys, undo_leaving, with_server, year_summary,
 }
 
 with scenarios, Keys, KeyChecks = server_keys()
@@ -144,6 +144,25 @@ test "a leaving's reply shows what it ended or deleted, as that was before" {
       == `{"ended":[],"deleted":[1,2],"before":[`
         + `{"id":1,"person_id":1,"product_id":1,"first_day":"2027-01-01","last_day":"2027-01-31","recorded_by":2},`
         + `{"id":2,"person_id":1,"product_id":1,"first_day":"2027-03-01","last_day":"2027-06-30","recorded_by":2}]}`
+  })
+}
+
+test "a deleted assignment that an admin enters again is the admin's, and an ended one isn't" {
+  with_server(() => {
+    Staff { max, write, ann, .. } = set_up_staff()
+    first = add_assignment(ann, write, last: "2027-01-31", by: max)
+    second = add_assignment(ann, write, "2027-03-01", last: none, by: max)
+    mistake = leave(max, ann, "2027-01-15")
+    expect_changed(mistake, ended: [first], deleted: [second])
+
+    undo_leaving(mistake)
+    listed = max.get("/assignments")
+    again = AssignmentId(listed.int_at("items.1.id"))
+    expect again != second and days_of(first) == "01-01 to 01-31" and days_of(again) == "03-01 on"
+    expect listed.int_at("items.0.recorded_by") == 2 and listed.int_at("items.1.recorded_by") == 1
+
+    expect leave(max, ann, "2027-06-30").status() == 403
+    expect_changed(leave(admin(), ann, "2027-06-30"), ended: [again], deleted: [])
   })
 }
 

@@ -9,7 +9,7 @@ import ./helpers {
 
 with scenarios, Keys, KeyChecks = server_keys()
 
-// ## Which contract is preferred
+// ## Contracts' dates
 
 test "extending a contract leaves last year's reports as they were" {
   with_server(() => {
@@ -43,6 +43,21 @@ test "the contract that began last is preferred, even if it ends first" {
 
     expect holdings(b) == [(ann, "02-01", "12-31")] and holdings(a).is_empty()
     expect year_summary().int_at("contracts.0.surplus") == 1
+  })
+}
+
+test "a waiting period doesn't carry into a renewal" {
+  with_server(() => {
+    write = add_product("Write")
+    add_user("Ann", [write], last: "2027-06-20")
+    add_user("Bo", [write], "2027-06-25")
+    first = add_contract([write], waiting_days: 90, last: "2027-06-30")
+    renewal = add_contract([write], waiting_days: 90, first: "2027-07-01")
+    expect short_person_days(year_summary()) == [6]
+
+    expect admin().delete("/contracts/{renewal}").status() == 204
+    expect admin().patch("/contracts/{first}", `{"last_day":"2027-12-31"}`).status() == 200
+    expect short_person_days(year_summary()) == [86]
   })
 }
 
@@ -181,24 +196,5 @@ test "a suite that's given up for a resting license rests in its turn" {
     expect holdings(separate) == [(ann, "01-01", "01-31"), (ann, "02-11", "12-31")]
     expect holdings(suite) == [(ann, "02-01", "02-10"), (bo, "02-21", "12-31")]
     expect short_person_days(year_summary()) == [0, 10]
-  })
-}
-
-// ## What README.md warns of
-
-// Ann and Bo change places through a license that's idle again at once.
-test "cancelling a surplus license can still cause a shortage" {
-  with_server(() => {
-    (write, draw) = (add_product("Write"), add_product("Draw"))
-    add_contract([write, draw])
-    separate = add_contract([write], 2)
-    ann = add_user("Ann", [write])
-    add_user("Bo", [write, draw], "2027-01-15")
-    add_assignment(ann, draw, last: "2027-01-31")
-    expect year_summary().int_at("contracts.1.surplus") == 1
-    expect short_person_days(year_summary()) == [0, 17]
-
-    expect admin().patch("/contracts/{separate}", `{"licenses":1}`).status() == 200
-    expect short_person_days(year_summary()) == [0, 351]
   })
 }

@@ -1,8 +1,11 @@
-// What each report says about the small company in helpers.tests.
+// What each report says, mostly about the small company in helpers.tests.
 import keys { KeyChecks }
 import tasks
 import server/scenarios
-import ./helpers { add_account, admin, january, server_keys, set_up_company, with_server }
+import ./helpers {
+  add_account, add_contract, add_product, add_user, admin, january, server_keys, set_up_company,
+  with_server,
+}
 
 with scenarios, Keys, KeyChecks = server_keys()
 
@@ -72,6 +75,25 @@ test "a contract's report has each day's licenses, and who held them" {
       == `[{"license":1,"person_id":1,"first_day":"2027-01-01","last_day":"2027-01-10"},`
         + `{"license":1,"person_id":2,"first_day":"2027-01-14","last_day":"2027-01-31"}]`
     expect admin().get("/reports/contracts/3?{january}").status() == 404
+  })
+}
+
+test "a contract's report has nothing after its last day, and its holdings are cut to the period" {
+  with_server(() => {
+    write = add_product("Write")
+    path = "/reports/contracts/{add_contract([write], 2, waiting_days: 30, last: "2027-03-31")}"
+    add_user("Ann", [write], last: "2027-03-20")
+    add_user("Bo", [write])
+    expect admin().get("{path}?first_day=2027-03-30&last_day=2027-04-02").body
+      == `{"days":[{"day":"2027-03-30","owned":2,"assigned":1,"resting":1,"idle":0},`
+        + `{"day":"2027-03-31","owned":2,"assigned":1,"resting":1,"idle":0},`
+        + `{"day":"2027-04-01","owned":0,"assigned":0,"resting":0,"idle":0},`
+        + `{"day":"2027-04-02","owned":0,"assigned":0,"resting":0,"idle":0}],`
+        + `"holdings":[{"license":2,"person_id":2,"first_day":"2027-03-30","last_day":"2027-03-31"}]}`
+
+    april = admin().get("{path}?first_day=2027-04-01&last_day=2027-04-30")
+    expect april.int_at("days.size") == 30 and april.int_at("holdings.size") == 0
+    for at in 0..30 { expect april.int_at("days.{at}.owned") == 0 }
   })
 }
 
