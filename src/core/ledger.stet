@@ -144,7 +144,7 @@ pub spec fn Ledger.would_lose_all(self, id: PersonId, at: Int, products: [Produc
 
 // Says that the person holds a license from one contract, and that another has one for them and
 // covers all that they would lose by giving it up.
-pub spec fn Ledger.could_swap(self, id: PersonId, from: Size, to: Size) -> Bool {
+pub spec fn Ledger.can_replace(self, id: PersonId, from: Size, to: Size) -> Bool {
   from < @pools.size
     and to < @pools.size
     and from != to
@@ -153,11 +153,6 @@ pub spec fn Ledger.could_swap(self, id: PersonId, from: Size, to: Size) -> Bool 
     and every product: ProductId {
       if @would_lose(id, from, product) { @pools[to].terms.products.has(product) }
     }
-}
-
-// Says too that the other contract's license is idle, or else that nobody lacks its products.
-pub spec fn Ledger.can_move(self, id: PersonId, from: Size, to: Size) -> Bool {
-  @could_swap(id, from, to) and (@pools[to].has_idle() or not @is_lacked(@pools[to].terms.products))
 }
 
 // Says that someone is short of one of the products.
@@ -277,10 +272,9 @@ pub fn Ledger.first_loss(self, id: PersonId, at: Size) -> ProductId? {
   person.needs.first_where(product => @is_sole_cover(at, person.held, product))
 }
 
-// Whether a license from one contract will do in place of the person's license from another.
-pub fn Ledger.will_do(self, id: PersonId, from: Size, to: Size) -> Bool {
+pub fn Ledger.check_can_replace(self, id: PersonId, from: Size, to: Size) -> Bool {
   proved require from < @pools.size, @pools[from].covers(id)
-  claim result == @could_swap(id, from, to)
+  claim result == @can_replace(id, from, to)
 
   person = @people[id]
   to != from and @pools[to].can_assign(id) and person.needs.all(product => {
@@ -360,7 +354,7 @@ pub fn Ledger.grant(edit self, id: PersonId, at: Size) -> ignorable List<Size> {
 // Gives the person a license from one contract in place of their license from another, and releases
 // any that's then spare. Returns the contracts of all that it released.
 pub fn Ledger.move(edit self, id: PersonId, from: Size, to: Size) -> List<Size> {
-  proved require @could_swap(id, from, to)
+  proved require @can_replace(id, from, to)
   claim @today == old @today and @has_same_use(old self)
   claim every other: PersonId { other == id or @is_same_for(old self, other) }
 

@@ -1,29 +1,87 @@
-// The step that makes room for someone who's short, by moving a holder to another contract.
+// Steps 6 and 7 of README.md's "How licenses are applied", which make room for someone who's short
+// by moving a holder to another contract. The rule comes first, as spec functions, which only
+// claims can use. A function named `check_x` is code that's proved to give the same answer as `x`.
 part of order
 
-pub spec fn Allocator.could_make_room(self) -> Bool {
-  any person: PersonId, from: Size { @could_move(person, from) }
-}
-
-spec fn Allocator.could_move(self, person: PersonId, from: Size) -> Bool {
-  any to: Size {
-    @ledger.can_move(person, from, to) and @is_wanted(@ledger.pools[from])
-  }
-}
-
-spec fn Allocator.cannot_move_before(self, until: Int) -> Bool {
-  every person: PersonId, from: Size { from >= until or not @could_move(person, from) }
-}
-
-spec fn Allocator.has_given_all(self) -> Bool {
-  every person: PersonId { not @could_help(person) }
-}
+// ## The rule
 
 // Says that the people who lack any of the contract's products outnumber its resting licenses.
 pub spec fn Allocator.is_wanted(self, pool: Pool) -> Bool {
   lines.lacking(@short, pool.terms.products)
     > pool.licenses.count(license => license.state(pool.today) is :resting(_))
 }
+
+// Says that the other contract covers all that the holder would lose. It has an idle license, or
+// else their own resting one while nobody lacks any of its products.
+pub spec fn can_move(ledger: Ledger, person: PersonId, from: Size, to: Size) -> Bool {
+  ledger.can_replace(person, from, to)
+    and (ledger.pools[to].has_idle() or not ledger.is_lacked(ledger.pools[to].terms.products))
+}
+
+// Says that the contract is wanted, and that this holder can move from it.
+spec fn Allocator.should_move(self, person: PersonId, from: Size) -> Bool {
+  any to: Size {
+    can_move(@ledger, person, from, to) and @is_wanted(@ledger.pools[from])
+  }
+}
+
+pub spec fn Allocator.could_make_room(self) -> Bool {
+  any person: PersonId, from: Size { @should_move(person, from) }
+}
+
+spec fn Allocator.has_no_move_before(self, until: Int) -> Bool {
+  every person: PersonId, from: Size { from >= until or not @should_move(person, from) }
+}
+
+// ## Checking the rule
+
+fn Allocator.check_is_wanted(self, at: Size) -> Bool {
+  proved require at < @ledger.pools.size and @ledger.pools[at].terms.is_in_force(@ledger.today)
+  claim result == @is_wanted(@ledger.pools[at])
+
+  prove every person, missing in @short {
+    every product in missing { @lines.has(product, lines.place_of(person, missing)) }
+  }
+
+  pool = @ledger.pools[at]
+  @lines.has_any(pool.terms.products)
+    and @lines.outnumber(pool.terms.products, pool.tally().resting, proof_only(@short))
+}
+
+// Nobody lacks the products of a contract with an idle license, so one test does for both kinds of
+// move.
+fn Allocator.check_can_move(self, person: PersonId, from: Size, to: Size) -> Bool {
+  proved require from < @ledger.pools.size and to < @ledger.pools.size
+  proved require @ledger.pools[from].covers(person) and @has_given_all()
+  claim result == can_move(@ledger, person, from, to)
+
+  proof @lines_show_lack(@ledger.pools[to].terms.products)
+  @ledger.check_can_replace(person, from, to)
+    and not @lines.has_any(@ledger.pools[to].terms.products)
+}
+
+// The most preferred contract that the person can move to from this one. It may miss one if this
+// contract has an idle license, but then it isn't wanted.
+fn Allocator.destination(self, person: PersonId, from: Size, offers: Offers) -> Size? {
+  proved require from < @ledger.pools.size and offers.miss_none(@ledger.pools) and @has_given_all()
+  claim if result is some(to) { can_move(@ledger, person, from, to) }
+  claim @ledger.pools[from].has_idle() or every to: Size {
+    if can_move(@ledger, person, from, to) { result is some(best) and best <= to }
+  }
+
+  product = try @ledger.first_loss(person, from)
+  asked = offers.to_ask(person, [product], @ledger.pools)
+  options = asked.filter(to => @check_can_move(person, from, to))
+  prove every to: Size {
+    if can_move(@ledger, person, from, to) and not @ledger.pools[from].has_idle() {
+      any best in options { best <= to }
+    }
+  }
+
+  options.min()
+}
+
+// ## Making the moves
 
 // Makes moves in order, and gives out what each one frees. It goes through the contracts once, and
 // stops early if the holders who can move may have changed. Returns whether anyone moved.
@@ -35,15 +93,15 @@ fn Allocator.make_room(edit self, edit offers: Offers) -> Bool {
   var has_moved = false
   for from in 0..@ledger.pools.size {
     // A pass in which nobody moves has shown that nobody can.
-    invariant has_moved or @cannot_move_before(from)
+    invariant has_moved or @has_no_move_before(from)
 
     if not @is_worth_asking(from, offers) { continue }
     @holders.update(@ledger)
     movers = @movers(from, offers)
     for done, person in movers {
-      invariant has_moved or @cannot_move_before(from)
+      invariant has_moved or @has_no_move_before(from)
       invariant has_moved
-        or every each: PersonId { movers[done..].has(each) or not @could_move(each, from) }
+        or every each: PersonId { movers[done..].has(each) or not @should_move(each, from) }
 
       prove not (@ledger.pools[from].has_idle() and @is_wanted(@ledger.pools[from])) by {
         @wanted_is_lacked(@ledger.pools[from])
@@ -56,7 +114,7 @@ fn Allocator.make_room(edit self, edit offers: Offers) -> Bool {
         continue
       }
 
-      if not @needs_room(from) { break }
+      if not @check_is_wanted(from) { break }
       proof @idle_is_not_lacked(to)
       if @move(person, from, to, edit offers) is :look_back { return true }
       has_moved = true
@@ -70,11 +128,11 @@ fn Allocator.make_room(edit self, edit offers: Offers) -> Bool {
 // lacks, is on offer.
 fn Allocator.is_worth_asking(self, at: Size, offers: Offers) -> Bool {
   proved require at < @ledger.pools.size and offers.miss_none(@ledger.pools) and @has_given_all()
-  claim result or every person: PersonId { not @could_move(person, at) }
+  claim result or every person: PersonId { not @should_move(person, at) }
 
   terms = @ledger.contracts[at]
   prove every person: PersonId, to: Size {
-    if @ledger.can_move(person, at, to) and @is_wanted(@ledger.pools[at]) {
+    if can_move(@ledger, person, at, to) and @is_wanted(@ledger.pools[at]) {
       terms.is_suite() and @lines.wait_for_any(terms.products) and any product in terms.products {
         @ledger.pools[to].terms.products.has(product)
           and every place: Place { not @lines.has(product, place) }
@@ -97,11 +155,11 @@ fn Allocator.movers(self, from: Size, offers: Offers) -> List<PersonId> {
     and @has_given_all()
     and @holders.changed.is_empty()
   claim every person: PersonId, to: Size {
-    if @ledger.can_move(person, from, to) { result.has(person) }
+    if can_move(@ledger, person, from, to) { result.has(person) }
   }
 
   prove every person: PersonId, to: Size {
-    if @ledger.can_move(person, from, to) {
+    if can_move(@ledger, person, from, to) {
       @holders.by_suite.get(from) is some(groups) and any losses, people in groups {
         people.has(person) and serves(@ledger.pools[to].terms.products, losses, @lines)
       }
@@ -133,51 +191,6 @@ fn Allocator.movers(self, from: Size, offers: Offers) -> List<PersonId> {
   found
 }
 
-fn Allocator.needs_room(self, at: Size) -> Bool {
-  proved require at < @ledger.pools.size and @ledger.pools[at].terms.is_in_force(@ledger.today)
-  claim result == @is_wanted(@ledger.pools[at])
-
-  prove every person, missing in @short {
-    every product in missing { @lines.has(product, lines.place_of(person, missing)) }
-  }
-
-  pool = @ledger.pools[at]
-  @lines.has_any(pool.terms.products)
-    and @lines.outnumber(pool.terms.products, pool.tally().resting, proof_only(@short))
-}
-
-// The most preferred contract that the person can move to from this one. It may miss one if this
-// contract has an idle license, but then it isn't wanted.
-fn Allocator.destination(self, person: PersonId, from: Size, offers: Offers) -> Size? {
-  proved require from < @ledger.pools.size and offers.miss_none(@ledger.pools) and @has_given_all()
-  claim if result is some(to) { @ledger.can_move(person, from, to) }
-  claim @ledger.pools[from].has_idle() or every to: Size {
-    if @ledger.can_move(person, from, to) { result is some(best) and best <= to }
-  }
-
-  product = try @ledger.first_loss(person, from)
-  asked = offers.to_ask(person, [product], @ledger.pools)
-  options = asked.filter(to => @will_take(person, from, to))
-  prove every to: Size {
-    if @ledger.can_move(person, from, to) and not @ledger.pools[from].has_idle() {
-      any best in options { best <= to }
-    }
-  }
-
-  options.min()
-}
-
-// Nobody lacks the products of a contract with an idle license, so one test does for both kinds of
-// move.
-fn Allocator.will_take(self, person: PersonId, from: Size, to: Size) -> Bool {
-  proved require from < @ledger.pools.size and to < @ledger.pools.size
-  proved require @ledger.pools[from].covers(person) and @has_given_all()
-  claim result == @ledger.can_move(person, from, to)
-
-  proof @lines_show_lack(@ledger.pools[to].terms.products)
-  @ledger.will_do(person, from, to) and not @lines.has_any(@ledger.pools[to].terms.products)
-}
-
 // Where to look for the next move.
 type Next = go_on | look_back
 
@@ -186,7 +199,7 @@ type Next = go_on | look_back
 // or the last person who lacked some product gets it.
 fn Allocator.move(edit self, person: PersonId, from: Size, to: Size, edit offers: Offers) -> Next {
   proved require offers.miss_none(@ledger.pools) and @has_given_all()
-  proved require @ledger.can_move(person, from, to)
+  proved require can_move(@ledger, person, from, to)
 
   // Nobody comes to lack a product within a day, so this is why a day's moves come to an end.
   proved require @ledger.is_lacked(@ledger.pools[from].terms.products)
@@ -206,7 +219,7 @@ fn Allocator.move(edit self, person: PersonId, from: Size, to: Size, edit offers
   if freed.any(at => @ledger.pools[at].has_idle() and not had_idle.has(at)) { return :look_back }
   for each in changed {
     for at in @ledger.held(each) {
-      if at <= from and @destination(each, at, offers) is not none and @needs_room(at) {
+      if at <= from and @destination(each, at, offers) is not none and @check_is_wanted(at) {
         return :look_back
       }
     }

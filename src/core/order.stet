@@ -63,8 +63,8 @@ pub fn Allocator.amended(self, contracts: [Terms]) -> Allocator {
   }
 
   prove every person: PersonId, from: Size, to: Size {
-    if ledger.can_move(person, from, to) {
-      @ledger.can_move(person, from, to) and identical(ledger.pools[from], @ledger.pools[from])
+    if can_move(ledger, person, from, to) {
+      can_move(@ledger, person, from, to) and identical(ledger.pools[from], @ledger.pools[from])
     }
   }
 
@@ -130,6 +130,10 @@ spec fn only_helps(after: Ledger, before: Ledger) -> Bool {
 
 pub spec fn Allocator.could_help(self, person: PersonId) -> Bool {
   any pool in @ledger.pools { helps(pool, @ledger, person) }
+}
+
+spec fn Allocator.has_given_all(self) -> Bool {
+  every person: PersonId { not @could_help(person) }
 }
 
 spec fn helps(pool: Pool, ledger: Ledger, person: PersonId) -> Bool {

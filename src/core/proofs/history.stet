@@ -20,7 +20,7 @@ proof fn quiet_day_leaves_no_move(allocator: Allocator, usages: [Usage], day: Da
     }
   } by {
     pool = ledger.pools[from]
-    prove ledger.can_move(person, from, to)
+    prove order.can_move(ledger, person, from, to)
     as_many_lack(allocator, usages, pool.terms.products, day)
 
     // Licenses only wake on a quiet day if one is idle, and then nobody lacks their products.

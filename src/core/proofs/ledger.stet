@@ -47,7 +47,7 @@ proof fn stays_covered(
   held: [Size],
   product: ProductId,
 ) {
-  require ledger.could_swap(id, from, to), ledger.is_using(id, product)
+  require ledger.can_replace(id, from, to), ledger.is_using(id, product)
   require every at, pool in ledger.pools { held.has(at) == pool.covers(id) }
   require is_covered(product, held, ledger.contracts)
   claim ledger.contracts[to].products.has(product)

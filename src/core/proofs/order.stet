@@ -23,7 +23,7 @@ proof fn Allocator.wanted_is_lacked(self, pool: Pool) {
 
 // Someone lacks one of the old contract's products, and the new one has another that nobody does.
 proof fn Allocator.move_is_from_suite(self, person: PersonId, from: Size, to: Size) {
-  require @has_given_all(), @ledger.can_move(person, from, to), @is_wanted(@ledger.pools[from])
+  require @has_given_all(), can_move(@ledger, person, from, to), @is_wanted(@ledger.pools[from])
   claim @ledger.pools[from].terms.is_suite() and not @ledger.pools[from].has_idle()
   claim @lines.wait_for_any(@ledger.pools[from].terms.products)
   claim any product in @ledger.pools[from].terms.products {
