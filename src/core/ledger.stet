@@ -250,26 +250,16 @@ pub fn Ledger.uncovered(self, id: PersonId) -> List<ProductId> {
   @needs(id).filter(product => not held.any(at => @contracts[at].products.has(product)))
 }
 
-// The products that the person would lose by giving up their license from this contract.
+// The products that the person would lose by giving up their license from this contract. There are
+// none only if they have no such license.
 pub fn Ledger.losses(self, id: PersonId, at: Size) -> List<ProductId> {
-  proved require at < @pools.size, @pools[at].covers(id)
-  claim @would_lose_all(id, at, result)
+  proved require at < @pools.size
+  claim if @pools[at].covers(id) { @would_lose_all(id, at, result) } else { result.is_empty() }
 
-  person = @people[id]
+  person = @people.get(id) else return []
   @contracts[at].products.filter(
     product => person.needs.has(product) and @is_sole_cover(at, person.held, product)
   )
-}
-
-// One of the products that the person would lose by giving up their license from this contract.
-// It's none if they have no such license.
-pub fn Ledger.first_loss(self, id: PersonId, at: Size) -> ProductId? {
-  proved require at < @pools.size
-  claim (result is not none) == @pools[at].covers(id)
-  claim if result is some(product) { @would_lose(id, at, product) }
-
-  person = try @people.get(id)
-  person.needs.first_where(product => @is_sole_cover(at, person.held, product))
 }
 
 pub fn Ledger.check_can_replace(self, id: PersonId, from: Size, to: Size) -> Bool {
@@ -320,17 +310,27 @@ pub fn Ledger.set_needs(edit self, id: PersonId, take needs: List<ProductId>) {
   }
 }
 
-// Gives the person one of a contract's licenses, and releases any that it makes spare. Returns the
-// contracts of those.
-pub fn Ledger.grant(edit self, id: PersonId, at: Size) -> ignorable List<Size> {
-  proved require at < @pools.size, @pools[at].can_assign(id), not @pools[at].covers(id)
+// Gives the person one of a contract's licenses, which in a move is in place of their license from
+// another, and releases any that's then spare. Returns the contracts of all that it released.
+pub fn Ledger.grant(
+  edit self,
+  id: PersonId,
+  at: Size,
+  in_place_of: Size? = none,
+) -> ignorable List<Size> {
+  proved require if in_place_of is some(from) {
+    @can_replace(id, from, at)
+  } else {
+    at < @pools.size and @pools[at].can_assign(id) and not @pools[at].covers(id)
+  }
+
   claim @today == old @today and @has_same_use(old self)
   claim every other: PersonId { other == id or @is_same_for(old self, other) }
   claim every other: PersonId, product: ProductId {
     other == id or @is_short(other, product) == (old self).is_short(other, product)
   }
 
-  // They gain the contract's products, and lose none that they use.
+  // They gain the contract's products, and lose none that they use, even by a move.
   claim every product: ProductId {
     @is_short(id, product)
       == ((old self).is_short(id, product) and not @contracts[at].products.has(product))
@@ -344,46 +344,24 @@ pub fn Ledger.grant(edit self, id: PersonId, at: Size) -> ignorable List<Size> {
 
   needs = @needs(id)
   held = @held(id)
-  kept = coverage.with_license(at, held, needs, @contracts)
+  kept = if in_place_of is some(from) {
+    coverage.with_license(at, held.filter(other => other != from), needs, @contracts)
+  } else {
+    coverage.with_license(at, held, needs, @contracts)
+  }
+
+  prove every product in needs {
+    is_covered(product, kept, @contracts)
+      == (is_covered(product, held, @contracts) or @contracts[at].products.has(product))
+  } by {
+    if in_place_of is some(from) and is_covered(product, held, @contracts) {
+      stays_covered(self, id, from, at, held, product)
+    }
+  }
+
   freed = exchange(edit @pools, id, at, held, kept)
   @people[id] = Person { needs, held: kept }
   proof gains_products(self, old self, id, held, at)
-  freed
-}
-
-// Gives the person a license from one contract in place of their license from another, and releases
-// any that's then spare. Returns the contracts of all that it released.
-pub fn Ledger.move(edit self, id: PersonId, from: Size, to: Size) -> List<Size> {
-  proved require @can_replace(id, from, to)
-  claim @today == old @today and @has_same_use(old self)
-  claim every other: PersonId { other == id or @is_same_for(old self, other) }
-
-  // A move leaves nobody short of something that they had cover for.
-  claim every other: PersonId, product: ProductId {
-    @is_short(other, product)
-      == ((old self).is_short(other, product)
-        and not (other == id and @contracts[to].products.has(product)))
-  }
-
-  // No other contract has a license for anyone that it hadn't before.
-  claim every freed in result { freed < @contracts.size }
-  claim every other, pool in @pools {
-    result.has(other) or pool.offers_no_more((old @pools)[other])
-  }
-
-  needs = @needs(id)
-  held = @held(id)
-  kept = coverage.with_license(to, held.filter(at => at != from), needs, @contracts)
-  prove every product in needs {
-    is_covered(product, kept, @contracts)
-      == (is_covered(product, held, @contracts) or @contracts[to].products.has(product))
-  } by {
-    if is_covered(product, held, @contracts) { stays_covered(self, id, from, to, held, product) }
-  }
-
-  freed = exchange(edit @pools, id, to, held, kept)
-  @people[id] = Person { needs, held: kept }
-  proof gains_products(self, old self, id, held, to)
   freed
 }
 

@@ -1,4 +1,4 @@
-import ./samples { ann, contract, draw, write }
+import ./samples { ann, contract, draw, plan, write }
 
 test "a suite replaces a separate license, which then rests" {
   var ledger = Ledger([contract(1, [write], rest_days: 5), contract(2, [write, draw])], 0)
@@ -31,4 +31,12 @@ test "a contract that has ended covers nobody" {
   ledger.grant(ann, 0)
   ledger.advance(10)
   expect ledger.uncovered(ann) == [write]
+}
+
+test "a license that's given in place of another releases it, even if that one is preferred" {
+  var ledger = Ledger([contract(1, [write, draw]), contract(2, [write, plan])], 0)
+  ledger.set_needs(ann, [write])
+  ledger.grant(ann, 0)
+  expect ledger.losses(ann, 0) == [write] and ledger.losses(ann, 1).is_empty()
+  expect ledger.grant(ann, 1, in_place_of: 0) == [0] and ledger.held(ann) == [1]
 }

@@ -69,7 +69,8 @@ fn Allocator.destination(self, person: PersonId, from: Size, offers: Offers) -> 
     if can_move(@ledger, person, from, to) { result is some(best) and best <= to }
   }
 
-  product = try @ledger.first_loss(person, from)
+  // Any contract that will do has each of the losses, so one of them is enough to ask for.
+  product = try @ledger.losses(person, from).first()
   asked = offers.to_ask(person, [product], @ledger.pools)
   options = asked.filter(to => @check_can_move(person, from, to))
   prove every to: Size {
@@ -209,7 +210,7 @@ fn Allocator.move(edit self, person: PersonId, from: Size, to: Size, edit offers
   had_idle = @ledger.positions(pool => pool.has_idle())
   lacked = @lines.product_count()
   @holders.note_change(person)
-  released = @ledger.move(person, from, to)
+  released = @ledger.grant(person, to, in_place_of: from)
   proof @holders.still_show(@ledger, old @ledger)
   offers.add_all(released, @ledger.contracts)
   var freed = Set.of(released)
