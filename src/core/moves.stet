@@ -29,10 +29,6 @@ pub spec fn Allocator.could_make_room(self) -> Bool {
   any person: PersonId, from: Size { @should_move(person, from) }
 }
 
-spec fn Allocator.has_no_move_before(self, until: Int) -> Bool {
-  every person: PersonId, from: Size { from >= until or not @should_move(person, from) }
-}
-
 // ## Checking the rule
 
 fn Allocator.check_is_wanted(self, at: Size) -> Bool {
@@ -82,47 +78,47 @@ fn Allocator.destination(self, person: PersonId, from: Size, offers: Offers) -> 
   options.min()
 }
 
-// ## Making the moves
+// ## Finding who moves next
 
-// Makes moves in order, and gives out what each one frees. It goes through the contracts once, and
-// stops early if the holders who can move may have changed. Returns whether anyone moved.
-fn Allocator.make_room(edit self, edit offers: Offers) -> Bool {
+// The holders of one wanted contract who have somewhere to go, lowest id first.
+data Movers { from: Size, people: List<PersonId> }
+
+spec fn Allocator.is_wanted_today(self, at: Size) -> Bool {
+  at < @ledger.pools.size
+    and @ledger.pools[at].terms.is_in_force(@ledger.today)
+    and @is_wanted(@ledger.pools[at])
+}
+
+spec fn Allocator.has_no_move_in(self, start: Int, end: Int) -> Bool {
+  every person: PersonId, from: Size {
+    from < start or from >= end or not @should_move(person, from)
+  }
+}
+
+// Finds the most preferred contract, from this position on, that someone should move from.
+fn Allocator.next_movers(edit self, start: Size, offers: Offers) -> Movers? {
   proved require offers.miss_none(@ledger.pools) and @has_given_all()
-  claim offers.miss_none(@ledger.pools) and @has_given_all() and only_helps(@ledger, old @ledger)
-  claim result or not @could_make_room()
+  claim identical(self, Allocator { ..old self, holders: @holders })
+  claim if result is some(found) { @is_wanted_today(found.from) }
+  claim result is not none or @has_no_move_in(start, @ledger.pools.size)
 
-  var has_moved = false
-  for from in 0..@ledger.pools.size {
-    // A pass in which nobody moves has shown that nobody can.
-    invariant has_moved or @has_no_move_before(from)
+  for from in start..@ledger.pools.size {
+    invariant @has_no_move_in(start, from)
 
     if not @is_worth_asking(from, offers) { continue }
     @holders.update(@ledger)
-    movers = @movers(from, offers)
-    for done, person in movers {
-      invariant has_moved or @has_no_move_before(from)
-      invariant has_moved
-        or every each: PersonId { movers[done..].has(each) or not @should_move(each, from) }
+    people = @holders_with_offers(from, offers)
+    if people.is_empty() or not @check_is_wanted(from) { continue }
 
-      prove not (@ledger.pools[from].has_idle() and @is_wanted(@ledger.pools[from])) by {
-        @wanted_is_lacked(@ledger.pools[from])
-        @idle_is_not_lacked(from)
-      }
-
-      // If the last move took what this holder could have had, the same may go for all the rest.
-      to = @destination(person, from, offers) else {
-        if has_moved { return true }
-        continue
-      }
-
-      if not @check_is_wanted(from) { break }
-      proof @idle_is_not_lacked(to)
-      if @move(person, from, to, edit offers) is :look_back { return true }
-      has_moved = true
+    // The first of them has to be able to move, or `make_room` would find them again forever.
+    if people.find_where(person => @destination(person, from, offers) is not none) is some(first) {
+      return Movers { from, people: copy people[first..] }
     }
+
+    proof @wanted_has_no_idle(from)
   }
 
-  has_moved
+  none
 }
 
 // A move is always from a suite. Someone lacks one of its products, and another, which nobody
@@ -149,8 +145,8 @@ fn Allocator.is_worth_asking(self, at: Size, offers: Offers) -> Bool {
     and terms.products.any(product => offers.may_have(product) and @lines.first(product) is none)
 }
 
-// The suite's holders who have somewhere to go, lowest id first.
-fn Allocator.movers(self, from: Size, offers: Offers) -> List<PersonId> {
+// The suite's holders for whom another contract has a license that would do, lowest id first.
+fn Allocator.holders_with_offers(self, from: Size, offers: Offers) -> List<PersonId> {
   proved require from < @ledger.pools.size and @ledger.pools[from].terms.is_suite()
   proved require offers.miss_none(@ledger.pools)
     and @has_given_all()
@@ -192,13 +188,54 @@ fn Allocator.movers(self, from: Size, offers: Offers) -> List<PersonId> {
   found
 }
 
-// Where to look for the next move.
-type Next = go_on | look_back
+// ## Making the moves
 
-// Within a day, no contract comes to be wanted. So a holder who was passed over can only come to
-// have a move if their own licenses change, a contract that had no idle license is left with one,
-// or the last person who lacked some product gets it.
-fn Allocator.move(edit self, person: PersonId, from: Size, to: Size, edit offers: Offers) -> Next {
+// Makes each move in its turn, until nobody should move.
+fn Allocator.make_room(edit self, edit offers: Offers) {
+  proved require offers.miss_none(@ledger.pools) and @has_given_all()
+  claim offers.miss_none(@ledger.pools) and @has_given_all() and only_helps(@ledger, old @ledger)
+  claim not @could_make_room()
+
+  // This ends, since each move is from a contract whose products someone lacks to one whose
+  // products nobody does.
+  while @next_movers(0, offers) is some(movers) { @move_in_order(movers, edit offers) }
+}
+
+// Moves these people while their contract is wanted, and then the holders of later contracts, which
+// saves searching from the first contract after every move. It stops when a new search is needed.
+fn Allocator.move_in_order(edit self, take first: Movers, edit offers: Offers) {
+  proved require offers.miss_none(@ledger.pools) and @has_given_all()
+  proved require @is_wanted_today(first.from)
+  claim offers.miss_none(@ledger.pools) and @has_given_all() and only_helps(@ledger, old @ledger)
+
+  var movers = first
+  loop {
+    invariant @is_wanted_today(movers.from)
+
+    from = movers.from
+    for person in movers.people {
+      invariant @is_wanted_today(from)
+
+      // If the last move took what this holder could have had, the same may go for all the rest.
+      to = @destination(person, from, offers) else return
+      proof @wanted_is_lacked(@ledger.pools[from])
+      proof @idle_is_not_lacked(to)
+      before = @openings()
+      moved = @move(person, from, to, edit offers)
+      if @may_allow_earlier_move(moved, before, offers) { return }
+      if not @check_is_wanted(from) { break }
+    }
+
+    movers = @next_movers(from + 1, offers) else return
+  }
+}
+
+// What a move from one contract changed: the people whose licenses did, and the contracts that had
+// one released.
+data Moved { from: Size, people: List<PersonId>, freed: Set<Size> }
+
+// Moves the person, and gives out whatever that frees.
+fn Allocator.move(edit self, person: PersonId, from: Size, to: Size, edit offers: Offers) -> Moved {
   proved require offers.miss_none(@ledger.pools) and @has_given_all()
   proved require can_move(@ledger, person, from, to)
 
@@ -207,24 +244,41 @@ fn Allocator.move(edit self, person: PersonId, from: Size, to: Size, edit offers
     and not @ledger.is_lacked(@ledger.pools[to].terms.products)
   claim offers.miss_none(@ledger.pools) and @has_given_all() and only_helps(@ledger, old @ledger)
 
-  had_idle = @ledger.positions(pool => pool.has_idle())
-  lacked = @lines.product_count()
   @holders.note_change(person)
   released = @ledger.grant(person, to, in_place_of: from)
   proof @holders.still_show(@ledger, old @ledger)
   offers.add_all(released, @ledger.contracts)
   var freed = Set.of(released)
-  changed = [person] + @give_out(edit freed, edit offers)
+  people = [person] + @give_out(edit freed, edit offers)
+  Moved { from, people, freed }
+}
 
-  if @lines.product_count() < lacked { return :look_back }
-  if freed.any(at => @ledger.pools[at].has_idle() and not had_idle.has(at)) { return :look_back }
-  for each in changed {
-    for at in @ledger.held(each) {
-      if at <= from and @destination(each, at, offers) is not none and @check_is_wanted(at) {
-        return :look_back
-      }
-    }
+// What decides where people can move to: the contracts that have an idle license, and how many
+// products anyone lacks.
+data Openings { with_idle: List<Size>, lacked_products: Size }
+
+fn Allocator.openings(self) -> Openings {
+  Openings {
+    with_idle: @ledger.positions(pool => pool.has_idle()),
+    lacked_products: @lines.product_count(),
+  }
+}
+
+// Whether a holder who was passed over may now be the next to move. Within a day, no contract comes
+// to be wanted, so there are only three ways for that to happen.
+fn Allocator.may_allow_earlier_move(self, moved: Moved, before: Openings, offers: Offers) -> Bool {
+  proved require offers.miss_none(@ledger.pools) and @has_given_all()
+
+  // The last person who lacked some product has it.
+  if @lines.product_count() < before.lacked_products { return true }
+
+  // A contract that had no idle license is left with one.
+  if moved.freed.any(at => @ledger.pools[at].has_idle() and not before.with_idle.has(at)) {
+    return true
   }
 
-  :go_on
+  // The holder's own licenses have changed.
+  moved.people.any(person => @ledger.held(person).any(at => {
+    at <= moved.from and @destination(person, at, offers) is not none and @check_is_wanted(at)
+  }))
 }

@@ -93,10 +93,7 @@ pub fn Allocator.open_day(edit self, day: Day, changes: [Change]) {
   var offers = Offers(@ledger.pools)
   var in_force = Set.of(@ledger.positions(pool => pool.terms.is_in_force(day)))
   _ = @give_out(edit in_force, edit offers)
-
-  // This ends, since each move is from a contract whose products someone lacks to one whose
-  // products nobody does.
-  while @make_room(edit offers) {}
+  @make_room(edit offers)
 }
 
 // Says that each person uses just what their last change lists, or with none, what they used

@@ -21,6 +21,14 @@ proof fn Allocator.wanted_is_lacked(self, pool: Pool) {
   claim if @is_wanted(pool) { @ledger.is_lacked(pool.terms.products) }
 }
 
+proof fn Allocator.wanted_has_no_idle(self, at: Size) {
+  require @has_given_all(), at < @ledger.pools.size
+  claim not (@ledger.pools[at].has_idle() and @is_wanted(@ledger.pools[at]))
+
+  @wanted_is_lacked(@ledger.pools[at])
+  @idle_is_not_lacked(at)
+}
+
 // Someone lacks one of the old contract's products, and the new one has another that nobody does.
 proof fn Allocator.move_is_from_suite(self, person: PersonId, from: Size, to: Size) {
   require @has_given_all(), can_move(@ledger, person, from, to), @is_wanted(@ledger.pools[from])
