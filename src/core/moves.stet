@@ -158,7 +158,7 @@ fn Allocator.holders_with_offers(self, from: Size, offers: Offers) -> List<Perso
   prove every person: PersonId, to: Size {
     if can_move(@ledger, person, from, to) {
       @holders.by_suite.get(from) is some(groups) and any losses, people in groups {
-        people.has(person) and serves(@ledger.pools[to].terms.products, losses, @lines)
+        people.has(person) and is_destination(@ledger.pools[to].terms.products, losses, @lines)
       }
     }
   } by {
@@ -173,7 +173,7 @@ fn Allocator.holders_with_offers(self, from: Size, offers: Offers) -> List<Perso
     invariant every each, members in groups {
       _rest.has(each) or every pool in @ledger.pools {
         every person in members {
-          if serves(pool.terms.products, each, @lines) and pool.can_assign(person) {
+          if is_destination(pool.terms.products, each, @lines) and pool.can_assign(person) {
             found.has(person)
           }
         }
@@ -247,7 +247,7 @@ fn Allocator.move(edit self, person: PersonId, from: Size, to: Size, edit offers
   @holders.note_change(person)
   released = @ledger.grant(person, to, in_place_of: from)
   proof @holders.still_show(@ledger, old @ledger)
-  offers.add_all(released, @ledger.contracts)
+  offers.add_freed(released, @ledger.contracts)
   var freed = Set.of(released)
   people = [person] + @give_out(edit freed, edit offers)
   Moved { from, people, freed }

@@ -5,7 +5,7 @@ import sorted { SortedSet }
 import ./holders { Holders }
 import ./ledger { Ledger }
 import ./lines { Lines, Place }
-import ./offers { Offers, serves, stands_for }
+import ./offers { Offers, is_destination, stands_for }
 import ./pool { Pool }
 import ./terms { Day, PersonId, ProductId, Terms }
 
@@ -340,7 +340,7 @@ fn Allocator.serve(edit self, person: PersonId, edit offers: Offers) -> List<Siz
       prove @ledger.pools[at].can_assign(person) and helps(@ledger.pools[at], @ledger, person)
       prove not @ledger.pools[at].covers(person)
       freed = @ledger.grant(person, at)
-      offers.add_all(freed, @ledger.contracts)
+      offers.add_freed(freed, @ledger.contracts)
       all_freed.append(freed)
       missing.retain(product => not @ledger.contracts[at].products.has(product))
     }
