@@ -5,11 +5,14 @@ part proofs/lines
 import sorted { SortedMap }
 import ./terms { PersonId, ProductId }
 
-// The least place is the first. Those who lack the most products come first, and then the lowest
-// id.
-pub type Place = (Int, PersonId)
+// Places are compared by their fields in turn, and the least is the first. So those who lack the
+// most products come first, and then the lowest id.
+pub data Place { minus_lacked: Int, person: PersonId }
+Place is Ordered
 
-pub fn place_of(person: PersonId, missing: [ProductId]) -> Place { (-missing.size, person) }
+pub fn place_of(person: PersonId, missing: [ProductId]) -> Place {
+  Place { minus_lacked: -missing.size, person }
+}
 
 // Only a product that someone lacks has a line.
 pub type Lines { by_product: Map<ProductId, SortedMap<Place, ()>> = Map() }
@@ -23,7 +26,9 @@ pub spec fn Lines.has(self, product: ProductId, place: Place) -> Bool {
 pub spec fn Lines.show(self, short: Map<PersonId, List<ProductId>>) -> Bool {
   every product: ProductId, place: Place {
     @has(product, place)
-      == (short.get(place.1) is some(missing) and missing.has(product) and place.0 == -missing.size)
+      == (short.get(place.person) is some(missing)
+        and missing.has(product)
+        and place.minus_lacked == -missing.size)
   }
 }
 
@@ -109,7 +114,7 @@ pub fn Lines.first(self, product: ProductId) -> Place? {
 // The next place in the product's line, apart from those of people who have had their turn.
 pub fn Lines.next(self, product: ProductId, after: Place, served: Set<PersonId>) -> Place? {
   line = try @by_product.get(product)
-  line.iter().greater_than(after).first_where(entry => not served.has(entry.key.1))?.key
+  line.iter().greater_than(after).first_where(entry => not served.has(entry.key.person))?.key
 }
 
 // How many people lack any of the products.
@@ -134,7 +139,7 @@ pub fn Lines.outnumber(
     }
   }
 
-  people = Set.of(products.flat_map(product => @places(product)).map(place => place.1))
+  people = Set.of(products.flat_map(product => @places(product)).map(place => place.person))
   prove every person, missing in short {
     every product in missing { @has(product, place_of(person, missing)) }
   }

@@ -292,7 +292,7 @@ fn Allocator.serve_round(
 
   var served = Set<PersonId>()
   while turns.pop_first() is some(place) {
-    (_, person) = place
+    person = place.person
     served.add(person)
     var products = copy @short[person]
     for freed in @serve(person, edit offers) {
@@ -335,7 +335,7 @@ fn Allocator.serve(edit self, person: PersonId, edit offers: Offers) -> List<Siz
       invariant is_serving(@ledger, old @ledger, person, missing, all_freed)
         and offers.miss_none(@ledger.pools)
 
-      at = best.2
+      at = best.at
       if (rank(@ledger.pools[at], at, person, missing) else continue) != best { break }
       prove @ledger.pools[at].can_assign(person) and helps(@ledger.pools[at], @ledger, person)
       prove not @ledger.pools[at].covers(person)
@@ -389,18 +389,20 @@ fn ranked_offers(
     .sorted()
 }
 
-// The least is the best, which is the contract that covers the most of what the person lacks. In a
-// tie, their own resting license wins, since nobody else could use it, and then the preferred
-// contract.
-type Rank = (Int, Bool, Size)
+// Ranks are compared by their fields in turn, and the least is the best. That's the contract that
+// covers the most of what the person lacks. In a tie, their own resting license wins, since nobody
+// else could use it, and then the preferred contract.
+data Rank { minus_gain: Int, takes_idle: Bool, at: Size }
+Rank is Ordered
 
 // A contract has none if it can't help.
 fn rank(pool: Pool, at: Size, person: PersonId, missing: [ProductId]) -> Rank? {
   claim (result is not none)
     == (pool.can_assign(person) and any product in pool.terms.products { missing.has(product) })
-  claim if result is some(found) { found.2 == at }
+  claim if result is some(found) { found.at == at }
 
   if not pool.can_assign(person) { return none }
   gain = pool.terms.products.count(product => missing.has(product))
-  if gain == 0 { none } else { (-gain, not pool.is_resting_for(person), at) }
+  if gain == 0 { return none }
+  Rank { minus_gain: -gain, takes_idle: not pool.is_resting_for(person), at }
 }

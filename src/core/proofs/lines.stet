@@ -13,12 +13,12 @@ proof fn one_line_is_no_more(
   line = lines.by_product[product]
   entries = short.entry_list().filter(entry => any each in entry.value { products.has(each) })
   prove every entry in line.entries() {
-    short.get(entry.key.1) is some(missing)
+    short.get(entry.key.person) is some(missing)
       and missing.has(product)
-      and entry.key.0 == -missing.size
+      and entry.key.minus_lacked == -missing.size
   }
 
-  pigeonhole(line.entries(), entry => entry.key.1, entries.map(entry => entry.key))
+  pigeonhole(line.entries(), entry => entry.key.person, entries.map(entry => entry.key))
 }
 
 proof fn all_lines_count_people(
