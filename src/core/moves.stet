@@ -35,10 +35,7 @@ fn Allocator.check_is_wanted(self, at: Size) -> Bool {
   proved require at < @ledger.pools.size and @ledger.pools[at].terms.is_in_force(@ledger.today)
   claim result == @is_wanted(@ledger.pools[at])
 
-  prove every person, missing in @short {
-    every product in missing { @lines.has(product, lines.place_of(person, missing)) }
-  }
-
+  proof @short_are_in_line()
   pool = @ledger.pools[at]
   @lines.has_any(pool.terms.products)
     and @lines.outnumber(pool.terms.products, pool.tally().resting, proof_only(@short))

@@ -247,12 +247,7 @@ fn Allocator.first_takers(self, offers: Offers) -> List<Place> {
     not pool.has_idle() or every person: PersonId { not helps(pool, @ledger, person) }
   }
 
-  prove every person: PersonId, product: ProductId {
-    if @ledger.is_short(person, product) {
-      @lines.has(product, lines.place_of(person, @short[person]))
-    }
-  }
-
+  proof @short_are_in_line()
   @lines.products()
     .filter(product => offers.has_idle(product, @ledger.pools))
     .filter_map(product => @lines.first(product))
@@ -264,12 +259,7 @@ fn Allocator.owners(self, pool: Pool) -> List<Place> {
     or pool.has_idle()
     or every person: PersonId { not helps(pool, @ledger, person) }
 
-  prove every person: PersonId, product: ProductId {
-    if @ledger.is_short(person, product) {
-      @lines.has(product, lines.place_of(person, @short[person]))
-    }
-  }
-
+  proof @short_are_in_line()
   if not pool.terms.is_in_force(pool.today) or not @lines.has_any(pool.terms.products) { return [] }
   pool.resting().filter_map(person => {
     missing = try @short.get(person)
@@ -322,33 +312,56 @@ fn Allocator.serve(edit self, person: PersonId, edit offers: Offers) -> List<Siz
   }
 
   @holders.note_change(person)
-  var missing = copy @short[person], all_freed = List<Size>()
+  var missing = copy @short[person], freed = List<Size>()
   loop {
-    invariant is_serving(@ledger, old @ledger, person, missing, all_freed)
+    invariant is_serving(@ledger, old @ledger, person, missing, freed)
       and offers.miss_none(@ledger.pools)
 
     ranks = ranked_offers(@ledger, person, missing, offers)
     if ranks.is_empty() { break }
-
-    // Taking a license makes no other rank better, so the next is the best unless it has changed.
-    for best in ranks {
-      invariant is_serving(@ledger, old @ledger, person, missing, all_freed)
-        and offers.miss_none(@ledger.pools)
-
-      at = best.at
-      if (rank(@ledger.pools[at], at, person, missing) else continue) != best { break }
-      prove @ledger.pools[at].can_assign(person) and helps(@ledger.pools[at], @ledger, person)
-      prove not @ledger.pools[at].covers(person)
-      freed = @ledger.grant(person, at)
-      offers.add_freed(freed, @ledger.contracts)
-      all_freed.append(freed)
-      missing.retain(product => not @ledger.contracts[at].products.has(product))
-    }
+    take_in_order(ranks, person, edit missing, edit freed, edit @ledger, edit offers)
   }
 
   proof @holders.still_show(@ledger, old @ledger)
   note_shortage(edit @short, edit @lines, @ledger, person)
-  all_freed
+  freed
+}
+
+// Gives the person a license from each of these contracts, until they have to be ranked again.
+// Taking a license makes no other rank better, so the next is still the best unless its own has
+// changed.
+fn take_in_order(
+  ranks: [Rank],
+  person: PersonId,
+  edit missing: List<ProductId>,
+  edit freed: List<Size>,
+  edit ledger: Ledger,
+  edit offers: Offers,
+) {
+  proved require offers.miss_none(ledger.pools)
+  proved require every product: ProductId {
+    missing.has(product) == ledger.is_short(person, product)
+  }
+
+  claim is_serving(ledger, old ledger, person, missing, freed) and offers.miss_none(ledger.pools)
+  claim every at in old freed { freed.has(at) }
+
+  for ranked in ranks {
+    invariant is_serving(ledger, old ledger, person, missing, freed)
+      and offers.miss_none(ledger.pools)
+
+    at = ranked.at
+    current = rank(ledger.pools[at], at, person, missing)
+    if current is none { continue }  // It can't help them any more.
+    if current != ranked { return }
+
+    prove ledger.pools[at].can_assign(person) and helps(ledger.pools[at], ledger, person)
+    prove not ledger.pools[at].covers(person)
+    released = ledger.grant(person, at)
+    offers.add_freed(released, ledger.contracts)
+    freed.append(released)
+    missing.retain(product => not ledger.contracts[at].products.has(product))
+  }
 }
 
 // Says that only this person has changed, who's now short of just `missing`, and that only the

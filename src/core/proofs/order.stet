@@ -1,14 +1,19 @@
-// Lemmas about which contracts a move can be from, and to.
+// Lemmas about who is in line, and about which contracts a move can be from, and to.
 part of order
 
-proof fn Allocator.lines_show_lack(self, products: [ProductId]) {
-  claim @lines.wait_for_any(products) == @ledger.is_lacked(products)
-
-  prove every person: PersonId, product: ProductId {
+// Whoever is short of a product is in line for it.
+proof fn Allocator.short_are_in_line(self) {
+  claim every person: PersonId, product: ProductId {
     if @ledger.is_short(person, product) {
       @lines.has(product, lines.place_of(person, @short[person]))
     }
   }
+}
+
+proof fn Allocator.lines_show_lack(self, products: [ProductId]) {
+  claim @lines.wait_for_any(products) == @ledger.is_lacked(products)
+
+  @short_are_in_line()
 }
 
 // Once all is given out, nobody lacks a product that has an idle license.
