@@ -207,8 +207,6 @@ fn Allocator.move_in_order(edit self, take first: Movers, edit offers: Offers) {
 
   var movers = first
   loop {
-    invariant @is_wanted_today(movers.from)
-
     from = movers.from
     for person in movers.people {
       invariant @is_wanted_today(from)

@@ -178,9 +178,7 @@ fn Allocator.apply(edit self, day: Day, changes: [Change]) {
     invariant every other: PersonId { is_noted(@short, @ledger, other) }
 
     @holders.note_change(change.person)
-    spec before = @ledger
     @ledger.set_needs(change.person, change.needs)
-    proof @holders.still_show(@ledger, before)
     note_shortage(edit @short, edit @lines, @ledger, change.person)
   }
 }

@@ -30,6 +30,7 @@ proof fn Allocator.wanted_has_no_idle(self, at: Size) {
   require @has_given_all(), at < @ledger.pools.size
   claim not (@ledger.pools[at].has_idle() and @is_wanted(@ledger.pools[at]))
 
+  // Someone lacks one of a wanted contract's products, and they'd have taken an idle license.
   @wanted_is_lacked(@ledger.pools[at])
   @idle_is_not_lacked(at)
 }
