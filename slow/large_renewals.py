@@ -8,8 +8,8 @@ import os
 import sys
 
 sys.path.insert(0, os.path.join(os.path.dirname(__file__), "..", "test"))
-from built_server import get, running, sql
-from renewals import check_plan, check_shortages, renewing_company
+from built_server import get, running
+from renewals import check_plan, check_shortages, load_renewing_company
 
 DECADE = "first_day=2018-01-01&last_day=2027-12-31"
 
@@ -20,7 +20,7 @@ def check_day(people):
 
 
 with running():
-    sql(renewing_company(10_000, months=1))
+    load_renewing_company(10_000, months=1)
     check_shortages()
     check_day(10_000)
     check_plan(10_000)
@@ -30,10 +30,10 @@ with running():
     holdings = get(f"/reports/contracts/1?{DECADE}")["holdings"]
     assert [(each["first_day"], each["last_day"]) for each in holdings] == [("2018-01-01", "2018-01-31")] * 10_000
 
-    sql(renewing_company(10_000, months=3))
+    load_renewing_company(10_000, months=3)
     check_shortages()
 
-    sql(renewing_company(50_000, months=12))
+    load_renewing_company(50_000, months=12)
     check_shortages()
     check_day(50_000)
     check_plan(50_000)

@@ -49,12 +49,8 @@ def skip_without_cpu_times():
         raise SystemExit
 
 
-def timed_shortages(server, records, tries=1):
-    """Loads the records in place of any others. Returns December 2027's shortages, and the least CPU
-    time that they took."""
-    sql(f"""truncate assignment, contract_product, contract, person, product restart identity;
-        {records}
-        analyze assignment, contract, contract_product;""")
+def timed_shortages(server, tries=1):
+    """Returns December 2027's shortages, and the least CPU time that they took."""
     times = []
     for _ in range(tries):
         began = cpu_ticks(server)

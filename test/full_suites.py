@@ -6,28 +6,25 @@ import random
 from dataclasses import dataclass
 
 from built_server import running, skip_without_cpu_times, timed_shortages
+from records import load, standard_assignments
 
 MOST_TIMES_SLOWER = 5
 TRIES = 3  # Some reports take a fifth of a second, which one busy moment could double.
 
 
-def ten_suites(people, separate):
+def load_ten_suites(people, separate):
     """Everyone uses 20 products, and each pair of them has a suite with one license too few. The
     first of each pair also has separate licenses. Each day, someone takes up a 21st product."""
-    return f"""
-    insert into product (name, name_key) select n, n from generate_series(1, 21) n;
-    insert into person (name, staff_number, number_key)
-      select n, n, n from generate_series(1, greatest({people}, 3650)) n;
+    load(products=21, people=max(people, 3650), records=f"""
     insert into contract (name, licenses, first_day, waiting_days)
       select n, case when n <= 10 then {people - 1} else {separate} end, '2018-01-01', 0
       from generate_series(1, 20) n;
     insert into contract_product select (n + 1) / 2, n from generate_series(1, 20) n;
     insert into contract_product select 10 + n, 2 * n - 1 from generate_series(1, 10) n;
-    insert into assignment (person_id, product_id, first_day, recorded_by)
-      select person, product, '2018-01-01', 1 from generate_series(1, {people}) person, generate_series(1, 20) product;
+    {standard_assignments(products=20, people=people)}
     insert into assignment (person_id, product_id, first_day, recorded_by)
       select n, 21, date '2018-01-01' + n, 1 from generate_series(1, 3650) n;
-    """
+    """)
 
 
 def check_ten_suites(server, people):
@@ -37,9 +34,11 @@ def check_ten_suites(server, people):
         for users in [min(3620 + day, 3650)]
         for product, demand, short in [(even, people, 1) for even in range(2, 21, 2)] + [(21, users, users)]
     ]
-    rows, none_idle = timed_shortages(server, ten_suites(people, separate=1), TRIES)
+    load_ten_suites(people, separate=1)
+    rows, none_idle = timed_shortages(server, TRIES)
     assert rows == expected
-    rows, some_idle = timed_shortages(server, ten_suites(people, separate=2), TRIES)
+    load_ten_suites(people, separate=2)
+    rows, some_idle = timed_shortages(server, TRIES)
     assert rows == expected
     print(f"{some_idle / none_idle:5.1f} times as long with ten idle licenses", flush=True)
     assert some_idle <= 2 * none_idle
@@ -67,17 +66,16 @@ class Company:
     is_varied: bool  # The staff use drawn products of each suite beside its first two, and not all.
     separate: str  # a key of SEPARATE
 
-    def records(self, is_wanted):
+    def load(self, is_wanted):
         """If the suites are wanted, 2,000 more people lack the second product of each."""
         licenses, waiting_days, other_use = SEPARATE[self.separate]
         day = "date '2018-01-01'"
-        return f"""
-        select setseed(0.5);
-        insert into product (name, name_key) select n, n from generate_series(1, {3 * self.size + 1}) n;
-        insert into person (name, staff_number, number_key) select n, n, n from generate_series(1, 10000) n;
+        load(products=3 * self.size + 1, people=10_000, records=f"""
         create temp view suite as select n as id, (n - 1) * {self.size} as base from generate_series(1, 3) n;
         create temp view used (person, product, first, last) as
           select person, base + k, 0, 3650 from suite, generate_series(1, 2000) person, generate_series(1, {self.size}) k
+          -- Postgres tests a condition as soon as it has the columns that it names. Naming all three makes
+          -- it draw for every person and product, and not just once for each k.
           where k <= 2 or not {self.is_varied} or random() + 0 * (person + base + k) < 0.5
           union all select person, base + 1, first, last from suite, ({other_use}) as other (person, first, last)
           union all select n, {3 * self.size + 1}, n, n from generate_series(1, 3650) n
@@ -89,7 +87,7 @@ class Company:
           union all select 3 + id, id, {licenses}, {day} + 1, {waiting_days} from suite;
         insert into contract_product select id, base + k from suite, generate_series(1, {self.size}) k
           union all select 3 + id, base + 1 from suite;
-        """
+        """)
 
 
 def drawn_company(seed):
@@ -100,8 +98,10 @@ def drawn_company(seed):
 def check_drawn_companies(server):
     too_slow = 0
     for company in map(drawn_company, range(int(os.environ.get("DRAWN", 4)))):
-        _, unwanted = timed_shortages(server, company.records(is_wanted=False), TRIES)
-        _, wanted = timed_shortages(server, company.records(is_wanted=True), TRIES)
+        company.load(is_wanted=False)
+        _, unwanted = timed_shortages(server, TRIES)
+        company.load(is_wanted=True)
+        _, wanted = timed_shortages(server, TRIES)
         print(f"{wanted / unwanted:5.1f} times as long when the suites are wanted: {company}", flush=True)
         too_slow += wanted > MOST_TIMES_SLOWER * unwanted
     assert not too_slow, f"{too_slow} took over {MOST_TIMES_SLOWER} times as long"

@@ -5,15 +5,13 @@ plans the tenth year, and buys that plan."""
 import os
 
 from built_server import get, post, running, sql
+from records import drawn_assignments, load
 
 PEOPLE = int(os.environ.get("PEOPLE", 5_000))
 
 # Each person has 20 assignments among 50 products. Each product has a contract for each year, and
 # every fifth one is also sold in a suite with the next two. Some years have too few licenses.
 RECORDS = f"""
-select setseed(0.5);
-insert into product (name, name_key) select n, n from generate_series(1, 50) n;
-insert into person (name, staff_number, number_key) select n, n, n from generate_series(1, {PEOPLE}) n;
 insert into contract (id, name, licenses, first_day, last_day, waiting_days)
   select n + 1, n, {PEOPLE} * (0.01 + random() * 0.05), date '2018-01-01' + n / 60 * 365 + n % 60,
     date '2018-01-01' + n / 60 * 365 + n % 60 + 364, n % 4 * 30
@@ -23,11 +21,7 @@ insert into contract_product
   union all
   select n + 1, (n % 60 - 50) * 5 + k from generate_series(0, 599) n, generate_series(1, 3) k
   where n % 60 >= 50;
-insert into assignment (person_id, product_id, first_day, last_day, recorded_by)
-  select person, 1 + floor(random() * 50), day, day + floor(random() * 900)::int, 1
-  from (select n % {PEOPLE} + 1 as person, date '2018-01-01' + floor(random() * 3650)::int as day
-    from generate_series(1, {PEOPLE} * 20) n) as drawn;
-analyze assignment;
+{drawn_assignments(products=50, people=PEOPLE, each=20)}
 """
 
 
@@ -78,6 +72,6 @@ def check_plan():
 
 
 with running():
-    sql(RECORDS)
+    load(products=50, people=PEOPLE, records=RECORDS)
     check_reports()
     check_plan()

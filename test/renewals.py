@@ -1,25 +1,21 @@
 #!/usr/bin/env python3
 """Checks that ten years of monthly renewals leave a company with its reports and plans.
 slow/large_renewals.py does the same for larger companies."""
-from built_server import get, post, running, sql
+from built_server import get, post, running
+from records import load, standard_assignments
 
 
-def renewing_company(people, months):
+def load_renewing_company(people, months):
     """Everyone uses 20 products from 2018 on. Until 2028, each product has a new contract for all of
     them every so many months."""
-    return f"""
-    truncate assignment, contract_product, contract, person, product restart identity;
-    insert into product (name, name_key) select n, n from generate_series(1, 20) n;
-    insert into person (name, staff_number, number_key) select n, n, n from generate_series(1, {people}) n;
+    load(products=20, people=people, records=f"""
     insert into contract (name, licenses, first_day, last_day, waiting_days)
       select product, {people}, date '2018-01-01' + m * interval '1 month',
         date '2018-01-01' + (m + {months}) * interval '1 month' - interval '1 day', 0
       from generate_series(0, 119, {months}) m, generate_series(1, 20) product order by m, product;
     insert into contract_product select id, name::int from contract;
-    insert into assignment (person_id, product_id, first_day, recorded_by)
-      select person.id, product.id, '2018-01-01', 1 from person, product;
-    analyze assignment, contract, contract_product;
-    """
+    {standard_assignments(products=20, people=people)}
+    """)
 
 
 def check_shortages():
@@ -34,7 +30,7 @@ def check_plan(people):
 
 if __name__ == "__main__":
     with running():
-        sql(renewing_company(2_000, months=1))
+        load_renewing_company(2_000, months=1)
         check_plan(2_000)
-        sql(renewing_company(4_000, months=1))
+        load_renewing_company(4_000, months=1)
         check_shortages()

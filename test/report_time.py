@@ -5,7 +5,8 @@ import os
 import random
 from dataclasses import dataclass
 
-from built_server import cpu_ticks, get, running, skip_without_cpu_times, sql
+from built_server import cpu_ticks, get, running, skip_without_cpu_times
+from records import drawn_assignments, load, standard_assignments
 
 ASSIGNMENTS = 24_000
 DAYS = 3650
@@ -16,7 +17,7 @@ MOST_TIMES_SLOWER = 20
 class Company:
     products: int
     each: int  # how many assignments a person has
-    is_standard: bool = False  # Everyone uses the same products throughout, and not drawn ones.
+    is_standard: bool = False  # Everyone uses all of the products throughout, and not drawn ones.
     purchases: int = 0  # how many times each product or suite is bought in the ten years
     term: int = 365  # how many days a contract lasts
     suite: int = 1  # how many products a contract has
@@ -27,31 +28,23 @@ class Company:
     def contracts(self):
         return self.products // self.suite * self.purchases
 
-    def records(self):
+    def load(self):
         people, kinds = ASSIGNMENTS // self.each, self.products // self.suite
         if self.is_standard:
-            users, use = people, f"n / {people} % {self.products} + 1, date '2018-01-01', null::date"
+            users, use = people, standard_assignments(self.products, people)
         else:
             users = min(people, ASSIGNMENTS / 8 / kinds)
-            use = f"1 + floor(random() * {self.products}), day, day + floor(random() * 900)::int"
+            use = drawn_assignments(self.products, people, self.each)
         in_force = max(1, self.purchases * min(self.term, DAYS) / DAYS)
-        return f"""
-        truncate assignment, contract_product, contract, person, product restart identity;
-        select setseed(0.5);
-        insert into product (name, name_key) select n, n from generate_series(1, {self.products}) n;
-        insert into person (name, staff_number, number_key) select n, n, n from generate_series(1, {people}) n;
+        load(self.products, people, records=f"""
         insert into contract (id, name, licenses, first_day, last_day, waiting_days)
           select n + 1, n, ceil({users * self.supply / in_force}), day, day + {self.term - 1}, {self.waiting_days}
           from (select n, date '2018-01-01' + n / {kinds} * {DAYS // max(1, self.purchases)} as day
             from generate_series(0, {kinds * self.purchases - 1}) n) as bought;
         insert into contract_product select id, (id - 1) % {kinds} * {self.suite} + k
           from contract, generate_series(1, {self.suite}) k;
-        insert into assignment (person_id, product_id, first_day, last_day, recorded_by)
-          select n % {people} + 1, {use}, 1
-          from (select n, date '2018-01-01' + floor(random() * {DAYS})::int as day
-            from generate_series(0, {people * self.each - 1}) n) as drawn;
-        analyze assignment, contract, contract_product;
-        """
+        {use}
+        """)
 
 
 @dataclass
@@ -63,12 +56,9 @@ class Movers:
     arrive_over: int  # the number of days over which those who use Draw arrive
     contracts = 2
 
-    def records(self):
+    def load(self):
         half = ASSIGNMENTS // 4
-        return f"""
-        truncate assignment, contract_product, contract, person, product restart identity;
-        insert into product (name, name_key) select n, n from generate_series(1, 3) n;
-        insert into person (name, staff_number, number_key) select n, n, n from generate_series(1, {2 * half}) n;
+        load(products=3, people=2 * half, records=f"""
         insert into contract (id, name, licenses, first_day, waiting_days)
           select n, n, {half}, date '2018-01-01', {self.waiting_days} from generate_series(1, 2) n;
         insert into contract_product values (1, 1), (1, 2), (2, 1), (2, 3);
@@ -76,11 +66,11 @@ class Movers:
           select n, 1, date '2018-01-01', 1 from generate_series(1, {half}) n
           union all
           select {half} + n, 2, date '2018-01-02' + n % {self.arrive_over}, 1 from generate_series(1, {half}) n;
-        """
+        """)
 
 
 def summary_time(server, company):
-    sql(company.records())
+    company.load()
     began = cpu_ticks(server)
     summary = get("/reports/summary?first_day=2018-01-01&last_day=2027-12-29")
     assert len(summary["contracts"]) == company.contracts

@@ -6,21 +6,16 @@ import random
 from dataclasses import dataclass
 
 from built_server import running, skip_without_cpu_times, timed_shortages
+from records import drawn_assignments, load
 
 SEATS = 6_000
 MOST_TIMES_SLOWER = 10
 
-# The 200,000 assignments of README.md's company, with no contracts. With its 6,000 contracts, that
-# takes over ten times as long.
-YARDSTICK = """
-select setseed(0.5);
-insert into product (name, name_key) select n, n from generate_series(1, 50) n;
-insert into person (name, staff_number, number_key) select n, n, n from generate_series(1, 10000) n;
-insert into assignment (person_id, product_id, first_day, last_day, recorded_by)
-  select person, 1 + floor(random() * 50), day, day + floor(random() * 900)::int, 1
-  from (select n % 10000 + 1 as person, date '2018-01-01' + floor(random() * 3650)::int as day
-    from generate_series(1, 200000) n) as drawn;
-"""
+
+def load_yardstick():
+    """The 200,000 assignments of README.md's company, with no contracts. With its 6,000 contracts, that
+    takes over ten times as long."""
+    load(products=50, people=10_000, records=drawn_assignments(products=50, people=10_000, each=20))
 
 
 @dataclass
@@ -35,11 +30,9 @@ class Company:
     waiting_days: int = 0
     is_always_short: bool = False  # Someone also uses a product that has no contract.
 
-    def records(self):
+    def load(self):
         unlicensed = self.products + self.suites
-        return f"""
-        insert into product (name, name_key) select n, n from generate_series(1, {unlicensed}) n;
-        insert into person (name, staff_number, number_key) select n, n, n from generate_series(1, {SEATS}) n;
+        load(products=unlicensed, people=SEATS, records=f"""
         insert into contract (name, licenses, first_day, waiting_days)
           select n, 1, date '2018-01-01' + n * {self.joining_days} / {SEATS}, {self.waiting_days}
           from generate_series(0, {SEATS - 1}) n;
@@ -51,7 +44,7 @@ class Company:
           where product_id = 1 or product_id <= {self.used} + id % {self.suites};
         insert into assignment (person_id, product_id, first_day, recorded_by)
           select 1, {unlicensed}, '2018-01-01', 1 where {self.is_always_short};
-        """
+        """)
 
 
 def drawn_company(seed):
@@ -72,10 +65,12 @@ COMPANIES = [Company(), *map(drawn_company, range(int(os.environ.get("DRAWN", 6)
 
 skip_without_cpu_times()
 with running() as server:
-    _, yardstick = timed_shortages(server, YARDSTICK)
+    load_yardstick()
+    _, yardstick = timed_shortages(server)
     too_slow = 0
     for company in COMPANIES:
-        rows, ticks = timed_shortages(server, company.records())
+        company.load()
+        rows, ticks = timed_shortages(server)
         assert len(rows) == 31 * company.is_always_short, company
         print(f"{ticks / yardstick:5.1f} times as long: {company}", flush=True)
         too_slow += ticks > MOST_TIMES_SLOWER * yardstick
