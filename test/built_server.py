@@ -36,29 +36,6 @@ def send(path, data):
     return json.loads(body)
 
 
-def cpu_ticks(server):
-    with open(f"/proc/{server.pid}/stat") as stat:
-        fields = stat.read().rpartition(")")[2].split()
-    return int(fields[11]) + int(fields[12])
-
-
-def skip_without_cpu_times():
-    if not os.path.exists("/proc/self/stat"):
-        with open(os.environ["SKIP_FILE"], "w") as skip:
-            skip.write("it reads CPU times from /proc")
-        raise SystemExit
-
-
-def timed_shortages(server, tries=1):
-    """Returns December 2027's shortages, and the least CPU time that they took."""
-    times = []
-    for _ in range(tries):
-        began = cpu_ticks(server)
-        rows = get("/reports/shortages?first_day=2027-12-01&last_day=2027-12-31")["shortages"]
-        times.append(cpu_ticks(server) - began)
-    return rows, min(times)
-
-
 def wait_until_up():
     for _ in range(600):
         try:

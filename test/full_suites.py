@@ -1,12 +1,12 @@
 #!/usr/bin/env python3
 """Checks that looking for someone to move adds little to a report's time, however many holders
-can't. It compares CPU times on one machine, so a slow or busy one passes too."""
-import os
+can't."""
 import random
 from dataclasses import dataclass
 
-from built_server import running, skip_without_cpu_times, timed_shortages
+from built_server import running
 from records import load, standard_assignments
+from timing import DECEMBER_SHORTAGES, check_slowdowns, seeds, skip_without_cpu_times, timed_report
 
 MOST_TIMES_SLOWER = 5
 TRIES = 3  # Some reports take a fifth of a second, which one busy moment could double.
@@ -34,12 +34,14 @@ def check_ten_suites(server, people):
         for users in [min(3620 + day, 3650)]
         for product, demand, short in [(even, people, 1) for even in range(2, 21, 2)] + [(21, users, users)]
     ]
-    load_ten_suites(people, separate=1)
-    rows, none_idle = timed_shortages(server, TRIES)
-    assert rows == expected
-    load_ten_suites(people, separate=2)
-    rows, some_idle = timed_shortages(server, TRIES)
-    assert rows == expected
+
+    def ticks(separate):
+        load_ten_suites(people, separate)
+        report, least = timed_report(server, DECEMBER_SHORTAGES, TRIES)
+        assert report["shortages"] == expected
+        return least
+
+    none_idle, some_idle = ticks(separate=1), ticks(separate=2)
     print(f"{some_idle / none_idle:5.1f} times as long with ten idle licenses", flush=True)
     assert some_idle <= 2 * none_idle
 
@@ -96,15 +98,15 @@ def drawn_company(seed):
 
 
 def check_drawn_companies(server):
-    too_slow = 0
-    for company in map(drawn_company, range(int(os.environ.get("DRAWN", 4)))):
-        company.load(is_wanted=False)
-        _, unwanted = timed_shortages(server, TRIES)
-        company.load(is_wanted=True)
-        _, wanted = timed_shortages(server, TRIES)
-        print(f"{wanted / unwanted:5.1f} times as long when the suites are wanted: {company}", flush=True)
-        too_slow += wanted > MOST_TIMES_SLOWER * unwanted
-    assert not too_slow, f"{too_slow} took over {MOST_TIMES_SLOWER} times as long"
+    def ticks(company, is_wanted):
+        company.load(is_wanted)
+        _, least = timed_report(server, DECEMBER_SHORTAGES, TRIES)
+        return least
+
+    def slowdown(company):
+        return ticks(company, is_wanted=True) / ticks(company, is_wanted=False)
+
+    check_slowdowns([*map(drawn_company, seeds(4))], slowdown, MOST_TIMES_SLOWER)
 
 
 if __name__ == "__main__":

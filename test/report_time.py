@@ -1,12 +1,12 @@
 #!/usr/bin/env python3
 """Checks that a report's time follows the number of assignments, and not the way that licenses were
-bought. It compares CPU times on one machine, so a slow or busy one passes too."""
-import os
+bought."""
 import random
 from dataclasses import dataclass
 
-from built_server import cpu_ticks, get, running, skip_without_cpu_times
+from built_server import running
 from records import drawn_assignments, load, standard_assignments
+from timing import check_slowdowns, seeds, skip_without_cpu_times, timed_report
 
 ASSIGNMENTS = 24_000
 DAYS = 3650
@@ -69,12 +69,11 @@ class Movers:
         """)
 
 
-def summary_time(server, company):
+def summary_ticks(server, company):
     company.load()
-    began = cpu_ticks(server)
-    summary = get("/reports/summary?first_day=2018-01-01&last_day=2027-12-29")
+    summary, ticks = timed_report(server, "/reports/summary?first_day=2018-01-01&last_day=2027-12-29")
     assert len(summary["contracts"]) == company.contracts
-    return cpu_ticks(server) - began
+    return ticks
 
 
 def drawn_company(seed):
@@ -103,16 +102,11 @@ COMPANIES = [
     Movers(waiting_days=0, arrive_over=1),
     Movers(waiting_days=30, arrive_over=1),
     Movers(waiting_days=30, arrive_over=DAYS),
-    *map(drawn_company, range(int(os.environ.get("DRAWN", 8)))),
+    *map(drawn_company, seeds(8)),
 ]
 
 skip_without_cpu_times()
 with running() as server:
     # With no contracts, everyone is short on every day, and there's nothing to choose from.
-    yardstick = summary_time(server, Company(products=20, each=20))
-    too_slow = 0
-    for company in COMPANIES:
-        ratio = summary_time(server, company) / yardstick
-        print(f"{ratio:5.1f} times as long: {company}", flush=True)
-        too_slow += ratio > MOST_TIMES_SLOWER
-    assert not too_slow, f"{too_slow} of {len(COMPANIES)} took over {MOST_TIMES_SLOWER} times as long"
+    yardstick = summary_ticks(server, Company(products=20, each=20))
+    check_slowdowns(COMPANIES, lambda company: summary_ticks(server, company) / yardstick, MOST_TIMES_SLOWER)

@@ -1,12 +1,12 @@
 #!/usr/bin/env python3
 """Checks that a company that buys its seats one at a time gets its reports about as quickly as one
-with many more assignments. It compares CPU times on one machine, so a slow or busy one passes too."""
-import os
+with many more assignments."""
 import random
 from dataclasses import dataclass
 
-from built_server import running, skip_without_cpu_times, timed_shortages
+from built_server import running
 from records import drawn_assignments, load
+from timing import DECEMBER_SHORTAGES, check_slowdowns, seeds, skip_without_cpu_times, timed_report
 
 SEATS = 6_000
 MOST_TIMES_SLOWER = 10
@@ -47,6 +47,13 @@ class Company:
         """)
 
 
+def shortages_ticks(server, company):
+    company.load()
+    report, ticks = timed_report(server, DECEMBER_SHORTAGES)
+    assert len(report["shortages"]) == 31 * company.is_always_short, company
+    return ticks
+
+
 def drawn_company(seed):
     draw = random.Random(seed).choice
     products = draw([10, 20, 30])
@@ -61,17 +68,10 @@ def drawn_company(seed):
     )
 
 
-COMPANIES = [Company(), *map(drawn_company, range(int(os.environ.get("DRAWN", 6))))]
+COMPANIES = [Company(), *map(drawn_company, seeds(6))]
 
 skip_without_cpu_times()
 with running() as server:
     load_yardstick()
-    _, yardstick = timed_shortages(server)
-    too_slow = 0
-    for company in COMPANIES:
-        company.load()
-        rows, ticks = timed_shortages(server)
-        assert len(rows) == 31 * company.is_always_short, company
-        print(f"{ticks / yardstick:5.1f} times as long: {company}", flush=True)
-        too_slow += ticks > MOST_TIMES_SLOWER * yardstick
-    assert not too_slow, f"{too_slow} of {len(COMPANIES)} took over {MOST_TIMES_SLOWER} times as long"
+    _, yardstick = timed_report(server, DECEMBER_SHORTAGES)
+    check_slowdowns(COMPANIES, lambda company: shortages_ticks(server, company) / yardstick, MOST_TIMES_SLOWER)
