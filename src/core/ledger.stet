@@ -256,9 +256,10 @@ pub fn Ledger.losses(self, id: PersonId, at: Size) -> List<ProductId> {
   proved require at < @pools.size
   claim if @pools[at].covers(id) { @would_lose_all(id, at, result) } else { result.is_empty() }
 
-  person = @people.get(id) else return []
+  if not @pools[at].covers(id) { return [] }
+  person = @people[id]
   @contracts[at].products.filter(
-    product => person.needs.has(product) and @is_sole_cover(at, person.held, product)
+    product => person.needs.has(product) and not @has_other_cover(at, person.held, product)
   )
 }
 
@@ -268,14 +269,14 @@ pub fn Ledger.check_can_replace(self, id: PersonId, from: Size, to: Size) -> Boo
 
   person = @people[id]
   to != from and @pools[to].can_assign(id) and person.needs.all(product => {
-    @contracts[to].products.has(product) or not @is_sole_cover(from, person.held, product)
+    @contracts[to].products.has(product)
+      or not @contracts[from].products.has(product)
+      or @has_other_cover(from, person.held, product)
   })
 }
 
-fn Ledger.is_sole_cover(self, at: Size, held: [Size], product: ProductId) -> Bool {
-  @contracts[at].covers(product, @today)
-    and held.has(at)
-    and not held.any(other => other != at and @contracts[other].covers(product, @today))
+fn Ledger.has_other_cover(self, at: Size, held: [Size], product: ProductId) -> Bool {
+  held.any(other => other != at and @contracts[other].covers(product, @today))
 }
 
 // Says what the person uses from today, and releases the licenses that they no longer need.
