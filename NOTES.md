@@ -29,4 +29,9 @@ None.
 - Products, people and accounts can't be deleted, and an account's role can't be changed.
 - The first admin's only token is `ADMIN_TOKEN`, which is revoked by changing the setting. The token routes refuse that account with 409.
 - A name has up to 200 characters, and a contract up to 200 products, a billion licenses and 36,500 waiting days. Dates run from the year 1 to 9999. One in the year 0 gets a 400 that names its field. Any other impossible date in a day's path, such as February 30, gets 404.
-- A quote whose `licenses` is null is open. A plan may leave out any saved contract, even one that isn't in force in its period.
+- A contract's report has zeros for the days outside its dates, and its holdings are cut to the period.
+- A quote's `price` is from 0 to 100,000,000, and its `licenses` from 0 to 1,000,000, or null for an open one. A plan's bad field gets a 400 that names it, as in `quotes[1].price` for the second quote's.
+- A plan may leave out any saved contract, even one that isn't in force in its period. One that runs out of time gives no counts.
+- A leaving takes any real date, and its reply lists ids lowest first. An unknown person gets 404, and a missing or impossible `last_day` gets a 400 that names it.
+- Someone who has left stays in the list, unmarked, and can be given new assignments. Another leaving with a later day extends nothing.
+- A leaving that's repeated with its `Idempotency-Key` within a day gets the same reply, unless that was over 1 MiB, or about 9,000 assignments. It then gets 409 `already_done`.

@@ -1,6 +1,15 @@
 // Chooses the open quotes' counts. More licenses can leave someone short, since they change who
 // takes which. So nothing is inferred from one trial about another, and counts are only kept once a
 // trial has shown that they're enough.
+//
+// 1. It starts with a billion on each open quote, and cuts each by bisection, dearest first. If
+//    both suites and separate licenses are open, it first finds each kind's own plan, and starts
+//    from the separate licenses' plan if that's enough.
+// 2. For each quote, cheapest first, it sees what one more license would replace on the quotes that
+//    share a product with it. If that saves money, it repeats the exchange while there's enough.
+// 3. It takes licenses off until no open quote can spare one.
+// 4. It does steps 2 and 3 again from any of these that's enough and cheaper: buying nothing, and
+//    the suites' own plan, or with just one kind open, any overlapping quote alone.
 import ./purchases { Count, Quote, max_count }
 import ./terms { ProductId }
 import ./trials { Trials }
