@@ -258,6 +258,9 @@ pub fn Ledger.losses(self, id: PersonId, at: Size) -> List<ProductId> {
 
   if not @pools[at].covers(id) { return [] }
   person = @people[id]
+
+  // This is why the list is never empty.
+  proof @needs_each_license(id, at)
   @contracts[at].products.filter(
     product => person.needs.has(product) and not @has_other_cover(at, person.held, product)
   )
